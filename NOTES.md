@@ -1,0 +1,17 @@
+# Notes
+
+## Open questions
+The spec is a brief, so these were decided without the owner.
+
+- **Are an object's copies interchangeable?** Taken as yes. When a disk fails, the other copies stay on their disks, but may shift up in the list. Erasure-coded shards, which need fixed positions, aren't catered for.
+- **Do rooms, racks and machines have weights of their own?** Taken as no. Each weighs what its working disks add up to, and it fails when all of them are marked as failed.
+- **Is a rack's number unique in the whole map, or only in its room?** Taken as the whole map, and so is a machine's. Otherwise a mistyped room would split one rack into two, and it could get two copies. So a map that has a rack in two rooms, or a machine in two racks, is refused.
+
+## Rules that must always hold
+1. **Two copies never share a rack when the rule forbids it.** The same goes for a room or a machine, and two copies never share a disk.
+2. **Any shortfall is reported,** and there's only one if the working disks can't hold all the copies under the rule.
+3. **A failed disk gets no copies, and marking it as failed moves only the copies that were on it.**
+4. **The order in which equipment is listed never changes a placement.**
+5. **Every node gets the same answer** from the same map, rule and object, on any processor and in any later version of the library.
+6. **The listed moves take an object from its old disks to its new ones,** with none left out and none needless.
+7. **A disk's share of the first copies follows its weight.**
