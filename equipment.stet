@@ -1,0 +1,41 @@
+// The map of a service's equipment. It's a list of disks, each of which says where it stands in
+// the tree of rooms, racks and machines.
+
+// One disk, and where it stands. Each number has to be unique among its kind in the whole map, so
+// two racks can't both have a machine 1.
+pub data Disk {
+  // The disk's scores come from this, so a disk that's renumbered counts as another disk.
+  id: u32,
+  room: u32,
+  rack: u32,
+  machine: u32,
+  // Its capacity, in any unit that the whole map shares. With 0 it gets no copies, but can still
+  // be read while it's emptied.
+  weight: u32,
+  // A failed disk gets no copies, and can't be read.
+  is_failed: Bool = false,
+}
+
+// Why a map was refused. Each case has the number of the equipment at fault.
+pub type MapError = disk_listed_twice(u32) | machine_in_two_racks(u32) | rack_in_two_rooms(u32)
+
+pub fn Disk.takes_copies(self) -> Bool { not @is_failed and @weight > 0 }
+
+// Fails unless the disks form a tree.
+pub fn check_tree(disks: [Disk]) fails MapError {
+  var ids = Set<u32>(), rack_of_machine = Map<u32, u32>(), room_of_rack = Map<u32, u32>()
+  for disk in disks {
+    if ids.has(disk.id) { fail :disk_listed_twice(disk.id) }
+    if rack_of_machine.get(disk.machine) is some(rack) and rack != disk.rack {
+      fail :machine_in_two_racks(disk.machine)
+    }
+
+    if room_of_rack.get(disk.rack) is some(room) and room != disk.room {
+      fail :rack_in_two_rooms(disk.rack)
+    }
+
+    ids.add(disk.id)
+    rack_of_machine[disk.machine] = disk.rack
+    room_of_rack[disk.rack] = disk.room
+  }
+}
