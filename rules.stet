@@ -1,0 +1,52 @@
+// Rules, which say how many copies an object has and how far apart they must be.
+
+import ./equipment { Disk }
+
+export const no_limit: u32 = 0
+
+// Three copies on separate racks is `{.copies = 3, .max_per_rack = 1}`. A limit that's left at 0
+// doesn't apply, but two copies never share a disk.
+pub data Rule {
+  copies: u32,
+  max_per_room: u32 = no_limit,
+  max_per_rack: u32 = no_limit,
+  max_per_machine: u32 = no_limit,
+}
+
+// The levels of the tree, from its root down. Counting the whole map and a single disk as levels
+// makes every part of a rule a limit on the copies in one branch.
+pub type Level = map | room | rack | machine | disk
+
+// Returns whether two disks are in the same branch at this level.
+pub fn are_together(a: Disk, b: Disk, level: Level) -> Bool {
+  match level {
+    :map => true
+    :room => a.room == b.room
+    :rack => a.room == b.room and a.rack == b.rack
+    :machine => a.room == b.room and a.rack == b.rack and a.machine == b.machine
+    :disk => a.room == b.room and a.rack == b.rack and a.machine == b.machine and a.id == b.id
+  }
+}
+
+// Returns the most copies that one branch at this level may hold.
+pub fn Rule.limit(self, level: Level) -> u32 {
+  stated = match level {
+    :map => @copies
+    :room => @max_per_room
+    :rack => @max_per_rack
+    :machine => @max_per_machine
+    :disk => 1
+  }
+
+  if stated == no_limit { @copies } else { stated }
+}
+
+// Returns whether the disk's branch at this level already holds all the copies that it may.
+pub fn Rule.is_full(self, chosen: [Disk], disk: Disk, level: Level) -> Bool {
+  chosen.count(other => are_together(other, disk, level)) >= @limit(level)
+}
+
+// Returns whether a disk may take a copy, beside those that are chosen already.
+pub fn Rule.has_room(self, chosen: [Disk], disk: Disk) -> Bool {
+  not Level.all.any(level => @is_full(chosen, disk, level))
+}

@@ -1,0 +1,29 @@
+// The id's digits are the path to the disk, so disk 1234 is in machine 123, rack 12 and room 1.
+fn disk(id: u32) -> Disk {
+  Disk { id, room: id / 1000, rack: id / 100, machine: id / 10, weight: 1 }
+}
+
+test "with no limits, any other disk will do until there are enough copies" {
+  rule = Rule { copies: 2 }
+  expect rule.has_room([disk(1111)], disk(1112))
+  expect not rule.has_room([disk(1111)], disk(1111))
+  expect not rule.has_room([disk(1111), disk(1112)], disk(2111))
+}
+
+test "each limit keeps copies apart at its own level, and no further" {
+  (rule, too_near, far_enough) = each(
+    (Rule { copies: 3, max_per_machine: 1 }, u32(1112), u32(1121)),
+    (Rule { copies: 3, max_per_rack: 1 }, u32(1121), u32(1211)),
+    (Rule { copies: 3, max_per_room: 1 }, u32(1211), u32(2111)),
+  )
+  expect not rule.has_room([disk(1111)], disk(too_near))
+  expect rule.has_room([disk(1111)], disk(far_enough))
+}
+
+test "limits at several levels all apply" {
+  rule = Rule { copies: 4, max_per_room: 2, max_per_rack: 1 }
+  chosen = [disk(1111), disk(1211), disk(2111)]
+  expect not rule.has_room(chosen, disk(1311))
+  expect not rule.has_room(chosen, disk(2121))
+  expect rule.has_room(chosen, disk(2211))
+}
