@@ -16,8 +16,12 @@ pub data Disk {
   is_failed: Bool = false,
 }
 
-// Why a map was refused. Each case has the number of the equipment at fault.
-pub type MapError = disk_listed_twice(u32) | machine_in_two_racks(u32) | rack_in_two_rooms(u32)
+// Why a map or its rule was refused, with the number of any equipment that's at fault.
+pub type MapError =
+  | disk_listed_twice(u32)
+  | machine_in_two_racks(u32)
+  | rack_in_two_rooms(u32)
+  | no_copies
 
 pub fn Disk.takes_copies(self) -> Bool { not @is_failed and @weight > 0 }
 
