@@ -7,7 +7,7 @@ import ./scoring
 
 // One version of the map, compiled with one rule. It never changes, so any number of threads may
 // use it at once.
-pub type Layout { race: Race, copies: u32 }
+pub type Layout { race: Race, copies: u32, working_ids: Set<u32> }
 
 // Where an object's copies belong.
 pub data Placement {
@@ -17,16 +17,55 @@ pub data Placement {
   shortfall: Int,
 }
 
+// How one object's copies have to move. Copy it from one of `sources` to each disk in `to`, and
+// only then delete it from each disk in `from`. Each list has disks' ids, best first.
+pub data Move {
+  object: u64,
+  // The disks that held a copy and no longer should, including any that failed.
+  from: List<u32>,
+  // The disks that need a copy. There may be more or fewer than in `from`.
+  to: List<u32>,
+  // The disks that held a copy, and that the new map lists as working. If there are none, the
+  // object can't be read.
+  sources: List<u32>,
+  // The object's shortfall in the new layout. Unless it's 0, deleting leaves too few copies, and
+  // perhaps none.
+  shortfall: Int,
+}
+
 // Compiles a map and a rule. The disks may be in any order, and aren't needed after the call. A map
 // that's too small for the rule is accepted, and its placements report the shortfall.
 export fn Layout.compile(disks: [Disk], rule: Rule) -> Layout fails MapError {
   if rule.copies == 0 { fail :no_copies }
   equipment.check_tree(disks)
-  Layout { race: Race.new(disks, rule), copies: rule.copies }
+  working = disks.filter(disk => not disk.is_failed)
+  Layout {
+    race: Race.new(disks, rule),
+    copies: rule.copies,
+    working_ids: Set.of(working.map(disk => disk.id)),
+  }
 }
 
 // Returns the disks that should hold an object's copies.
 export fn Layout.place(self, object: u64) -> Placement {
   winners = @race.winners(scoring.seed_of(object))
   Placement { disks: winners.map(disk => disk.id), shortfall: Int(@copies) - winners.size }
+}
+
+// Returns how an object has to move from one layout to another, or none if its disks are the same.
+export fn move_of(before: Layout, after: Layout, object: u64) -> Move? {
+  held = before.place(object).disks
+  wanted = after.place(object)
+  from = held.filter(id => not wanted.disks.has(id))
+  to = wanted.disks.filter(id => not held.has(id))
+  if from.is_empty() and to.is_empty() { return none }
+
+  sources = held.filter(id => after.working_ids.has(id))
+  Move { object, from, to, sources, shortfall: wanted.shortfall }
+}
+
+// Lists the moves of those objects that have any, in the order given. The result takes memory for
+// each one, so pass a very long list in batches.
+export fn moves(before: Layout, after: Layout, objects: [u64]) -> List<Move> {
+  objects.filter_map(object => move_of(before, after, object))
 }
