@@ -1,0 +1,128 @@
+// Tests what only a C program sees: the header's types, who owns what memory, and threads.
+#include <pthread.h>
+#include <stdio.h>
+#include <stdlib.h>
+#include <string.h>
+
+#include "copies.h"
+
+#define EXPECT(condition) expect(condition, #condition, __LINE__)
+
+enum { DISKS = 240, DISKS_PER_RACK = 20, OBJECTS = 5000, THREADS = 4, NO_DISK = DISKS };
+
+static const copies_Rule three_racks = {.copies = 3, .max_per_rack = 1};
+
+static void expect(bool is_true, const char *condition, int line) {
+  if (is_true) return;
+  fprintf(stderr, "test.c:%d: failed: %s\n", line, condition);
+  exit(1);
+}
+
+static bool has(copies_U32List ids, uint32_t id) {
+  for (size_t i = 0; i < ids.size; i++)
+    if (ids.data[i] == id) return true;
+  return false;
+}
+
+// Compiles the map that copies.tests pins. Its disks are freed, since a layout mustn't need them.
+static copies_Layout sample_layout(uint32_t failed_id) {
+  copies_Disk *disks = malloc(DISKS * sizeof *disks);
+  EXPECT(disks != NULL);
+  for (uint32_t id = 0; id < DISKS; id++) {
+    disks[id] = (copies_Disk){.id = id, .room = id / 80, .rack = id / DISKS_PER_RACK,
+                              .machine = id / 4, .weight = 1000 * (1 + id % 3),
+                              .is_failed = id == failed_id};
+  }
+
+  copies_LayoutOrMapError made =
+      copies_Layout_compile((copies_DiskSlice){disks, DISKS}, &three_racks);
+  free(disks);
+  EXPECT(made.kind == copies_LayoutOrMapError_ok);
+  return made.ok;
+}
+
+static void test_a_pinned_placement(void) {
+  copies_Layout layout = sample_layout(NO_DISK);
+  copies_Placement placement = copies_Layout_place(&layout, UINT64_MAX);
+  const uint32_t pinned[] = {116, 93, 146};
+  EXPECT(placement.shortfall == 0 && placement.disks.size == 3);
+  EXPECT(memcmp(placement.disks.data, pinned, sizeof pinned) == 0);
+  copies_drop_Placement(&placement);
+  copies_drop_Layout(&layout);
+}
+
+static void test_a_refusal_names_the_equipment(void) {
+  copies_Disk disks[] = {{.id = 1, .room = 1, .rack = 7, .machine = 1, .weight = 1},
+                         {.id = 2, .room = 2, .rack = 7, .machine = 2, .weight = 1}};
+  copies_LayoutOrMapError made = copies_Layout_compile((copies_DiskSlice){disks, 2}, &three_racks);
+  EXPECT(made.kind == copies_LayoutOrMapError_failed);
+  EXPECT(made.failed.kind == copies_MapError_rack_in_two_rooms);
+  EXPECT(made.failed.rack_in_two_rooms == 7);
+}
+
+static void test_empty_slices_may_be_null(void) {
+  copies_LayoutOrMapError made = copies_Layout_compile((copies_DiskSlice){NULL, 0}, &three_racks);
+  EXPECT(made.kind == copies_LayoutOrMapError_ok);
+  copies_Placement placement = copies_Layout_place(&made.ok, 1);
+  EXPECT(placement.disks.size == 0 && placement.shortfall == 3);
+  copies_MoveList moves = copies_moves(&made.ok, &made.ok, (copies_U64Slice){NULL, 0});
+  EXPECT(moves.size == 0);
+  copies_drop_MoveList(&moves);
+  copies_drop_Placement(&placement);
+  copies_drop_Layout(&made.ok);
+}
+
+typedef struct {
+  copies_Layout before, after;
+  uint32_t failed_id;
+  copies_MoveList moves;
+} Failure;
+
+// Checks that the listed moves are exactly those of the objects that were on the failed disk.
+static void *check_failure(void *argument) {
+  const Failure *failure = argument;
+  size_t listed = 0;
+  for (uint64_t object = 0; object < OBJECTS; object++) {
+    copies_Placement held = copies_Layout_place(&failure->before, object);
+    copies_MoveOrNone move = copies_move_of(&failure->before, &failure->after, object);
+    EXPECT(move.is_some == has(held.disks, failure->failed_id));
+    if (move.is_some) {
+      EXPECT(listed < failure->moves.size);
+      const copies_Move *same = &failure->moves.data[listed++];
+      EXPECT(same->object == object && same->from.size == 1 && same->to.size == 1);
+      EXPECT(same->from.data[0] == failure->failed_id && has(move.value.to, same->to.data[0]));
+      EXPECT(same->sources.size == 2);
+      for (size_t i = 0; i < 2; i++)
+        EXPECT(same->sources.data[i] / DISKS_PER_RACK != same->to.data[0] / DISKS_PER_RACK);
+    }
+    copies_drop_MoveOrNone(&move);
+    copies_drop_Placement(&held);
+  }
+
+  EXPECT(listed > 0 && listed == failure->moves.size);
+  return NULL;
+}
+
+static void test_threads_share_layouts(void) {
+  static uint64_t objects[OBJECTS];
+  for (size_t i = 0; i < OBJECTS; i++) objects[i] = i;
+  Failure failure = {.before = sample_layout(NO_DISK), .after = sample_layout(17), .failed_id = 17};
+  failure.moves =
+      copies_moves(&failure.before, &failure.after, (copies_U64Slice){objects, OBJECTS});
+
+  pthread_t threads[THREADS];
+  for (int i = 0; i < THREADS; i++)
+    EXPECT(pthread_create(&threads[i], NULL, check_failure, &failure) == 0);
+  for (int i = 0; i < THREADS; i++) EXPECT(pthread_join(threads[i], NULL) == 0);
+
+  copies_drop_MoveList(&failure.moves);
+  copies_drop_Layout(&failure.before);
+  copies_drop_Layout(&failure.after);
+}
+
+int main(void) {
+  test_a_pinned_placement();
+  test_a_refusal_names_the_equipment();
+  test_empty_slices_may_be_null();
+  test_threads_share_layouts();
+}
