@@ -10,3 +10,6 @@ build() {
 
 build test
 dist/test
+
+build where
+sh hosts/c/test_where.sh dist/where

@@ -1,0 +1,63 @@
+#!/bin/sh
+# Tests the caller, whose path is the argument.
+set -eu
+
+where=$(realpath "$1")
+work=$(mktemp -d)
+trap 'rm -r "$work"' EXIT
+cp "$(dirname "$0")/example.map" "$work"
+cd "$work"
+
+# check OBJECTS STATUS OUTPUT ARGUMENTS...
+check() {
+  objects=$1 wanted_status=$2 wanted=$3
+  shift 3
+  status=0
+  output=$(printf '%s\n' $objects | "$where" "$@" 2>&1) || status=$?
+  if [ "$status" = "$wanted_status" ] && [ "$output" = "$wanted" ]; then return; fi
+  printf 'where %s\nwanted %s: %s\ngot %s: %s\n' "$*" "$wanted_status" "$wanted" "$status" "$output"
+  exit 1
+}
+
+# Writes new.map, which is the example after a sed command.
+change() { sed "$1" example.map > new.map; }
+
+check '1 2 3' 0 '1: 1 9 8
+2: 1 5 8
+3: 9 4 6' place example.map
+
+change '/disk 4 /s/$/ failed/'
+check '1 2 3 4 5' 0 '3: read 9 6 write 5 delete 4' moves example.map new.map
+
+change 's/^copies 3/copies 2/'
+check 3 0 '3: delete 6' moves example.map new.map
+
+# Old copies are kept when they can't all be replaced, or when none can be read.
+change '/^room 1/s/$/ failed/'
+check 3 1 '3: 9 6 (1 short)' place new.map
+check 3 1 '3: keep 4 (1 short)' moves example.map new.map
+change 's/weight .*/weight 0/'
+check 3 1 '3: keep 9 4 6 (3 short)' moves example.map new.map
+change '/disk [469] /s/$/ failed/'
+check 3 1 '3: write 7 5 1 keep 9 4 6 (no working copy)' moves example.map new.map
+
+(grep '^copies' example.map; grep '^room' example.map | sort -r) > new.map
+check "$(seq 1000)" 0 '' moves example.map new.map
+
+change 's/disk 2 /disk 1 /'
+check 1 2 'where: new.map: disk 1 is listed twice' place new.map
+change 's/machine 121/machine 111/'
+check 1 2 'where: new.map: machine 111 is in two racks' place new.map
+change 's/rack 22/rack 12/'
+check 1 2 'where: new.map: rack 12 is in two rooms' place new.map
+change 's/^copies 3/copies 0/'
+check 1 2 'where: new.map: the rule asks for no copies' place new.map
+change 's/max_per_rack/max_per_shelf/'
+check 1 2 'where: new.map:2: expected the end of the line' place new.map
+change '$s/$/ faild/'
+check 1 2 'where: new.map:13: expected the end of the line' place new.map
+change 's/16000/4294967296/'
+check 1 2 'where: new.map:13: expected a smaller number' place new.map
+check 1 2 'where: missing.map: No such file or directory' place missing.map
+check -1 2 'where: standard input:1: expected a number' place example.map
+check 18446744073709551616 2 'where: standard input:1: expected a smaller number' place example.map

@@ -1,0 +1,202 @@
+// A small caller. It reads maps from files, and objects' numbers from standard input.
+//
+//     where place MAP        prints each object's disks
+//     where moves OLD NEW    prints what to do for each object that must move
+//
+// It exits with 1 if an object that it printed is short of copies or can't be read, and with 2 for
+// bad input. example.map shows the format of a map.
+#define _POSIX_C_SOURCE 200809L
+#include <errno.h>
+#include <inttypes.h>
+#include <stdarg.h>
+#include <stdio.h>
+#include <stdlib.h>
+#include <string.h>
+
+#include "copies.h"
+
+static _Noreturn void quit(const char *format, ...) {
+  va_list arguments;
+  va_start(arguments, format);
+  fputs("where: ", stderr);
+  vfprintf(stderr, format, arguments);
+  fputc('\n', stderr);
+  va_end(arguments);
+  exit(2);
+}
+
+// ---- Reading ----
+
+// A file that's read a line at a time, and each line a word at a time.
+typedef struct {
+  FILE *file;
+  const char *name;
+  long line_number;
+  char *line, *rest;
+  size_t capacity;
+  const char *word;  // The next word, or NULL at the end of the line.
+} Reader;
+
+static const char blanks[] = " \t\r\n";
+
+static _Noreturn void expected(const Reader *in, const char *what) {
+  quit("%s:%ld: expected %s", in->name, in->line_number, what);
+}
+
+// Moves to the next line that has more than a comment. Returns false at the end of the file.
+static bool next_line(Reader *in) {
+  if (in->word) expected(in, "the end of the line");
+  while (getline(&in->line, &in->capacity, in->file) >= 0) {
+    in->line_number++;
+    in->line[strcspn(in->line, "#")] = '\0';
+    if ((in->word = strtok_r(in->line, blanks, &in->rest))) return true;
+  }
+
+  if (!feof(in->file)) quit("%s: %s", in->name, strerror(errno));
+  free(in->line);
+  return false;
+}
+
+static bool skip_word(Reader *in, const char *word) {
+  if (!in->word || strcmp(in->word, word) != 0) return false;
+  in->word = strtok_r(NULL, blanks, &in->rest);
+  return true;
+}
+
+static uint64_t read_number(Reader *in, uint64_t largest) {
+  if (!in->word || in->word[strspn(in->word, "0123456789")]) expected(in, "a number");
+  errno = 0;
+  uint64_t number = strtoull(in->word, NULL, 10);
+  if (errno || number > largest) expected(in, "a smaller number");
+  skip_word(in, in->word);
+  return number;
+}
+
+static uint32_t read_field(Reader *in, const char *name) {
+  if (!skip_word(in, name)) expected(in, name);
+  return (uint32_t)read_number(in, UINT32_MAX);
+}
+
+static copies_Rule read_rule(Reader *in) {
+  copies_Rule rule = {.copies = read_field(in, "copies")};
+  if (skip_word(in, "max_per_room")) rule.max_per_room = read_number(in, UINT32_MAX);
+  if (skip_word(in, "max_per_rack")) rule.max_per_rack = read_number(in, UINT32_MAX);
+  if (skip_word(in, "max_per_machine")) rule.max_per_machine = read_number(in, UINT32_MAX);
+  return rule;
+}
+
+static copies_Disk read_disk(Reader *in) {
+  copies_Disk disk;
+  disk.room = read_field(in, "room");
+  disk.rack = read_field(in, "rack");
+  disk.machine = read_field(in, "machine");
+  disk.id = read_field(in, "disk");
+  disk.weight = read_field(in, "weight");
+  disk.is_failed = skip_word(in, "failed");
+  return disk;
+}
+
+static _Noreturn void refuse(const char *path, copies_MapError error) {
+  switch (error.kind) {
+    case copies_MapError_disk_listed_twice:
+      quit("%s: disk %" PRIu32 " is listed twice", path, error.disk_listed_twice);
+    case copies_MapError_machine_in_two_racks:
+      quit("%s: machine %" PRIu32 " is in two racks", path, error.machine_in_two_racks);
+    case copies_MapError_rack_in_two_rooms:
+      quit("%s: rack %" PRIu32 " is in two rooms", path, error.rack_in_two_rooms);
+    case copies_MapError_no_copies:
+      quit("%s: the rule asks for no copies", path);
+  }
+  abort();
+}
+
+static copies_Layout load_layout(const char *path) {
+  Reader in = {.file = fopen(path, "r"), .name = path};
+  if (!in.file) quit("%s: %s", path, strerror(errno));
+  if (!next_line(&in)) quit("%s: the map is empty", path);
+  copies_Rule rule = read_rule(&in);
+
+  copies_Disk *disks = NULL;
+  size_t count = 0, capacity = 0;
+  while (next_line(&in)) {
+    if (count == capacity) {
+      capacity = 2 * capacity + 16;
+      if (!(disks = realloc(disks, capacity * sizeof *disks))) quit("out of memory");
+    }
+    disks[count++] = read_disk(&in);
+  }
+  fclose(in.file);
+
+  copies_LayoutOrMapError made = copies_Layout_compile((copies_DiskSlice){disks, count}, &rule);
+  free(disks);
+  if (made.kind == copies_LayoutOrMapError_failed) refuse(path, made.failed);
+  return made.ok;
+}
+
+// ---- Commands ----
+
+static void print_disks(const char *label, copies_U32List ids) {
+  if (ids.size > 0) fputs(label, stdout);
+  for (size_t i = 0; i < ids.size; i++) printf(" %" PRIu32, ids.data[i]);
+}
+
+// Returns whether the object has all of its copies.
+static bool print_placement(const copies_Layout *layout, uint64_t object) {
+  copies_Placement placement = copies_Layout_place(layout, object);
+  bool is_whole = placement.shortfall == 0;
+  printf("%" PRIu64 ":", object);
+  print_disks("", placement.disks);
+  if (!is_whole) printf(" (%" PRId64 " short)", placement.shortfall);
+  putchar('\n');
+  copies_drop_Placement(&placement);
+  return is_whole;
+}
+
+// Returns whether the object will have all of its copies. If it won't, the old ones are kept.
+static bool print_move(const copies_Move *move) {
+  bool is_whole = move->shortfall == 0 && move->sources.size > 0;
+  printf("%" PRIu64 ":", move->object);
+  if (move->to.size > 0) print_disks(" read", move->sources);
+  print_disks(" write", move->to);
+  print_disks(is_whole ? " delete" : " keep", move->from);
+  if (move->sources.size == 0) fputs(" (no working copy)", stdout);
+  if (move->shortfall > 0) printf(" (%" PRId64 " short)", move->shortfall);
+  putchar('\n');
+  return is_whole;
+}
+
+static bool run_place(Reader *objects, const char *path) {
+  copies_Layout layout = load_layout(path);
+  bool are_whole = true;
+  while (next_line(objects)) are_whole &= print_placement(&layout, read_number(objects, UINT64_MAX));
+  copies_drop_Layout(&layout);
+  return are_whole;
+}
+
+static bool run_moves(Reader *objects, const char *old_path, const char *new_path) {
+  copies_Layout before = load_layout(old_path), after = load_layout(new_path);
+  bool are_whole = true;
+  while (next_line(objects)) {
+    copies_MoveOrNone move = copies_move_of(&before, &after, read_number(objects, UINT64_MAX));
+    if (move.is_some) are_whole &= print_move(&move.value);
+    copies_drop_MoveOrNone(&move);
+  }
+  copies_drop_Layout(&before);
+  copies_drop_Layout(&after);
+  return are_whole;
+}
+
+int main(int argc, char **argv) {
+  Reader objects = {.file = stdin, .name = "standard input"};
+  bool are_whole;
+  if (argc == 3 && strcmp(argv[1], "place") == 0) {
+    are_whole = run_place(&objects, argv[2]);
+  } else if (argc == 4 && strcmp(argv[1], "moves") == 0) {
+    are_whole = run_moves(&objects, argv[2], argv[3]);
+  } else {
+    quit("usage: where place MAP < OBJECTS, or where moves OLD NEW < OBJECTS");
+  }
+
+  if (fflush(stdout) != 0 || ferror(stdout)) quit("couldn't write to standard output");
+  return are_whole ? 0 : 1;
+}
