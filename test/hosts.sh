@@ -13,3 +13,5 @@ dist/test
 
 build where
 sh hosts/c/test_where.sh dist/where
+
+build bench
