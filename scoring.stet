@@ -6,7 +6,7 @@
 // only integers, so that every processor agrees.
 
 // A disk's time in the race, so lower is better.
-pub type Score = i128
+pub type Score = i128 where it >= 0
 
 // An object's number, scrambled.
 pub data Seed { low: u32, high: u32 }
@@ -64,15 +64,33 @@ fn delay_of(draw: u32) -> Delay {
   halvings * ln_2 + small_delay(one - rest)
 }
 
-// Returns the inverse of a weight, scaled so that even the heaviest has 24 bits of precision.
+// This leaves even the heaviest disk's pace with 24 bits of precision.
+const slowest_pace = 1 << 56
+
+// Returns the inverse of a weight.
 fn pace_of(weight: u32) -> Int {
   require weight > 0
 
-  (1 << 56) / Int(weight)
+  slowest_pace / Int(weight)
 }
 
 pub fn score_of(seed: Seed, id: u32, weight: u32) -> Score {
   require weight > 0
 
   i128(delay_of(draw_of(seed, key_of(id)))) * pace_of(weight)
+}
+
+// Returns the highest draw with which a disk might score less than `deadline`. That takes no
+// logarithm, since a delay is never less than its draw.
+pub fn cutoff_of(weight: u32, deadline: Score) -> u32 {
+  require weight > 0
+
+  u32(min(deadline / pace_of(weight), one - 1))
+}
+
+// Returns the score that about `count` disks beat, in a large map of this total weight.
+pub fn deadline_for(count: Size, total_weight: Int) -> Score {
+  require total_weight > 0
+
+  i128(one) * slowest_pace / total_weight * count
 }

@@ -61,3 +61,13 @@ check 1 2 'where: new.map:13: expected a smaller number' place new.map
 check 1 2 'where: missing.map: No such file or directory' place missing.map
 check -1 2 'where: standard input:1: expected a number' place example.map
 check 18446744073709551616 2 'where: standard input:1: expected a smaller number' place example.map
+
+# In a map of a million disks, a failure moves just the one copy, and to a rack that has no other.
+awk 'BEGIN {
+  print "copies 3 max_per_rack 1"
+  for (id = 0; id < 1000000; id++)
+    printf "room %d rack %d machine %d disk %d weight 4000\n", id / 10000, id / 100, id / 10, id
+}' > large.map
+check 7 0 '7: 2903 151624 703033' place large.map
+sed '/disk 151624 /s/$/ failed/' large.map > new.map
+check "$(seq 1000)" 0 '7: read 2903 703033 write 370783 delete 151624' moves large.map new.map

@@ -1,0 +1,28 @@
+import ./samples { even_map }
+
+// The sizes are around those at which the vectors leave some disks over.
+test "no disk that makes the deadline is left off the shortlist" (
+  object: u64,
+  doublings: Doublings,
+) {
+  disks = even_map(1, 1, 1, each(1, 63, 64, 65, 200))
+    .map(disk => Disk { ..disk, weight: u32(1) << (disk.id % 32) })
+  seed = scoring.seed_of(object)
+  scores = disks.map(disk => scoring.score_of(seed, disk.id, disk.weight) >> doublings)
+
+  // One disk only just makes it.
+  deadline = scores[Int(object % u64(disks.size))] + 1
+  shortlist = Sieve.new(disks, deadline).shortlist(seed, doublings)
+  expect every at, score in scores { score >= deadline or shortlist.has(at) }
+}
+
+test "a shortlist is about as long as was asked for" {
+  disks = even_map(1, 10, 10, 10)
+  sieve = Sieve.new(disks, scoring.deadline_for(8, disks.sum(disk => Int(disk.weight))))
+  var total = 0
+  for object in 0..100 {
+    total += sieve.shortlist(scoring.seed_of(u64(object)), 0).size
+  }
+
+  expect 700 < total < 900
+}
