@@ -25,10 +25,41 @@ pub type MapError =
 
 pub fn Disk.takes_copies(self) -> Bool { not @is_failed and @weight > 0 }
 
-// Fails unless the disks form a tree.
+// No disk is listed twice, each machine is in one rack, and each rack is in one room.
+pub spec fn is_tree(disks: [Disk]) -> Bool {
+  every i, a in disks {
+    every j, b in disks {
+      (a.id != b.id or i == j)
+        and (a.machine != b.machine or a.rack == b.rack)
+        and (a.rack != b.rack or a.room == b.room)
+    }
+  }
+}
+
 pub fn check_tree(disks: [Disk]) fails MapError {
+  claim succeeds == is_tree(disks)
+
   var ids = Set<u32>(), rack_of_machine = Map<u32, u32>(), room_of_rack = Map<u32, u32>()
-  for disk in disks {
+  for at, disk in disks {
+    invariant is_tree(disks[..at])
+    invariant every seen in disks[..at] {
+      ids.has(seen.id)
+        and rack_of_machine.get(seen.machine) == seen.rack
+        and room_of_rack.get(seen.rack) == seen.room
+    }
+
+    invariant every id in ids {
+      any seen in disks[..at] { seen.id == id }
+    }
+
+    invariant every machine, _ in rack_of_machine {
+      any seen in disks[..at] { seen.machine == machine }
+    }
+
+    invariant every rack, _ in room_of_rack {
+      any seen in disks[..at] { seen.rack == rack }
+    }
+
     if ids.has(disk.id) { fail :disk_listed_twice(disk.id) }
     if rack_of_machine.get(disk.machine) is some(rack) and rack != disk.rack {
       fail :machine_in_two_racks(disk.machine)

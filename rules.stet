@@ -1,5 +1,7 @@
 // Rules, which say how many copies an object has and how far apart they must be.
 
+part proofs/rules
+
 import ./equipment { Disk }
 
 export const no_limit: u32 = 0
@@ -41,12 +43,24 @@ pub fn Rule.limit(self, level: Level) -> u32 {
   if stated == no_limit { @copies } else { stated }
 }
 
-// Returns whether the disk's branch at this level already holds all the copies that it may.
-pub fn Rule.is_full(self, chosen: [Disk], disk: Disk, level: Level) -> Bool {
-  chosen.count(other => are_together(other, disk, level)) >= @limit(level)
-}
-
 // Returns whether a disk may take a copy, beside those that are chosen already.
 pub fn Rule.has_room(self, chosen: [Disk], disk: Disk) -> Bool {
-  not Level.all.any(level => @is_full(chosen, disk, level))
+  claim result == @admits(chosen, disk)
+
+  Level.all.all(level => chosen.count(other => are_together(other, disk, level)) < @limit(level))
+}
+
+// None of this disk's branches is full.
+pub spec fn Rule.admits(self, chosen: [Disk], disk: Disk) -> Bool {
+  every level: Level { inside(chosen, disk, level).size < @limit(level) }
+}
+
+// No branch holds more of these disks than its limit.
+pub spec fn Rule.allows(self, chosen: [Disk]) -> Bool {
+  every disk: Disk, level: Level { inside(chosen, disk, level).size <= @limit(level) }
+}
+
+// Those of the disks that are in this one's branch.
+pub spec fn inside(disks: [Disk], disk: Disk, level: Level) -> [Disk] {
+  disks.filter(other => are_together(other, disk, level))
 }

@@ -1,0 +1,127 @@
+// Lemmas about rules. Since a rule's limits nest, the choices that it allows form a matroid, and
+// that's why taking disks one at a time never leads to a dead end.
+
+part of rules
+
+pub proof fn adding_stays_allowed(rule: Rule, chosen: [Disk], disk: Disk) {
+  require rule.allows(chosen), rule.admits(chosen, disk)
+  claim rule.allows(chosen + [disk])
+
+  prove every other: Disk, level: Level {
+    inside(chosen + [disk], other, level).size <= rule.limit(level)
+  } by {
+    if are_together(disk, other, level) { same_branch(chosen, disk, other, level) }
+  }
+}
+
+pub proof fn adding_makes_no_room(rule: Rule, chosen: [Disk], added: Disk) {
+  claim not rule.admits(chosen + [added], added)
+  claim every disk: Disk {
+    if rule.admits(chosen + [added], disk) { rule.admits(chosen, disk) }
+  }
+
+  prove rule.is_full(chosen + [added], added, :disk)
+}
+
+spec fn Rule.is_full(self, chosen: [Disk], disk: Disk, level: Level) -> Bool {
+  inside(chosen, disk, level).size >= @limit(level)
+}
+
+spec fn outside(disks: [Disk], disk: Disk, level: Level) -> [Disk] {
+  disks.filter(other => not are_together(other, disk, level))
+}
+
+// Branches nest, so of two that overlap, one is inside the other.
+proof fn counts_in_branches(disks: [Disk], a: Disk, a_level: Level, b: Disk, b_level: Level) {
+  spec all = inside(disks, b, b_level).size
+  spec within = inside(inside(disks, a, a_level), b, b_level).size
+  spec beyond = inside(outside(disks, a, a_level), b, b_level).size
+  claim within + beyond == all
+  claim if are_together(a, b, a_level) and Int(a_level) <= Int(b_level) { within == all }
+  claim if not are_together(a, b, a_level) and not are_together(a, b, b_level) { beyond == all }
+}
+
+proof fn parts_are_allowed(rule: Rule, chosen: [Disk], disk: Disk, level: Level) {
+  require rule.allows(chosen)
+  claim rule.allows(inside(chosen, disk, level)), rule.allows(outside(chosen, disk, level))
+
+  prove every other: Disk, at: Level {
+    inside(inside(chosen, disk, level), other, at).size <= rule.limit(at)
+      and inside(outside(chosen, disk, level), other, at).size <= rule.limit(at)
+  } by {
+    counts_in_branches(chosen, disk, level, other, at)
+    prove inside(chosen, other, at).size <= rule.limit(at)
+  }
+}
+
+// The widest branch of this disk's that's full.
+spec fn widest_full(rule: Rule, chosen: [Disk], disk: Disk) -> Level {
+  claim rule.is_full(chosen, disk, result) == not rule.admits(chosen, disk)
+  claim every level: Level {
+    if rule.is_full(chosen, disk, level) { Int(result) <= Int(level) }
+  }
+
+  if rule.is_full(chosen, disk, :map) { return :map }
+  if rule.is_full(chosen, disk, :room) { return :room }
+  if rule.is_full(chosen, disk, :rack) { return :rack }
+  if rule.is_full(chosen, disk, :machine) { :machine } else { :disk }
+}
+
+proof fn same_branch(disks: [Disk], a: Disk, b: Disk, level: Level) {
+  require are_together(a, b, level)
+  claim inside(disks, a, level).size == inside(disks, b, level).size
+}
+
+// A choice that has no room for any disk of a rival choice is at least as large as the rival.
+pub proof fn no_rival_is_larger(rule: Rule, chosen: [Disk], rival: [Disk]) {
+  require rule.allows(rival), every disk in rival { not rule.admits(chosen, disk) }
+  claim rival.size <= chosen.size
+  decreases rival.size
+
+  if rival.size > 0 {
+    // The rival can't have more in a branch that's full, so that branch is left out of both.
+    first = rival[0]
+    level = widest_full(rule, chosen, first)
+    prove rule.is_full(chosen, first, level)
+    prove inside(rival, first, level).size <= rule.limit(level)
+    prove inside(rival, first, level).size <= inside(chosen, first, level).size
+    prove every disk in outside(rival, first, level) {
+      not rule.admits(outside(chosen, first, level), disk)
+    } by {
+      full = widest_full(rule, chosen, disk)
+      if are_together(first, disk, full) { same_branch(chosen, first, disk, full) }
+      prove not are_together(first, disk, full)
+      counts_in_branches(chosen, first, level, disk, full)
+      prove rule.is_full(outside(chosen, first, level), disk, full)
+    }
+
+    parts_are_allowed(rule, rival, first, level)
+    no_rival_is_larger(rule, outside(chosen, first, level), outside(rival, first, level))
+  }
+}
+
+// Such a choice has no room for any disk that the rival has no room for.
+pub proof fn rival_has_room_too(rule: Rule, chosen: [Disk], rival: [Disk], disk: Disk) {
+  require rule.allows(rival), every other in rival { not rule.admits(chosen, other) }
+  require rule.admits(chosen, disk)
+  claim rule.admits(rival, disk)
+
+  level = widest_full(rule, rival, disk)
+  prove every other in inside(rival, disk, level) {
+    not rule.admits(inside(chosen, disk, level), other)
+  } by {
+    full = widest_full(rule, chosen, other)
+    prove not rule.is_full(chosen, disk, full)
+    prove rule.is_full(chosen, other, full)
+    if are_together(disk, other, full) { same_branch(chosen, disk, other, full) }
+    prove not are_together(disk, other, full)
+    prove are_together(disk, other, level)
+    prove Int(level) <= Int(full)
+    counts_in_branches(chosen, disk, level, other, full)
+    prove rule.is_full(inside(chosen, disk, level), other, full)
+  }
+
+  parts_are_allowed(rule, rival, disk, level)
+  no_rival_is_larger(rule, inside(chosen, disk, level), inside(rival, disk, level))
+  prove not rule.is_full(chosen, disk, level)
+}
