@@ -39,11 +39,13 @@ const one = 1 << 32
 const ln_2 = 2_977_044_472
 
 type BelowHalf = Int where 0 <= it < one / 2
-type Delay = Int where 0 <= it <= 33 * ln_2
+type Delay = Int where 0 <= it <= 33 * one
 
 // Returns -ln(1 - x), to within two millionths. It's the series of 2 atanh(t / 2), where t is
 // x / (1 - x / 2).
 fn small_delay(x: BelowHalf) -> Int {
+  claim x <= result < one
+
   t = x * one / (one - x / 2)
   square = t * t / one
   var tail = square / 2304
@@ -55,8 +57,14 @@ fn small_delay(x: BelowHalf) -> Int {
 
 // Turns a uniform draw into an exponential one, which is -ln(1 - draw).
 fn delay_of(draw: u32) -> Delay {
+  claim result >= draw
+
   var rest = one - Int(draw), halvings = 0
   while rest <= one / 2 {
+    invariant 0 <= halvings <= 32 and 1 << halvings <= rest <= one
+    invariant if halvings <= 1 { rest == (one - Int(draw)) * (halvings + 1) }
+    decreases one - rest
+
     rest *= 2
     halvings += 1
   }
@@ -70,12 +78,15 @@ const slowest_pace = 1 << 56
 // Returns the inverse of a weight.
 fn pace_of(weight: u32) -> Int {
   require weight > 0
+  claim 1 <= result <= slowest_pace
 
   slowest_pace / Int(weight)
 }
 
 pub fn score_of(seed: Seed, id: u32, weight: u32) -> Score {
   require weight > 0
+  claim never panics
+  claim terminates
 
   i128(delay_of(draw_of(seed, key_of(id)))) * pace_of(weight)
 }
@@ -86,6 +97,23 @@ pub fn cutoff_of(weight: u32, deadline: Score) -> u32 {
   require weight > 0
 
   u32(min(deadline / pace_of(weight), one - 1))
+}
+
+// Doubling a deadline is the same as halving every score, and so every draw.
+pub proof fn cutoff_is_safe(seed: Seed, id: u32, weight: u32, deadline: Score, doublings: Int) {
+  require weight > 0, 0 <= doublings < 32, score_of(seed, id, weight) >> doublings < deadline
+  claim draw_of(seed, key_of(id)) >> doublings <= cutoff_of(weight, deadline)
+
+  draw = draw_of(seed, key_of(id))
+  halved_product(draw, pace_of(weight), score_of(seed, id, weight), deadline, doublings)
+}
+
+proof fn halved_product(draw: Int, pace: Int, score: Int, deadline: Int, doublings: Int) {
+  require draw >= 0, pace > 0, draw * pace <= score
+  require 0 <= doublings < 32, score >> doublings < deadline
+  claim draw >> doublings <= deadline / pace
+
+  prove (draw >> doublings) * pace <= score >> doublings by { cases doublings }
 }
 
 // Returns the score that about `count` disks beat, in a large map of this total weight.
