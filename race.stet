@@ -4,6 +4,8 @@
 // Only the first few finishers matter, so a lookup scores just the disks that make a deadline. If
 // those leave a copy without a disk, it puts the deadline back. The deadlines only affect speed.
 
+part proofs/race
+
 import ./equipment { Disk }
 import ./rules { Rule }
 import ./scoring { Score, Seed }
@@ -11,17 +13,54 @@ import ./sieve { Doublings, Sieve }
 
 // The disks that take copies, and the rule for choosing among them.
 pub type Race {
-  disks: List<Disk>,
-  rule: Rule,
+  pub readonly disks: List<Disk>,
+  pub readonly rule: Rule,
   // The most copies that the disks can hold under the rule. Every object gets this many.
   capacity: Size,
   first_deadline: Score,
   sieve: Sieve,
 }
+  claim @sieve.is_for(@disks, @first_deadline)
+  claim holds_at_most(@disks, @rule, @capacity)
 
 type Finisher { score: Score, disk: Disk }
 
+// The winners are picked one at a time, until the rule has room for no more.
+pub spec fn are_winners(disks: [Disk], rule: Rule, seed: Seed, chosen: [Disk]) -> Bool {
+  are_leaders(disks, rule, seed, chosen) and every disk in disks { not rule.admits(chosen, disk) }
+}
+
+spec fn are_leaders(disks: [Disk], rule: Rule, seed: Seed, chosen: [Disk]) -> Bool {
+  rule.allows(chosen)
+    and every at, next in chosen { is_next(disks, rule, seed, chosen[..at], next) }
+}
+
+// Each pick is the best disk that the rule has room for.
+spec fn is_next(disks: [Disk], rule: Rule, seed: Seed, chosen: [Disk], next: Disk) -> Bool {
+  disks.has(next)
+    and rule.admits(chosen, next)
+    and every disk in disks { not rule.admits(chosen, disk) or not beats(seed, disk, next) }
+}
+
+spec fn beats(seed: Seed, a: Disk, b: Disk) -> Bool {
+  time_of(seed, a) < time_of(seed, b) or (time_of(seed, a) == time_of(seed, b) and a.id < b.id)
+}
+
+spec fn time_of(seed: Seed, disk: Disk) -> Int {
+  opaque
+
+  if disk.weight > 0 { scoring.score_of(seed, disk.id, disk.weight) } else { 0 }
+}
+
+spec fn holds_at_most(disks: [Disk], rule: Rule, count: Int) -> Bool {
+  any full: List<Disk> {
+    full.size == count and every disk in disks { not rule.admits(full, disk) }
+  }
+}
+
 pub fn Race.new(listed: [Disk], rule: Rule) -> Race {
+  claim result.disks == listed.filter(disk => disk.takes_copies()), result.rule == rule
+
   disks = listed.filter(disk => disk.takes_copies())
   capacity = capacity_of(disks, rule)
   first_deadline = first_deadline_for(disks, capacity)
@@ -30,8 +69,13 @@ pub fn Race.new(listed: [Disk], rule: Rule) -> Race {
 
 // Taking the disks in any order gives the same count, because a rule's limits nest.
 fn capacity_of(disks: [Disk], rule: Rule) -> Size {
+  claim holds_at_most(disks, rule, result)
+
   var chosen = List<Disk>()
-  for disk in disks {
+  for at, disk in disks {
+    invariant every seen in disks[..at] { not rule.admits(chosen, seen) }
+
+    proof rules.adding_makes_no_room(rule, chosen, disk)
     if rule.has_room(chosen, disk) { chosen.push(disk) }
   }
 
@@ -46,25 +90,50 @@ fn first_deadline_for(disks: [Disk], capacity: Size) -> Score {
 
 // Returns the object's disks, best first.
 pub fn Race.winners(self, seed: Seed) -> List<Disk> {
+  claim are_winners(@disks, @rule, seed, result)
+
   var chosen = List<Disk>()
   for doublings in 0..32 by 2 {
-    choose(edit chosen, @finishers(seed, doublings, chosen), @rule)
-    if chosen.size == @capacity { return chosen }
+    invariant are_leaders(@disks, @rule, seed, chosen)
+
+    @choose(edit chosen, @finishers(seed, doublings, chosen), seed)
+    if chosen.size == @capacity {
+      proof full_at_capacity(@disks, @rule, seed, chosen)
+      return chosen
+    }
   }
 
   // The rule needs a disk that has about a billionth of the map's weight.
-  choose(edit chosen, @disks.map(disk => finisher_of(seed, disk)), @rule)
+  @choose(edit chosen, @disks.map(disk => finisher_of(seed, disk)), seed)
   chosen
 }
 
 fn finisher_of(seed: Seed, disk: Disk) -> Finisher {
+  proved require disk.weight > 0
+  claim result.disk == disk, result.score == time_of(seed, disk)
+
   Finisher { score: scoring.score_of(seed, disk.id, disk.weight), disk }
 }
 
 // Returns the disks that make a deadline, apart from those that the rule already has no room for.
 fn Race.finishers(self, seed: Seed, doublings: Doublings, chosen: [Disk]) -> List<Finisher> {
+  claim @are_first(seed, chosen, result)
+
+  shortlist = @sieve.shortlist(seed, doublings)
+  proof @sieve.misses_none(@disks, @first_deadline, seed, doublings, shortlist)
   var finishers = List<Finisher>()
-  for at in @sieve.shortlist(seed, doublings) {
+  for done, at in shortlist {
+    invariant every finisher in finishers {
+      @has_runner(seed, finisher) and finisher.score >> doublings < @first_deadline
+    }
+
+    invariant every seen in shortlist[..done] {
+      if @rule.admits(chosen, @disks[seen])
+          and time_of(seed, @disks[seen]) >> doublings < @first_deadline {
+        any finisher in finishers { finisher.disk == @disks[seen] }
+      }
+    }
+
     if not @rule.has_room(chosen, @disks[at]) { continue }
 
     // A disk that's late has to wait, since one that's not on the shortlist could be ahead of it.
@@ -72,14 +141,43 @@ fn Race.finishers(self, seed: Seed, doublings: Doublings, chosen: [Disk]) -> Lis
     if finisher.score >> doublings < @first_deadline { finishers.push(finisher) }
   }
 
+  prove every at, disk in @disks {
+    if time_of(seed, disk) >> doublings < @first_deadline { shortlist.has(at) }
+  }
+
+  prove every disk in @disks {
+    if time_of(seed, disk) >> doublings >= @first_deadline {
+      every finisher in finishers { finisher.score < time_of(seed, disk) }
+    }
+  }
+
   finishers
 }
 
-// Adds each finisher that the rule has room for, best first.
-fn choose(edit chosen: List<Disk>, take finishers: List<Finisher>, rule: Rule) {
+// Adds each finisher that the rule has room for, best first. Only the claims need the seed.
+fn Race.choose(self, edit chosen: List<Disk>, take finishers: List<Finisher>, seed: Seed) {
+  proved require are_leaders(@disks, @rule, seed, chosen), @are_first(seed, chosen, finishers)
+  claim are_leaders(@disks, @rule, seed, chosen)
+  claim every finisher in old finishers { not @rule.admits(chosen, finisher.disk) }
+
   // A tie goes to the lower id, and never to the disk that's listed first.
   finishers.sort_by(finisher => (finisher.score, finisher.disk.id))
-  for finisher in finishers {
-    if rule.has_room(chosen, finisher.disk) { chosen.push(finisher.disk) }
+  spec start = chosen
+  prove @are_first(seed, start, finishers)
+  prove is_ranked(finishers)
+  for at, finisher in finishers {
+    invariant are_leaders(@disks, @rule, seed, chosen)
+    invariant every disk: Disk {
+      if @rule.admits(chosen, disk) { @rule.admits(start, disk) }
+    }
+
+    invariant every seen in finishers[..at] { not @rule.admits(chosen, seen.disk) }
+
+    if @rule.has_room(chosen, finisher.disk) {
+      proof @first_with_room_is_next(seed, start, chosen, finishers, at)
+      proof one_more_leader(@disks, @rule, seed, chosen, finisher.disk)
+      proof rules.adding_makes_no_room(@rule, chosen, finisher.disk)
+      chosen.push(finisher.disk)
+    }
   }
 }
