@@ -7,7 +7,7 @@ import ./scoring
 
 // One version of the map, compiled with one rule. It never changes, so any number of threads may
 // use it at once.
-pub type Layout { race: Race, copies: u32, working_ids: Set<u32> }
+pub type Layout { pub readonly race: Race, working_ids: Set<u32> }
 
 // Where an object's copies belong.
 pub data Placement {
@@ -36,20 +36,27 @@ pub data Move {
 // Compiles a map and a rule. The disks may be in any order, and aren't needed after the call. A map
 // that's too small for the rule is accepted, and its placements report the shortfall.
 export fn Layout.compile(disks: [Disk], rule: Rule) -> Layout fails MapError {
+  claim succeeds == (rule.copies > 0 and equipment.is_tree(disks))
+  claim if succeeds {
+    result.race.rule == rule and result.race.disks == disks.filter(disk => disk.takes_copies())
+  }
+
   if rule.copies == 0 { fail :no_copies }
   equipment.check_tree(disks)
   working = disks.filter(disk => not disk.is_failed)
-  Layout {
-    race: Race.new(disks, rule),
-    copies: rule.copies,
-    working_ids: Set.of(working.map(disk => disk.id)),
-  }
+  Layout { race: Race.new(disks, rule), working_ids: Set.of(working.map(disk => disk.id)) }
 }
 
 // Returns the disks that should hold an object's copies.
 export fn Layout.place(self, object: u64) -> Placement {
+  claim result.disks == @race.winners(scoring.seed_of(object)).map(disk => disk.id)
+  claim result.shortfall == @race.rule.copies - result.disks.size
+
   winners = @race.winners(scoring.seed_of(object))
-  Placement { disks: winners.map(disk => disk.id), shortfall: Int(@copies) - winners.size }
+  Placement {
+    disks: winners.map(disk => disk.id),
+    shortfall: Int(@race.rule.copies) - winners.size,
+  }
 }
 
 // Returns how an object has to move from one layout to another, or none if its disks are the same.

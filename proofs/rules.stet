@@ -67,7 +67,7 @@ spec fn widest_full(rule: Rule, chosen: [Disk], disk: Disk) -> Level {
   if rule.is_full(chosen, disk, :machine) { :machine } else { :disk }
 }
 
-proof fn same_branch(disks: [Disk], a: Disk, b: Disk, level: Level) {
+pub proof fn same_branch(disks: [Disk], a: Disk, b: Disk, level: Level) {
   require are_together(a, b, level)
   claim inside(disks, a, level).size == inside(disks, b, level).size
 }

@@ -1,0 +1,46 @@
+// Lemmas that tie the rules, in the spec's words, to what the modules claim.
+
+part of proved
+
+// In a tree, one number is enough to name a branch.
+proof fn branch_counts(map: [Disk], held: [Disk], disk: Disk) {
+  require equipment.is_tree(map), map.has(disk), every other in held { map.has(other) }
+  claim rules.inside(held, disk, :map).size == held.size
+  claim rules.inside(held, disk, :room).size == held.count(other => other.room == disk.room)
+  claim rules.inside(held, disk, :rack).size == held.count(other => other.rack == disk.rack)
+  claim rules.inside(held, disk, :machine).size
+    == held.count(other => other.machine == disk.machine)
+  claim rules.inside(held, disk, :disk).size == held.count(other => other.id == disk.id)
+}
+
+proof fn allowed_is_obeying(map: [Disk], rule: Rule, held: [Disk]) {
+  require equipment.is_tree(map), rule.allows(held)
+  require every disk in held { map.has(disk) and disk.takes_copies() }
+  claim obeys(map, rule, held)
+
+  prove every disk in held {
+    held.size <= rule.copies
+      and held.count(other => other.id == disk.id) == 1
+      and is_within(held.count(other => other.room == disk.room), rule.max_per_room)
+      and is_within(held.count(other => other.rack == disk.rack), rule.max_per_rack)
+      and is_within(held.count(other => other.machine == disk.machine), rule.max_per_machine)
+  } by {
+    branch_counts(map, held, disk)
+  }
+}
+
+proof fn obeying_is_allowed(map: [Disk], rule: Rule, held: [Disk]) {
+  require equipment.is_tree(map), obeys(map, rule, held)
+  claim rule.allows(held)
+
+  prove every disk: Disk, level: Level {
+    rules.inside(held, disk, level).size <= rule.limit(level)
+  } by {
+    if rules.inside(held, disk, level).first() is some(member) {
+      prove held.has(member) and rules.are_together(member, disk, level)
+      rules.same_branch(held, member, disk, level)
+      branch_counts(map, held, member)
+      prove rules.inside(held, member, level).size <= rule.limit(level) by { cases level }
+    }
+  }
+}

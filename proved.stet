@@ -1,0 +1,58 @@
+// The rules of NOTES.md, stated of the exported functions for every map, rule and object.
+
+part proofs/proved
+
+import ./copies { Layout }
+import ./equipment { Disk }
+import ./race
+import ./rules { Level, Rule }
+import ./scoring
+
+// An object's copies may be on the disks in `held`. This is written from the spec, and shares
+// nothing with the code that places them.
+pub spec fn obeys(map: [Disk], rule: Rule, held: [Disk]) -> Bool {
+  held.size <= rule.copies and every disk in held {
+    map.has(disk)
+      and not disk.is_failed
+      and disk.weight > 0
+      and held.count(other => other.id == disk.id) == 1
+      and is_within(held.count(other => other.room == disk.room), rule.max_per_room)
+      and is_within(held.count(other => other.rack == disk.rack), rule.max_per_rack)
+      and is_within(held.count(other => other.machine == disk.machine), rule.max_per_machine)
+  }
+}
+
+spec fn is_within(count: Int, limit: Int) -> Bool { limit == 0 or count <= limit }
+
+// **Copies are kept apart,** and none is on a failed disk.
+pub proof fn placement_obeys_the_rule(map: [Disk], rule: Rule, layout: Layout, object: u64) {
+  require Layout.compile(map, rule) returns compiled and identical(compiled, layout)
+  claim if layout.place(object) returns placement {
+    any held: List<Disk> {
+      placement.disks == held.map(disk => disk.id) and obeys(map, rule, held)
+    }
+  }
+
+  if layout.race.winners(scoring.seed_of(object)) returns held {
+    allowed_is_obeying(map, rule, held)
+    prove if layout.place(object) returns placement { placement.disks == held.map(disk => disk.id) }
+  }
+}
+
+// **Any shortfall is reported,** and no other choice of disks would have a smaller one.
+pub proof fn shortfall_is_unavoidable(
+  map: [Disk],
+  rule: Rule,
+  layout: Layout,
+  object: u64,
+  rival: [Disk],
+) {
+  require Layout.compile(map, rule) returns compiled and identical(compiled, layout)
+  claim layout.place(object).disks.size + layout.place(object).shortfall == rule.copies
+  claim if obeys(map, rule, rival) { rival.size <= layout.place(object).disks.size }
+
+  if obeys(map, rule, rival) and layout.race.winners(scoring.seed_of(object)) returns held {
+    obeying_is_allowed(map, rule, rival)
+    rules.no_rival_is_larger(rule, held, rival)
+  }
+}
