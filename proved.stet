@@ -56,3 +56,51 @@ pub proof fn shortfall_is_unavoidable(
     rules.no_rival_is_larger(rule, held, rival)
   }
 }
+
+// **A failure moves only the copies that were on the failed disks.** In `damaged`, any number of
+// the map's disks are marked as failed, given no weight or left out.
+pub proof fn failure_moves_only_its_copies(
+  map: [Disk],
+  damaged: [Disk],
+  rule: Rule,
+  before: Layout,
+  after: Layout,
+  object: u64,
+) {
+  require every disk in damaged { disk.is_failed or disk.weight == 0 or map.has(disk) }
+  require Layout.compile(map, rule) returns compiled and identical(compiled, before)
+  require Layout.compile(damaged, rule) returns compiled and identical(compiled, after)
+
+  // A copy on any other disk stays there.
+  claim if before.place(object) returns held and after.place(object) returns wanted {
+    every disk in damaged {
+      if not disk.is_failed and disk.weight > 0 and held.disks.has(disk.id) {
+        wanted.disks.has(disk.id)
+      }
+    }
+  }
+
+  // An object that lost no copy has just the placement that it had.
+  claim if before.place(object) returns held and after.place(object) returns wanted {
+    if every disk in map { damaged.has(disk) or not held.disks.has(disk.id) } { wanted == held }
+  }
+
+  compare_layouts(map, before, after, object)
+}
+
+// **The order of the list never changes a placement,** or whether the map is accepted.
+pub proof fn order_changes_nothing(map: [Disk], reordered: [Disk], rule: Rule, object: u64) {
+  require is_permutation(map, reordered)
+  claim (Layout.compile(map, rule) succeeds) == (Layout.compile(reordered, rule) succeeds)
+  claim if Layout.compile(map, rule) returns one and Layout.compile(reordered, rule) returns other {
+    one.place(object) == other.place(object)
+  }
+
+  if equipment.is_tree(map) { reordered_tree(map, reordered) }
+  if equipment.is_tree(reordered) { reordered_tree(reordered, map) }
+  if Layout.compile(map, rule) returns one and Layout.compile(reordered, rule) returns other {
+    prove every disk in map { reordered.has(disk) }
+    prove every disk in reordered { map.has(disk) }
+    compare_layouts(map, one, other, object)
+  }
+}

@@ -44,3 +44,54 @@ proof fn obeying_is_allowed(map: [Disk], rule: Rule, held: [Disk]) {
     }
   }
 }
+
+// Compares two layouts of a rule, where the second has no disk to choose that the first hasn't.
+proof fn compare_layouts(map: [Disk], before: Layout, after: Layout, object: u64) {
+  require equipment.is_tree(map), before.race.rule == after.race.rule
+  require before.race.disks == map.filter(disk => disk.takes_copies())
+  require every disk in after.race.disks { before.race.disks.has(disk) }
+  claim if before.place(object) returns held and after.place(object) returns wanted {
+    every disk in after.race.disks {
+      if held.disks.has(disk.id) { wanted.disks.has(disk.id) }
+    }
+  }
+
+  claim if before.place(object) returns held and after.place(object) returns wanted {
+    if every disk in before.race.disks {
+      after.race.disks.has(disk) or not held.disks.has(disk.id)
+    } {
+      wanted == held
+    }
+  }
+
+  seed = scoring.seed_of(object)
+  if before.race.winners(seed) returns winners and after.race.winners(seed) returns new_winners {
+    rerun = race.Rerun {
+      rule: before.race.rule,
+      seed,
+      disks: before.race.disks,
+      winners,
+      remaining: after.race.disks,
+      new_winners,
+    }
+
+    prove every a in before.race.disks, b in before.race.disks { a.id != b.id or a == b }
+    prove every disk in winners { before.race.disks.has(disk) }
+    prove every disk in before.race.disks {
+      winners.map(each => each.id).has(disk.id) == winners.has(disk)
+    }
+
+    race.remaining_winners_win_again(rerun)
+    if every disk in winners { after.race.disks.has(disk) } {
+      race.same_winners_if_all_remain(rerun)
+    }
+  }
+}
+
+proof fn reordered_tree(map: [Disk], reordered: [Disk]) {
+  require is_permutation(map, reordered), equipment.is_tree(map)
+  claim equipment.is_tree(reordered)
+
+  permutation_distinct(map, reordered, disk => disk.id)
+  prove every disk in reordered { map.has(disk) }
+}

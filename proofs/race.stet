@@ -68,3 +68,107 @@ proof fn full_at_capacity(disks: [Disk], rule: Rule, seed: Seed, chosen: [Disk])
     }
   }
 }
+
+// One object's race is run twice, and some of the disks may be missing the second time.
+pub spec data Rerun {
+  rule: Rule,
+  seed: Seed,
+  disks: List<Disk>,
+  winners: List<Disk>,
+  remaining: List<Disk>,
+  new_winners: List<Disk>,
+}
+
+pub spec fn Rerun.is_valid(self) -> Bool {
+  are_winners(@disks, @rule, @seed, @winners)
+    and are_winners(@remaining, @rule, @seed, @new_winners)
+    and (every disk in @remaining { @disks.has(disk) })
+    and every a in @disks, b in @disks { a.id != b.id or a == b }
+}
+
+pub proof fn same_winners_if_all_remain(rerun: Rerun) {
+  require rerun.is_valid(), every disk in rerun.winners { rerun.remaining.has(disk) }
+  claim rerun.new_winners == rerun.winners
+
+  count = min(rerun.winners.size, rerun.new_winners.size)
+  same_start(rerun, count)
+
+  // Neither can go on, since the other has no room for its next winner.
+  if count < rerun.winners.size {
+    prove is_next(rerun.disks, rerun.rule, rerun.seed, rerun.winners[..count], rerun.winners[count])
+    prove rerun.new_winners == rerun.winners[..count]
+  }
+
+  if count < rerun.new_winners.size {
+    prove is_next(
+      rerun.remaining,
+      rerun.rule,
+      rerun.seed,
+      rerun.new_winners[..count],
+      rerun.new_winners[count],
+    )
+    prove rerun.winners == rerun.new_winners[..count]
+  }
+
+  prove rerun.winners.size == count and rerun.new_winners.size == count
+}
+
+proof fn same_start(rerun: Rerun, count: Int) {
+  require rerun.is_valid(), every disk in rerun.winners { rerun.remaining.has(disk) }
+  require 0 <= count <= rerun.winners.size, count <= rerun.new_winners.size
+  claim rerun.new_winners[..count] == rerun.winners[..count]
+  decreases count
+
+  if count > 0 {
+    same_start(rerun, count - 1)
+    prove is_next(
+      rerun.disks,
+      rerun.rule,
+      rerun.seed,
+      rerun.winners[..count - 1],
+      rerun.winners[count - 1],
+    )
+    prove is_next(
+      rerun.remaining,
+      rerun.rule,
+      rerun.seed,
+      rerun.winners[..count - 1],
+      rerun.new_winners[count - 1],
+    )
+    prove rerun.new_winners[count - 1] == rerun.winners[count - 1]
+  }
+}
+
+pub proof fn remaining_winners_win_again(rerun: Rerun) {
+  require rerun.is_valid()
+  claim every at, disk in rerun.winners {
+    if rerun.remaining.has(disk) { rerun.new_winners.has(disk) }
+  } by {
+    wins_again_from(rerun, at, 0)
+  }
+}
+
+// Each new winner that's ahead of an old one was either ahead of it before, or was passed over for
+// those that were. Such disks can't take the old winner's room.
+proof fn wins_again_from(rerun: Rerun, at: Int, count: Int) {
+  require rerun.is_valid(), 0 <= at < rerun.winners.size, rerun.remaining.has(rerun.winners[at])
+  require 0 <= count <= rerun.new_winners.size
+  require every disk in rerun.new_winners[..count] {
+    not rerun.rule.admits(rerun.winners[..at], disk)
+  }
+
+  claim rerun.new_winners.has(rerun.winners[at])
+  decreases rerun.new_winners.size - count
+
+  (ahead, winner) = (rerun.winners[..at], rerun.winners[at])
+  prove is_next(rerun.disks, rerun.rule, rerun.seed, ahead, winner)
+  rules.start_is_allowed(rerun.rule, rerun.new_winners, count)
+  rules.rival_has_room_too(rerun.rule, ahead, rerun.new_winners[..count], winner)
+  prove count < rerun.new_winners.size
+  next = rerun.new_winners[count]
+  prove is_next(rerun.remaining, rerun.rule, rerun.seed, rerun.new_winners[..count], next)
+  if next != winner {
+    prove not rerun.rule.admits(ahead, next)
+    wins_again_from(rerun, at, count + 1)
+  }
+}

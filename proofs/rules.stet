@@ -125,3 +125,14 @@ pub proof fn rival_has_room_too(rule: Rule, chosen: [Disk], rival: [Disk], disk:
   no_rival_is_larger(rule, inside(chosen, disk, level), inside(rival, disk, level))
   prove not rule.is_full(chosen, disk, level)
 }
+
+pub proof fn start_is_allowed(rule: Rule, chosen: [Disk], count: Int) {
+  require rule.allows(chosen), 0 <= count <= chosen.size
+  claim rule.allows(chosen[..count])
+
+  prove every disk: Disk, level: Level {
+    inside(chosen[..count], disk, level).size <= inside(chosen, disk, level).size
+  } by {
+    filter_join(chosen[..count], chosen[count..], other => are_together(other, disk, level))
+  }
+}
