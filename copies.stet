@@ -41,6 +41,12 @@ export fn Layout.compile(disks: [Disk], rule: Rule) -> Layout fails MapError {
     result.race.rule == rule and result.race.disks == disks.filter(disk => disk.takes_copies())
   }
 
+  claim if succeeds {
+    every id: u32 {
+      result.working_ids.has(id) == disks.any(disk => disk.id == id and not disk.is_failed)
+    }
+  }
+
   if rule.copies == 0 { fail :no_copies }
   equipment.check_tree(disks)
   working = disks.filter(disk => not disk.is_failed)
@@ -61,6 +67,17 @@ export fn Layout.place(self, object: u64) -> Placement {
 
 // Returns how an object has to move from one layout to another, or none if its disks are the same.
 export fn move_of(before: Layout, after: Layout, object: u64) -> Move? {
+  spec was = before.place(object).disks
+  spec now = after.place(object).disks
+  claim (result is none) == (was.all(id => now.has(id)) and now.all(id => was.has(id)))
+  claim if result is some(move) {
+    move.object == object and move.shortfall == after.place(object).shortfall and every id: u32 {
+      move.from.has(id) == (was.has(id) and not now.has(id))
+        and move.to.has(id) == (now.has(id) and not was.has(id))
+        and move.sources.has(id) == (was.has(id) and after.working_ids.has(id))
+    }
+  }
+
   held = before.place(object).disks
   wanted = after.place(object)
   from = held.filter(id => not wanted.disks.has(id))
@@ -74,5 +91,13 @@ export fn move_of(before: Layout, after: Layout, object: u64) -> Move? {
 // Lists the moves of those objects that have any, in the order given. The result takes memory for
 // each one, so pass a very long list in batches.
 export fn moves(before: Layout, after: Layout, objects: [u64]) -> List<Move> {
+  claim every object in objects {
+    if move_of(before, after, object) is some(move) { result.has(move) }
+  }
+
+  claim every move in result {
+    objects.has(move.object) and move_of(before, after, move.object) == move
+  }
+
   objects.filter_map(object => move_of(before, after, object))
 }
