@@ -1,5 +1,8 @@
 // Computes which disks should hold an object's copies, with no table of objects.
 
+// A panic would end the storage node that called.
+must not panic
+
 import ./equipment { Disk, MapError }
 import ./race { Race }
 import ./rules { Rule }

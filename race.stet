@@ -69,7 +69,7 @@ pub fn Race.new(listed: [Disk], rule: Rule) -> Race {
 
 // Taking the disks in any order gives the same count, because a rule's limits nest.
 fn capacity_of(disks: [Disk], rule: Rule) -> Size {
-  claim holds_at_most(disks, rule, result)
+  claim holds_at_most(disks, rule, result), result <= disks.size
 
   var chosen = List<Disk>()
   for at, disk in disks {
@@ -84,8 +84,10 @@ fn capacity_of(disks: [Disk], rule: Rule) -> Size {
 
 // Each spare finisher has to be scored, but too few of them cost another pass over the disks.
 fn first_deadline_for(disks: [Disk], capacity: Size) -> Score {
+  proved require capacity <= disks.size, every disk in disks { disk.weight > 0 }
+
   if disks.is_empty() { return 0 }
-  scoring.deadline_for(2 * capacity + 2, disks.sum(disk => Int(disk.weight)))
+  scoring.deadline_for(2 * capacity + 2, disks.sum(disk => i128(disk.weight)))
 }
 
 // Returns the object's disks, best first.

@@ -117,8 +117,8 @@ proof fn halved_product(draw: Int, pace: Int, score: Int, deadline: Int, doublin
 }
 
 // Returns the score that about `count` disks beat, in a large map of this total weight.
-pub fn deadline_for(count: Size, total_weight: Int) -> Score {
-  require total_weight > 0
+pub fn deadline_for(count: Int, total_weight: i128) -> Score {
+  require total_weight > 0, 0 <= count, count / 4 <= total_weight
 
   i128(one) * slowest_pace / total_weight * count
 }
