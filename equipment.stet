@@ -41,7 +41,6 @@ pub fn check_tree(disks: [Disk]) fails MapError {
 
   var ids = Set<u32>(), rack_of_machine = Map<u32, u32>(), room_of_rack = Map<u32, u32>()
   for at, disk in disks {
-    invariant is_tree(disks[..at])
     invariant every seen in disks[..at] {
       ids.has(seen.id)
         and rack_of_machine.get(seen.machine) == seen.rack

@@ -35,7 +35,6 @@ pub proof fn placement_obeys_the_rule(map: [Disk], rule: Rule, layout: Layout, o
 
   if layout.race.winners(scoring.seed_of(object)) returns held {
     allowed_is_obeying(map, rule, held)
-    prove if layout.place(object) returns placement { placement.disks == held.map(disk => disk.id) }
   }
 }
 

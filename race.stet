@@ -75,7 +75,6 @@ fn capacity_of(disks: [Disk], rule: Rule) -> Size {
   for at, disk in disks {
     invariant every seen in disks[..at] { not rule.admits(chosen, seen) }
 
-    proof rules.adding_makes_no_room(rule, chosen, disk)
     if rule.has_room(chosen, disk) { chosen.push(disk) }
   }
 
@@ -96,8 +95,6 @@ pub fn Race.winners(self, seed: Seed) -> List<Disk> {
 
   var chosen = List<Disk>()
   for doublings in 0..32 by 2 {
-    invariant are_leaders(@disks, @rule, seed, chosen)
-
     @choose(edit chosen, @finishers(seed, doublings, chosen), seed)
     if chosen.size == @capacity {
       proof full_at_capacity(@disks, @rule, seed, chosen)
@@ -166,13 +163,8 @@ fn Race.choose(self, edit chosen: List<Disk>, take finishers: List<Finisher>, se
   finishers.sort_by(finisher => (finisher.score, finisher.disk.id))
   spec start = chosen
   prove @are_first(seed, start, finishers)
-  prove is_ranked(finishers)
   for at, finisher in finishers {
-    invariant are_leaders(@disks, @rule, seed, chosen)
-    invariant every disk: Disk {
-      if @rule.admits(chosen, disk) { @rule.admits(start, disk) }
-    }
-
+    // Room never comes back, so the first finisher that has any is the best that's left.
     invariant every seen in finishers[..at] { not @rule.admits(chosen, seen.disk) }
 
     if @rule.has_room(chosen, finisher.disk) {

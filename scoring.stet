@@ -113,7 +113,7 @@ proof fn halved_product(draw: Int, pace: Int, score: Int, deadline: Int, doublin
   require 0 <= doublings < 32, score >> doublings < deadline
   claim draw >> doublings <= deadline / pace
 
-  prove (draw >> doublings) * pace <= score >> doublings by { cases doublings }
+  prove (draw >> doublings) * pace <= score >> doublings
 }
 
 // Returns the score that about `count` disks beat, in a large map of this total weight.

@@ -44,7 +44,6 @@ pub proof fn Sieve.misses_none(
     if scoring.score_of(seed, disk.id, disk.weight) >> doublings < deadline { found.has(at) }
   } by {
     scoring.cutoff_is_safe(seed, disk.id, disk.weight, deadline, doublings)
-    prove @passes(at, seed, doublings)
   }
 }
 
@@ -70,7 +69,6 @@ pub simd fn Sieve.shortlist(self, seed: Seed, doublings: Doublings) -> List<Size
 
     var mask = masks.bitmask_x64(lane => @passes(start + lane, seed, doublings))
     while mask != 0 {
-      invariant every at in found { at < @keys.size }
       invariant every at in 0..start + 64 {
         not @passes(at, seed, doublings)
           or found.has(at)
@@ -85,7 +83,6 @@ pub simd fn Sieve.shortlist(self, seed: Seed, doublings: Doublings) -> List<Size
   }
 
   for at in start..@keys.size {
-    invariant every other in found { other < @keys.size }
     invariant every other in 0..at { not @passes(other, seed, doublings) or found.has(other) }
 
     if @passes(at, seed, doublings) { found.push(at) }

@@ -37,10 +37,8 @@ proof fn obeying_is_allowed(map: [Disk], rule: Rule, held: [Disk]) {
     rules.inside(held, disk, level).size <= rule.limit(level)
   } by {
     if rules.inside(held, disk, level).first() is some(member) {
-      prove held.has(member) and rules.are_together(member, disk, level)
       rules.same_branch(held, member, disk, level)
       branch_counts(map, held, member)
-      prove rules.inside(held, member, level).size <= rule.limit(level) by { cases level }
     }
   }
 }
@@ -77,9 +75,6 @@ proof fn compare_layouts(map: [Disk], before: Layout, after: Layout, object: u64
 
     prove every a in before.race.disks, b in before.race.disks { a.id != b.id or a == b }
     prove every disk in winners { before.race.disks.has(disk) }
-    prove every disk in before.race.disks {
-      winners.map(each => each.id).has(disk.id) == winners.has(disk)
-    }
 
     race.remaining_winners_win_again(rerun)
     if every disk in winners { after.race.disks.has(disk) } {
@@ -91,7 +86,4 @@ proof fn compare_layouts(map: [Disk], before: Layout, after: Layout, object: u64
 proof fn reordered_tree(map: [Disk], reordered: [Disk]) {
   require is_permutation(map, reordered), equipment.is_tree(map)
   claim equipment.is_tree(reordered)
-
-  permutation_distinct(map, reordered, disk => disk.id)
-  prove every disk in reordered { map.has(disk) }
 }

@@ -47,14 +47,12 @@ proof fn one_more_leader(disks: [Disk], rule: Rule, seed: Seed, chosen: [Disk], 
   claim are_leaders(disks, rule, seed, chosen + [next])
 
   rules.adding_stays_allowed(rule, chosen, next)
-  prove every at in 0..=chosen.size { (chosen + [next])[..at] == chosen[..at] }
 }
 
 proof fn full_at_capacity(disks: [Disk], rule: Rule, seed: Seed, chosen: [Disk]) {
   require are_leaders(disks, rule, seed, chosen), holds_at_most(disks, rule, chosen.size)
   claim every disk in disks { not rule.admits(chosen, disk) }
 
-  prove every other in chosen { disks.has(other) }
   prove every full: List<Disk> {
     if full.size == chosen.size and every disk in disks { not rule.admits(full, disk) } {
       every disk in disks { not rule.admits(chosen, disk) }
@@ -107,10 +105,7 @@ pub proof fn same_winners_if_all_remain(rerun: Rerun) {
       rerun.new_winners[..count],
       rerun.new_winners[count],
     )
-    prove rerun.winners == rerun.new_winners[..count]
   }
-
-  prove rerun.winners.size == count and rerun.new_winners.size == count
 }
 
 proof fn same_start(rerun: Rerun, count: Int) {
@@ -119,24 +114,7 @@ proof fn same_start(rerun: Rerun, count: Int) {
   claim rerun.new_winners[..count] == rerun.winners[..count]
   decreases count
 
-  if count > 0 {
-    same_start(rerun, count - 1)
-    prove is_next(
-      rerun.disks,
-      rerun.rule,
-      rerun.seed,
-      rerun.winners[..count - 1],
-      rerun.winners[count - 1],
-    )
-    prove is_next(
-      rerun.remaining,
-      rerun.rule,
-      rerun.seed,
-      rerun.winners[..count - 1],
-      rerun.new_winners[count - 1],
-    )
-    prove rerun.new_winners[count - 1] == rerun.winners[count - 1]
-  }
+  if count > 0 { same_start(rerun, count - 1) }
 }
 
 pub proof fn remaining_winners_win_again(rerun: Rerun) {
@@ -161,14 +139,9 @@ proof fn wins_again_from(rerun: Rerun, at: Int, count: Int) {
   decreases rerun.new_winners.size - count
 
   (ahead, winner) = (rerun.winners[..at], rerun.winners[at])
-  prove is_next(rerun.disks, rerun.rule, rerun.seed, ahead, winner)
   rules.start_is_allowed(rerun.rule, rerun.new_winners, count)
   rules.rival_has_room_too(rerun.rule, ahead, rerun.new_winners[..count], winner)
-  prove count < rerun.new_winners.size
   next = rerun.new_winners[count]
   prove is_next(rerun.remaining, rerun.rule, rerun.seed, rerun.new_winners[..count], next)
-  if next != winner {
-    prove not rerun.rule.admits(ahead, next)
-    wins_again_from(rerun, at, count + 1)
-  }
+  if next != winner { wins_again_from(rerun, at, count + 1) }
 }

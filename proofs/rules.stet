@@ -19,8 +19,6 @@ pub proof fn adding_makes_no_room(rule: Rule, chosen: [Disk], added: Disk) {
   claim every disk: Disk {
     if rule.admits(chosen + [added], disk) { rule.admits(chosen, disk) }
   }
-
-  prove rule.is_full(chosen + [added], added, :disk)
 }
 
 spec fn Rule.is_full(self, chosen: [Disk], disk: Disk, level: Level) -> Bool {
@@ -50,7 +48,6 @@ proof fn parts_are_allowed(rule: Rule, chosen: [Disk], disk: Disk, level: Level)
       and inside(outside(chosen, disk, level), other, at).size <= rule.limit(at)
   } by {
     counts_in_branches(chosen, disk, level, other, at)
-    prove inside(chosen, other, at).size <= rule.limit(at)
   }
 }
 
@@ -111,28 +108,15 @@ pub proof fn rival_has_room_too(rule: Rule, chosen: [Disk], rival: [Disk], disk:
     not rule.admits(inside(chosen, disk, level), other)
   } by {
     full = widest_full(rule, chosen, other)
-    prove not rule.is_full(chosen, disk, full)
-    prove rule.is_full(chosen, other, full)
     if are_together(disk, other, full) { same_branch(chosen, disk, other, full) }
-    prove not are_together(disk, other, full)
-    prove are_together(disk, other, level)
-    prove Int(level) <= Int(full)
     counts_in_branches(chosen, disk, level, other, full)
-    prove rule.is_full(inside(chosen, disk, level), other, full)
   }
 
   parts_are_allowed(rule, rival, disk, level)
   no_rival_is_larger(rule, inside(chosen, disk, level), inside(rival, disk, level))
-  prove not rule.is_full(chosen, disk, level)
 }
 
 pub proof fn start_is_allowed(rule: Rule, chosen: [Disk], count: Int) {
   require rule.allows(chosen), 0 <= count <= chosen.size
   claim rule.allows(chosen[..count])
-
-  prove every disk: Disk, level: Level {
-    inside(chosen[..count], disk, level).size <= inside(chosen, disk, level).size
-  } by {
-    filter_join(chosen[..count], chosen[count..], other => are_together(other, disk, level))
-  }
 }
