@@ -2,16 +2,20 @@
 # Builds the library for C, and runs the C programs in hosts/c against it.
 set -eu
 
-stet build --lib c copies.stet -o dist/c
-
+# build PROGRAM LIBRARY_FOLDER
 build() {
-  cc -O2 -Wall -Wextra -Werror -iquote dist/c "hosts/c/$1.c" dist/c/libcopies.a -pthread -o "dist/$1"
+  cc -O2 -Wall -Wextra -Werror -iquote "$2" "hosts/c/$1.c" "$2/libcopies.a" -pthread -o "$2/$1"
 }
 
-build test
-dist/test
+# Nodes with different vector instructions have to agree, so both builds get the same tests.
+stet build --lib c copies.stet -o dist/c
+stet build --lib c copies.stet --no-avx512 -o dist/c-no-avx512
 
-build where
-sh hosts/c/test_where.sh dist/where
+for library in dist/c dist/c-no-avx512; do
+  build test $library
+  $library/test
+  build where $library
+  sh hosts/c/test_where.sh $library/where
+done
 
-build bench
+build bench dist/c
