@@ -15,3 +15,13 @@ The spec is a brief, so these were decided without the owner.
 5. **Every node gets the same answer** from the same map, rule and object, on any processor and in any later version of the library.
 6. **The listed moves take an object from its old disks to its new ones,** with none left out and none needless.
 7. **A disk's share of the first copies follows its weight.**
+
+## Other rules
+- Keeping copies apart comes before following weights. With three copies on three racks, each rack gets a third of the copies whatever it weighs. Later copies always lean a little toward lighter equipment, since heavier equipment is likelier to be taken already.
+- A rule is never relaxed to make up a shortfall. Every object in a layout has the same shortfall, so placing any one tells whether the map is large enough.
+- An object whose disks don't change has no move, even if it's short of copies or their order changes.
+- A disk that the new map leaves out isn't offered as a source. To empty a disk that still works, give it a weight of 0 first.
+- A move's sources assume that the copies are where the old layout put them, so finish one set of moves before listing the next.
+- The rule holds once an object's move is finished. Until its old copies are deleted, a new one may share a rack with one of them.
+- If two disks' scores tie, the lower id wins.
+- The small caller prints `keep` in place of `delete` when an object has a shortfall or no working copy.

@@ -1,3 +1,91 @@
 # Where the Copies Go
 
-A library for C that computes which disks should hold an object's copies, from a weighted map of rooms, racks and machines.
+A library for C that computes which disks should hold an object's copies, from a weighted map of rooms, racks and machines. Every node that has the same map and rule gets the same answer, with no table of objects. Given two versions of the map, it lists the copies that must move, and the caller moves them.
+
+## Build and call it
+
+    stet release copies.stet --lib c -o out
+
+That writes out/libcopies.a and its headers. out/copies.h documents each call and field.
+
+```c
+#include <stdio.h>
+#include "copies.h"
+
+int main(void) {
+  copies_Disk disks[] = {
+    {.id = 1, .room = 1, .rack = 1, .machine = 1, .weight = 4000},
+    {.id = 2, .room = 1, .rack = 1, .machine = 2, .weight = 4000},
+    {.id = 3, .room = 1, .rack = 2, .machine = 3, .weight = 8000},
+    {.id = 4, .room = 1, .rack = 3, .machine = 4, .weight = 8000, .is_failed = true},
+  };
+  copies_Rule rule = {.copies = 3, .max_per_rack = 1};
+  copies_LayoutOrMapError layout = copies_Layout_compile((copies_DiskSlice){disks, 4}, &rule);
+  if (layout.kind != copies_LayoutOrMapError_ok) return 1;
+
+  copies_Placement placement = copies_Layout_place(&layout.ok, 42);
+  for (size_t i = 0; i < placement.disks.size; i++) printf("disk %u\n", placement.disks.data[i]);
+  if (placement.shortfall > 0) printf("%lld short\n", (long long)placement.shortfall);
+
+  copies_drop_Placement(&placement);
+  copies_drop_Layout(&layout.ok);
+}
+```
+
+Save that as first.c and build it with `cc -iquote out first.c out/libcopies.a -pthread`. It prints two disks and `1 short`, since only two racks are working.
+
+| Call | What it does |
+|-|-|
+| `copies_Layout_compile` | Checks a map, and compiles it with a rule: a number of copies, and optionally the most in one room, one rack and one machine. For several rules, compile a layout for each. |
+| `copies_Layout_place` | Gives an object's disks, best first, and its shortfall. |
+| `copies_move_of`, `copies_moves` | Compare two layouts, for one object or a list. A move has the disks to read from, to write to and to delete from. Delete last, and think twice if it has a shortfall or no source. |
+
+Free each result with its `copies_drop_…` function. Threads may share a layout. If memory runs out the process aborts, unless the call is inside `copies_TRY` (see out/copies_rt.h).
+
+## The small caller
+
+hosts/c/where.c reads maps like hosts/c/example.map, and takes objects' numbers on standard input.
+
+    $ cc -O2 -iquote out hosts/c/where.c out/libcopies.a -pthread -o out/where
+    $ seq 3 | out/where place hosts/c/example.map
+    1: 1 9 8
+    2: 1 5 8
+    3: 9 4 6
+    $ sed '/disk 4 /s/$/ failed/' hosts/c/example.map > out/new.map
+    $ seq 3 | out/where moves hosts/c/example.map out/new.map
+    3: read 9 6 write 5 delete 4
+
+## How it picks
+
+Each disk gets a score from the object's number and its own id and weight (weighted rendezvous hashing). Disks are taken best first, passing over failed ones and any that the rule has no room for. No score depends on another disk, so adding, removing or reweighting one moves at most one copy of an object, and only to or from that disk.
+
+The price is that a lookup hashes every disk, though in vectors, and only scores a few. These are hosts/c/bench.c's times on one Xeon core, for three copies on separate racks:
+
+| Disks | Compile | Place |
+|-:|-:|-:|
+| 1,000 | 0.1 ms | 1.4 µs |
+| 10,000 | 1.3 ms | 3.2 µs |
+| 100,000 | 13 ms | 23 µs |
+| 1,000,000 | 190 ms | 340 µs |
+
+Time also grows with the square of the number of copies: among 10,000 disks, 14 copies take 9 µs, and 1,000 take 80 ms. A rule that depends on a tiny part of the map is slower too: 17 µs if it needs a room with 1% of the weight, and 4 ms if it needs a disk with almost none.
+
+## What's proved, and what's tested
+
+These are proved for every map, rule and object. The first four are stated in proved.stet, and the rest in copies.stet.
+
+- A placement never has more copies in a room, rack or machine than the rule allows, or two on a disk, or one on a disk that has failed or has no weight.
+- Its disks and its shortfall add up to the rule's copies, and no other choice of disks would have a smaller shortfall.
+- When disks are marked as failed, given no weight or removed, every copy on another disk stays there. An object that had none on them keeps its exact placement.
+- The order of the disks never changes a placement, or whether the map is accepted.
+- A move names exactly the disks that lose a copy, those that gain one, and the old ones that still work. An object has a move just when its set of disks changes.
+- A map is refused just when it lists a disk twice, has a machine in two racks or a rack in two rooms, or comes with a rule of no copies.
+- No call panics, unless memory runs out.
+
+These are only tested:
+
+- First copies follow the weights, and disks' scores are independent.
+- Adding or reweighting a disk moves at most one copy of an object, to or from that disk.
+- Scores and placements match pinned values, and builds with and without AVX-512 agree. No other kind of processor has been tried, but the scores use only integers.
+- The order of a list of moves and of the disks in each, and which fault a refusal names.
+- The C interface, its use from several threads, and the small caller, on maps of up to a million disks. test/hosts.sh runs those tests.
