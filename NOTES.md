@@ -17,7 +17,7 @@ The spec is a brief, so these were decided without the owner.
 7. **A disk's share of the first copies follows its weight.**
 
 ## Other rules
-- Keeping copies apart comes before following weights. With three copies on three racks, each rack gets a third of the copies whatever it weighs. Later copies always lean a little toward lighter equipment, since heavier equipment is likelier to be taken already.
+- Keeping copies apart comes before following weights. With three copies on three racks, each rack gets a third of the copies whatever it weighs. On any map, later copies lean toward lighter equipment, since heavier equipment is likelier to be taken already.
 - A rule is never relaxed to make up a shortfall. Every object in a layout has the same shortfall, so placing any one tells whether the map is large enough.
 - An object whose disks don't change has no move, even if it's short of copies or their order changes.
 - A disk that the new map leaves out isn't offered as a source. To empty a disk that still works, give it a weight of 0 first.
