@@ -11,6 +11,24 @@ test "placements never change" {
   expect layout.place(18_446_744_073_709_551_615).disks == [116, 93, 146]
 }
 
+// These disks really tie for object 1. The lower id is the heavier disk in one pair and the lighter
+// in the other, so a tie that went by weight would be noticed too.
+test "a tie goes to the lower id, whichever disk is listed first" {
+  first = Disk { id: 0, room: 0, rack: 0, machine: 0, weight: 0 }
+  (lower, higher) = each(
+    (Disk { ..first, id: 130_987, weight: 2 }, Disk { ..first, id: 186_435, weight: 1 }),
+    (Disk { ..first, id: 141_291, weight: 1 }, Disk { ..first, id: 187_330, weight: 2 }),
+  )
+  seed = scoring.seed_of(1)
+  expect scoring.score_of(seed, lower.id, lower.weight)
+    == scoring.score_of(seed, higher.id, higher.weight)
+
+  disks = each([lower, higher], [higher, lower])
+  expect Layout.compile(disks, Rule { copies: 1 }).place(1).disks == [lower.id]
+  expect Layout.compile(disks, Rule { copies: 2 }).place(1).disks == [lower.id, higher.id]
+  expect Layout.compile(disks, three_racks).place(1).disks == [lower.id]
+}
+
 test "a bad map or a rule of no copies is refused" {
   disks = even_map(1, 3, 1, 1)
   expect Layout.compile(disks + disks, three_racks) fails :disk_listed_twice(0)
