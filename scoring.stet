@@ -2,8 +2,10 @@
 // distributed with its weight as the rate, so its chance to come first is its share of the weight.
 // A score depends on nothing but the object and that disk's id and weight.
 //
-// Stored data is found again by these functions, so no result of theirs may ever change. They use
-// only integers, so that every processor agrees.
+// Stored data is found again by these functions, so no result of theirs may ever change, and
+// they're proved to follow formula.stet. They use only integers, so that every processor agrees.
+
+import ./formula
 
 // A disk's time in the race, so lower is better.
 pub type Score = i128 where it >= 0
@@ -44,7 +46,7 @@ type Delay = Int where 0 <= it <= 33 * one
 // Returns -ln(1 - x), to within two millionths. It's the series of 2 atanh(t / 2), where t is
 // x / (1 - x / 2).
 fn small_delay(x: BelowHalf) -> Int {
-  claim x <= result < one
+  claim result == formula.series(x), x <= result < one
 
   t = x * one / (one - x / 2)
   square = t * t / one
@@ -57,12 +59,12 @@ fn small_delay(x: BelowHalf) -> Int {
 
 // Turns a uniform draw into an exponential one, which is -ln(1 - draw).
 fn delay_of(draw: u32) -> Delay {
-  claim result >= draw
+  claim result == formula.delay(draw), result >= draw
 
   var rest = one - Int(draw), halvings = 0
   while rest <= one / 2 {
     invariant 0 <= halvings <= 32 and 1 << halvings <= rest <= one
-    invariant if halvings <= 1 { rest == (one - Int(draw)) * (halvings + 1) }
+    invariant rest == (one - Int(draw)) << halvings
     decreases one - rest
 
     rest *= 2
@@ -89,6 +91,11 @@ pub fn score_of(seed: Seed, id: u32, weight: u32) -> Score {
   claim terminates
 
   i128(delay_of(draw_of(seed, key_of(id)))) * pace_of(weight)
+}
+
+pub proof fn score_follows_formula(object: u64, id: u32, weight: u32) {
+  require weight > 0
+  claim score_of(seed_of(object), id, weight) == formula.score(object, id, weight)
 }
 
 // Returns the highest draw with which a disk might score less than `deadline`. That takes no

@@ -3,9 +3,9 @@
 import random
 import ../copies { Layout }
 import ../equipment { Disk }
+import ../formula
 import ../rules { Rule }
 import ../samples { MapSketch, RuleSketch, sketched_map, sketched_rule, with_failed }
-import ../scoring
 
 fn is_within(count: Int, limit: u32) -> Bool { limit == 0 or count <= limit }
 
@@ -21,12 +21,12 @@ fn obeys(held: [Disk], rule: Rule) -> Bool {
   })
 }
 
-// The model scores every disk, and takes each in turn if the rule still holds with it.
+// The model scores every disk, and takes each in turn if the rule still holds with it. It calls
+// nothing that the library does.
 fn plain_place(disks: [Disk], rule: Rule, object: u64) -> List<u32> {
-  seed = scoring.seed_of(object)
   ranking = disks
     .filter(disk => disk.weight > 0)
-    .sorted_by(disk => (scoring.score_of(seed, disk.id, disk.weight), disk.id))
+    .sorted_by(disk => (formula.score(object, disk.id, disk.weight), disk.id))
   var held = List<Disk>()
   for disk in ranking {
     if obeys(held + [disk], rule) { held.push(disk) }
