@@ -4,7 +4,16 @@
 // weight. The two share no code and no constant, so that one slip can't change both. The library
 // never calls these functions: they're for the claims, and for the model in the tests.
 
-// Returns a disk's score for an object. The lower one wins.
+import ./equipment { Disk }
+
+// The object prefers disk `a` to disk `b`. The lower score wins, and a tie goes to the lower id.
+pub spec fn is_ahead(object: u64, a: Disk, b: Disk) -> Bool {
+  a.weight > 0
+    and b.weight > 0
+    and (score(object, a.id, a.weight) < score(object, b.id, b.weight)
+      or (score(object, a.id, a.weight) == score(object, b.id, b.weight) and a.id < b.id))
+}
+
 pub fn score(object: u64, id: u32, weight: u32) -> i128 {
   require weight > 0
   claim never panics

@@ -4,6 +4,7 @@ part proofs/proved
 
 import ./copies { Layout }
 import ./equipment { Disk }
+import ./formula
 import ./race
 import ./rules { Level, Rule }
 import ./scoring
@@ -101,5 +102,48 @@ pub proof fn order_changes_nothing(map: [Disk], reordered: [Disk], rule: Rule, o
     prove every disk in map { reordered.has(disk) }
     prove every disk in reordered { map.has(disk) }
     compare_layouts(map, one, other, object)
+  }
+}
+
+// Each of `held` is the best disk that could join those before it, and no disk could join them all.
+// Stored data was placed by this definition, so it may never change.
+pub spec fn is_the_placement(map: [Disk], rule: Rule, object: u64, held: [Disk]) -> Bool {
+  obeys(map, rule, held) and every disk in map {
+    not obeys(map, rule, held + [disk]) and every at, chosen in held {
+      if obeys(map, rule, held[..at] + [disk]) { not formula.is_ahead(object, disk, chosen) }
+    }
+  }
+}
+
+// **Every version gives the same answer,** since it has to give the one that's defined above.
+pub proof fn placement_never_changes(map: [Disk], rule: Rule, layout: Layout, object: u64) {
+  require Layout.compile(map, rule) returns compiled and identical(compiled, layout)
+  claim if layout.place(object) returns placement {
+    any held: List<Disk> {
+      placement.disks == held.map(disk => disk.id) and is_the_placement(map, rule, object, held)
+    }
+  }
+
+  if layout.race.winners(scoring.seed_of(object)) returns held {
+    winners_are_the_placement(map, rule, object, held)
+  }
+}
+
+// The definition leaves a later version no choice.
+pub proof fn only_one_placement(map: [Disk], rule: Rule, object: u64, one: [Disk], other: [Disk]) {
+  require equipment.is_tree(map)
+  require is_the_placement(map, rule, object, one), is_the_placement(map, rule, object, other)
+  claim one == other
+
+  count = min(one.size, other.size)
+  placements_start_alike(map, rule, object, one, other, count)
+  if count < one.size {
+    start_obeys(map, rule, one, count)
+    prove other == one[..count]
+  }
+
+  if count < other.size {
+    start_obeys(map, rule, other, count)
+    prove one == other[..count]
   }
 }

@@ -7,6 +7,7 @@
 part proofs/race
 
 import ./equipment { Disk }
+import ./formula
 import ./rules { Rule }
 import ./scoring { Score, Seed }
 import ./sieve { Doublings, Sieve }

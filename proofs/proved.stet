@@ -87,3 +87,71 @@ proof fn reordered_tree(map: [Disk], reordered: [Disk]) {
   require is_permutation(map, reordered), equipment.is_tree(map)
   claim equipment.is_tree(reordered)
 }
+
+proof fn obeying_is_admitted(map: [Disk], rule: Rule, held: [Disk], disk: Disk) {
+  require equipment.is_tree(map), obeys(map, rule, held + [disk])
+  claim disk.takes_copies(), rule.admits(held, disk)
+
+  obeying_is_allowed(map, rule, held + [disk])
+  prove (held + [disk])[held.size] == disk
+  prove every level: Level {
+    rules.inside(held + [disk], disk, level).size == rules.inside(held, disk, level).size + 1
+  }
+}
+
+proof fn winners_are_the_placement(map: [Disk], rule: Rule, object: u64, held: [Disk]) {
+  spec disks = map.filter(disk => disk.takes_copies())
+
+  require equipment.is_tree(map), race.are_winners(disks, rule, scoring.seed_of(object), held)
+
+  claim is_the_placement(map, rule, object, held)
+
+  prove every disk in held { map.has(disk) and disk.takes_copies() }
+  allowed_is_obeying(map, rule, held)
+  prove every disk in map { not obeys(map, rule, held + [disk]) } by {
+    if obeys(map, rule, held + [disk]) { obeying_is_admitted(map, rule, held, disk) }
+  }
+
+  prove every disk in map {
+    every at, chosen in held {
+      if obeys(map, rule, held[..at] + [disk]) { not formula.is_ahead(object, disk, chosen) }
+    }
+  } by {
+    obeying_is_admitted(map, rule, held[..at], disk)
+    race.none_is_ahead(disks, rule, object, held, at, disk)
+  }
+}
+
+proof fn start_obeys(map: [Disk], rule: Rule, held: [Disk], at: Int) {
+  require equipment.is_tree(map), obeys(map, rule, held), 0 <= at < held.size
+  claim obeys(map, rule, held[..at] + [held[at]]), map.has(held[at]), held[at].weight > 0
+
+  obeying_is_allowed(map, rule, held)
+  rules.start_is_allowed(rule, held, at + 1)
+  allowed_is_obeying(map, rule, held[..at + 1])
+  prove held[..at + 1] == held[..at] + [held[at]]
+}
+
+proof fn placements_start_alike(
+  map: [Disk],
+  rule: Rule,
+  object: u64,
+  one: [Disk],
+  other: [Disk],
+  count: Int,
+) {
+  require equipment.is_tree(map), 0 <= count <= one.size, count <= other.size
+  require is_the_placement(map, rule, object, one), is_the_placement(map, rule, object, other)
+  claim one[..count] == other[..count]
+  decreases count
+
+  if count > 0 {
+    at = count - 1
+    placements_start_alike(map, rule, object, one, other, at)
+    start_obeys(map, rule, one, at)
+    start_obeys(map, rule, other, at)
+    prove not formula.is_ahead(object, one[at], other[at])
+    prove not formula.is_ahead(object, other[at], one[at])
+    prove one[at] == other[at]
+  }
+}

@@ -67,6 +67,27 @@ proof fn full_at_capacity(disks: [Disk], rule: Rule, seed: Seed, chosen: [Disk])
   }
 }
 
+// The formula ranks no disk ahead of a winner, if the rule had room for it.
+pub proof fn none_is_ahead(
+  disks: [Disk],
+  rule: Rule,
+  object: u64,
+  chosen: [Disk],
+  at: Int,
+  disk: Disk,
+) {
+  require are_winners(disks, rule, scoring.seed_of(object), chosen), 0 <= at < chosen.size
+  require disks.has(disk), rule.admits(chosen[..at], disk)
+  claim not formula.is_ahead(object, disk, chosen[at])
+
+  prove not beats(scoring.seed_of(object), disk, chosen[at])
+
+  if disk.weight > 0 and chosen[at].weight > 0 {
+    scoring.score_follows_formula(object, disk.id, disk.weight)
+    scoring.score_follows_formula(object, chosen[at].id, chosen[at].weight)
+  }
+}
+
 // One object's race is run twice, and some of the disks may be missing the second time.
 pub spec data Rerun {
   rule: Rule,
