@@ -7,6 +7,39 @@ test "scores never change" {
     == 88_326_950_589_825_024
 }
 
+fn add_to_digest(digest: i128, value: i128) -> i128 {
+  (digest * 1_000_003 + value) % ((1 << 61) - 1)
+}
+
+fn next_number(number: u64) -> u64 {
+  number *% 6_364_136_223_846_793_005 +% 1_442_695_040_888_963_407
+}
+
+// The proofs can't notice an edit that's made to both this module and formula.stet, so these two
+// digests came from a separate program too.
+test "scores never change, for weights of every magnitude" {
+  var digest: i128 = 0, number: u64 = 0
+  for step in 0..100_000 {
+    object = next_number(number)
+    number = next_number(object)
+    weight = max(1, u32.wrap(number) >> (step % 32))
+    digest = add_to_digest(digest, score_of(seed_of(object), u32(number >> 32), weight))
+  }
+
+  expect digest == 1_200_433_632_563_532_498
+}
+
+test "delays never change, on either side of a halving" {
+  var digest: i128 = 0
+  for bit in 1..32 {
+    for offset in -1..=1 {
+      digest = add_to_digest(digest, delay_of(u32(one - (1 << bit) + offset)))
+    }
+  }
+
+  expect digest == 232_258_051_873_863_604
+}
+
 fn delay_error(draw: u32) -> F64 {
   exact = -(1.0 - F64(draw) / F64(one)).ln()
   (F64(delay_of(draw)) / F64(one) - exact).abs()

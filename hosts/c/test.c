@@ -51,6 +51,58 @@ static void test_a_pinned_placement(void) {
   copies_drop_Layout(&layout);
 }
 
+static uint64_t next_number(uint64_t number) {
+  return number * 6364136223846793005u + 1442695040888963407u;
+}
+
+// Sums up many placements, on a map whose ids fill 32 bits and whose weights have every magnitude.
+static uint64_t digest_of_placements(copies_Rule rule, int objects) {
+  enum { COUNT = 1000 };
+  copies_Disk disks[COUNT];
+  uint64_t number = 0;
+  for (uint32_t at = 0; at < COUNT; at++) {
+    uint32_t machine = at / 4;
+    number = next_number(number);
+    disks[at] = (copies_Disk){.id = number >> 32, .room = machine / 50, .rack = machine / 5,
+                              .machine = machine, .weight = (uint32_t)number >> machine % 32,
+                              .is_failed = at % 17 == 0};
+  }
+
+  copies_LayoutOrMapError made = copies_Layout_compile((copies_DiskSlice){disks, COUNT}, &rule);
+  EXPECT(made.kind == copies_LayoutOrMapError_ok);
+  uint64_t digest = 0, object = 0;
+  while (objects-- > 0) {
+    object = next_number(object);
+    copies_Placement placement = copies_Layout_place(&made.ok, object);
+    EXPECT((int64_t)placement.disks.size + placement.shortfall == rule.copies);
+    for (size_t i = 0; i < placement.disks.size; i++)
+      digest = digest * 1000003 + placement.disks.data[i];
+    copies_drop_Placement(&placement);
+  }
+
+  copies_drop_Layout(&made.ok);
+  return digest;
+}
+
+// The proofs are about the source, so this holds the built library to a separate program's answers.
+static void test_many_pinned_placements(void) {
+  const struct {
+    copies_Rule rule;
+    int objects;
+    uint64_t digest;
+  } pinned[] = {
+      {{.copies = 1}, 2000, 0x54086dc2f3600c1a},
+      {three_racks, 2000, 0xa779ceb29abbeb93},
+      {{.copies = 14, .max_per_room = 4, .max_per_rack = 2, .max_per_machine = 1}, 2000,
+       0xcf3e4ea92e81174f},
+      // These two have a shortfall, and the last needs even the lightest machines.
+      {{.copies = 6, .max_per_room = 1}, 2000, 0x0aa1653b2fdf7f27},
+      {{.copies = 300, .max_per_machine = 1}, 20, 0x851ab8a2a0791c64},
+  };
+  for (size_t i = 0; i < sizeof pinned / sizeof *pinned; i++)
+    EXPECT(digest_of_placements(pinned[i].rule, pinned[i].objects) == pinned[i].digest);
+}
+
 static void test_a_refusal_names_the_equipment(void) {
   copies_Disk disks[] = {{.id = 1, .room = 1, .rack = 7, .machine = 1, .weight = 1},
                          {.id = 2, .room = 2, .rack = 7, .machine = 2, .weight = 1}};
@@ -122,6 +174,7 @@ static void test_threads_share_layouts(void) {
 
 int main(void) {
   test_a_pinned_placement();
+  test_many_pinned_placements();
   test_a_refusal_names_the_equipment();
   test_empty_slices_may_be_null();
   test_threads_share_layouts();
