@@ -81,6 +81,13 @@ export fn move_of(before: Layout, after: Layout, object: u64) -> Move? {
     }
   }
 
+  // Each list keeps its placement's order, and names no disk more often than that does.
+  claim if result is some(move) {
+    move.from == was.filter(id => not now.has(id))
+      and move.to == now.filter(id => not was.has(id))
+      and move.sources == was.filter(id => after.working_ids.has(id))
+  }
+
   held = before.place(object).disks
   wanted = after.place(object)
   from = held.filter(id => not wanted.disks.has(id))
@@ -101,6 +108,10 @@ export fn moves(before: Layout, after: Layout, objects: [u64]) -> List<Move> {
   claim every move in result {
     objects.has(move.object) and move_of(before, after, move.object) == move
   }
+
+  // The moves are in their objects' order, and one is listed as often as its object was given.
+  claim result.map(move => move.object)
+    == objects.filter(object => move_of(before, after, object) is not none)
 
   objects.filter_map(object => move_of(before, after, object))
 }

@@ -28,6 +28,26 @@ test "a failed disk's copies are rebuilt from the other two, and no others move"
   }
 }
 
+test "moves are listed in the order given, and as often as their objects are" {
+  disks = even_map(1, 4, 2, 2)
+  (before, after) = (layout(disks), layout(with_failed(disks, disk => disk.id == 5)))
+  [a, b, c, ..] =
+    objects(200).filter(object => before.place(object).disks.has(5)) else panic("too few")
+  still =
+    objects(200).first_where(object => not before.place(object).disks.has(5)) else panic("none")
+  expect moves(before, after, [b, still, c, c, a, still, b]).map(move => move.object)
+    == [b, c, c, a, b]
+}
+
+test "a move lists its disks best first" (object: u64) {
+  disks = even_map(2, 4, 2, 2)
+  before = layout(disks.filter(disk => disk.room == 0))
+  after = layout(disks.map(disk => Disk { ..disk, weight: disk.room }))
+  (held, wanted) = (before.place(object).disks, after.place(object).disks)
+  expect move_of(before, after, object)
+    == Move { object, from: held, to: wanted, sources: held, shortfall: 0 }
+}
+
 test "a disk that's being emptied is a source, and one that failed or is gone isn't" {
   disk = Disk { id: 1, room: 0, rack: 0, machine: 0, weight: 1 }
   (remains, sources): (List<Disk>, List<u32>) =
