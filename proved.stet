@@ -85,7 +85,50 @@ pub proof fn failure_moves_only_its_copies(
     if every disk in map { damaged.has(disk) or not held.disks.has(disk.id) } { wanted == held }
   }
 
-  compare_layouts(map, before, after, object)
+  compare_layouts(map, damaged, before, after, object)
+}
+
+// Each disk that takes copies in `map` is in `grown` too, in the same place and with at least as
+// much weight. There may be any number of new or repaired disks.
+pub spec fn is_growth(map: [Disk], grown: [Disk]) -> Bool {
+  every disk in map {
+    disk.is_failed or disk.weight == 0 or any later in grown {
+      later.weight >= disk.weight and later == Disk { ..disk, weight: later.weight }
+    }
+  }
+}
+
+// **An expansion moves copies only to the disks that are new or heavier,** and loses none. Read
+// backward, making disks lighter moves copies only from them.
+pub proof fn growth_moves_copies_only_to_its_disks(
+  map: [Disk],
+  grown: [Disk],
+  rule: Rule,
+  before: Layout,
+  after: Layout,
+  object: u64,
+) {
+  require is_growth(map, grown)
+  require Layout.compile(map, rule) returns compiled and identical(compiled, before)
+  require Layout.compile(grown, rule) returns compiled and identical(compiled, after)
+  claim if before.place(object) returns held and after.place(object) returns wanted {
+    wanted.disks.size >= held.disks.size and every disk in grown {
+      if map.has(disk) and wanted.disks.has(disk.id) { held.disks.has(disk.id) }
+    }
+  }
+
+  prove every disk in before.race.disks {
+    any later in after.race.disks { race.is_no_lighter(later, disk) }
+  } by {
+    if grown.first_where(
+      later => later.weight >= disk.weight and later == Disk { ..disk, weight: later.weight }
+    ) is some(later) {
+      prove after.race.disks.has(later) and race.is_no_lighter(later, disk)
+    }
+  }
+
+  compare_layouts(grown, map, after, before, object)
+  placed_disks(grown, rule, after, object)
 }
 
 // **The order of the list never changes a placement,** or whether the map is accepted.
@@ -101,7 +144,7 @@ pub proof fn order_changes_nothing(map: [Disk], reordered: [Disk], rule: Rule, o
   if Layout.compile(map, rule) returns one and Layout.compile(reordered, rule) returns other {
     prove every disk in map { reordered.has(disk) }
     prove every disk in reordered { map.has(disk) }
-    compare_layouts(map, one, other, object)
+    compare_layouts(map, reordered, one, other, object)
   }
 }
 

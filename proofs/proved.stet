@@ -43,14 +43,23 @@ proof fn obeying_is_allowed(map: [Disk], rule: Rule, held: [Disk]) {
   }
 }
 
-// Compares two layouts of a rule, where the second has no disk to choose that the first hasn't.
-proof fn compare_layouts(map: [Disk], before: Layout, after: Layout, object: u64) {
-  require equipment.is_tree(map), before.race.rule == after.race.rule
+// Compares two layouts of a rule, where each disk that the second can choose is in the first, with
+// at least as much weight.
+proof fn compare_layouts(map: [Disk], reduced: [Disk], before: Layout, after: Layout, object: u64) {
+  require equipment.is_tree(map), equipment.is_tree(reduced), before.race.rule == after.race.rule
   require before.race.disks == map.filter(disk => disk.takes_copies())
-  require every disk in after.race.disks { before.race.disks.has(disk) }
+  require after.race.disks == reduced.filter(disk => disk.takes_copies())
+  require every disk in after.race.disks {
+    any original in before.race.disks { race.is_no_lighter(original, disk) }
+  }
+
+  claim if before.place(object) returns held and after.place(object) returns wanted {
+    wanted.disks.size <= held.disks.size
+  }
+
   claim if before.place(object) returns held and after.place(object) returns wanted {
     every disk in after.race.disks {
-      if held.disks.has(disk.id) { wanted.disks.has(disk.id) }
+      if before.race.disks.has(disk) and held.disks.has(disk.id) { wanted.disks.has(disk.id) }
     }
   }
 
@@ -74,8 +83,10 @@ proof fn compare_layouts(map: [Disk], before: Layout, after: Layout, object: u64
     }
 
     prove every a in before.race.disks, b in before.race.disks { a.id != b.id or a == b }
+    prove every a in after.race.disks, b in after.race.disks { a.id != b.id or a == b }
     prove every disk in winners { before.race.disks.has(disk) }
 
+    race.no_more_winners(rerun)
     race.remaining_winners_win_again(rerun)
     if every disk in winners { after.race.disks.has(disk) } {
       race.same_winners_if_all_remain(rerun)
@@ -153,5 +164,19 @@ proof fn placements_start_alike(
     prove not formula.is_ahead(object, one[at], other[at])
     prove not formula.is_ahead(object, other[at], one[at])
     prove one[at] == other[at]
+  }
+}
+
+proof fn placed_disks(map: [Disk], rule: Rule, layout: Layout, object: u64) {
+  require Layout.compile(map, rule) returns compiled and identical(compiled, layout)
+  claim if layout.place(object) returns placement {
+    every disk in map {
+      if placement.disks.has(disk.id) { layout.race.disks.has(disk) }
+    }
+  }
+
+  if layout.race.winners(scoring.seed_of(object)) returns held {
+    prove every disk in held { map.has(disk) and layout.race.disks.has(disk) }
+    prove every a in map, b in map { a.id != b.id or a == b }
   }
 }

@@ -88,7 +88,7 @@ pub proof fn none_is_ahead(
   }
 }
 
-// One object's race is run twice, and some of the disks may be missing the second time.
+// One object's race is run twice, and some of the disks may be missing or lighter the second time.
 pub spec data Rerun {
   rule: Rule,
   seed: Seed,
@@ -101,31 +101,60 @@ pub spec data Rerun {
 pub spec fn Rerun.is_valid(self) -> Bool {
   are_winners(@disks, @rule, @seed, @winners)
     and are_winners(@remaining, @rule, @seed, @new_winners)
-    and (every disk in @remaining { @disks.has(disk) })
-    and every a in @disks, b in @disks { a.id != b.id or a == b }
+    and (every disk in @remaining {
+      any original in @disks { is_no_lighter(original, disk) }
+    })
+    and every a in @remaining, b in @remaining { a.id != b.id or a == b }
+}
+
+// These are the same disk, and `original` has at least as much weight.
+pub spec fn is_no_lighter(original: Disk, disk: Disk) -> Bool {
+  rules.are_together(original, disk, :disk) and 0 < disk.weight <= original.weight
+}
+
+// Where the first race had room for a disk of the second, its winner there is still unbeaten.
+proof fn still_unbeaten(rerun: Rerun, at: Int, disk: Disk) {
+  require rerun.is_valid(), 0 <= at <= rerun.winners.size, rerun.remaining.has(disk)
+  claim if rerun.rule.admits(rerun.winners[..at], disk) {
+    at < rerun.winners.size and not beats(rerun.seed, disk, rerun.winners[at])
+  }
+
+  if rerun.disks.first_where(original => is_no_lighter(original, disk)) is some(original) {
+    rules.same_room(rerun.rule, rerun.winners[..at], original, disk)
+    scoring.weight_never_slows(rerun.seed, disk.id, disk.weight, original.weight)
+    prove time_of(rerun.seed, original) <= time_of(rerun.seed, disk)
+    if at < rerun.winners.size {
+      prove is_next(rerun.disks, rerun.rule, rerun.seed, rerun.winners[..at], rerun.winners[at])
+    } else {
+      prove rerun.winners[..at] == rerun.winners
+    }
+  }
+}
+
+pub proof fn no_more_winners(rerun: Rerun) {
+  require rerun.is_valid()
+  claim rerun.new_winners.size <= rerun.winners.size
+
+  prove rerun.winners[..rerun.winners.size] == rerun.winners
+  prove every disk in rerun.new_winners { not rerun.rule.admits(rerun.winners, disk) } by {
+    still_unbeaten(rerun, rerun.winners.size, disk)
+  }
+
+  rules.no_rival_is_larger(rerun.rule, rerun.winners, rerun.new_winners)
 }
 
 pub proof fn same_winners_if_all_remain(rerun: Rerun) {
   require rerun.is_valid(), every disk in rerun.winners { rerun.remaining.has(disk) }
   claim rerun.new_winners == rerun.winners
 
-  count = min(rerun.winners.size, rerun.new_winners.size)
+  count = rerun.new_winners.size
+  no_more_winners(rerun)
   same_start(rerun, count)
 
-  // Neither can go on, since the other has no room for its next winner.
+  // The first race can't go on, since the second has no room for its next winner.
   if count < rerun.winners.size {
     prove is_next(rerun.disks, rerun.rule, rerun.seed, rerun.winners[..count], rerun.winners[count])
     prove rerun.new_winners == rerun.winners[..count]
-  }
-
-  if count < rerun.new_winners.size {
-    prove is_next(
-      rerun.remaining,
-      rerun.rule,
-      rerun.seed,
-      rerun.new_winners[..count],
-      rerun.new_winners[count],
-    )
   }
 }
 
@@ -135,7 +164,20 @@ proof fn same_start(rerun: Rerun, count: Int) {
   claim rerun.new_winners[..count] == rerun.winners[..count]
   decreases count
 
-  if count > 0 { same_start(rerun, count - 1) }
+  if count > 0 {
+    at = count - 1
+    same_start(rerun, at)
+    prove is_next(rerun.disks, rerun.rule, rerun.seed, rerun.winners[..at], rerun.winners[at])
+    prove is_next(
+      rerun.remaining,
+      rerun.rule,
+      rerun.seed,
+      rerun.new_winners[..at],
+      rerun.new_winners[at],
+    )
+    still_unbeaten(rerun, at, rerun.new_winners[at])
+    prove rerun.new_winners[at] == rerun.winners[at]
+  }
 }
 
 pub proof fn remaining_winners_win_again(rerun: Rerun) {
@@ -164,5 +206,6 @@ proof fn wins_again_from(rerun: Rerun, at: Int, count: Int) {
   rules.rival_has_room_too(rerun.rule, ahead, rerun.new_winners[..count], winner)
   next = rerun.new_winners[count]
   prove is_next(rerun.remaining, rerun.rule, rerun.seed, rerun.new_winners[..count], next)
+  still_unbeaten(rerun, at, next)
   if next != winner { wins_again_from(rerun, at, count + 1) }
 }

@@ -69,6 +69,18 @@ pub proof fn same_branch(disks: [Disk], a: Disk, b: Disk, level: Level) {
   claim inside(disks, a, level).size == inside(disks, b, level).size
 }
 
+// A rule sees only where a disk stands, and not its weight.
+pub proof fn same_room(rule: Rule, chosen: [Disk], a: Disk, b: Disk) {
+  require are_together(a, b, :disk)
+  claim rule.admits(chosen, a) == rule.admits(chosen, b)
+
+  prove every level: Level {
+    inside(chosen, a, level).size == inside(chosen, b, level).size
+  } by {
+    same_branch(chosen, a, b, level)
+  }
+}
+
 // A choice that has no room for any disk of a rival choice is at least as large as the rival.
 pub proof fn no_rival_is_larger(rule: Rule, chosen: [Disk], rival: [Disk]) {
   require rule.allows(rival), every disk in rival { not rule.admits(chosen, disk) }

@@ -73,6 +73,18 @@ test "a new rack takes its share, and nothing moves between the old ones" {
   expect (listed.size - 1000).abs() < 90
 }
 
+test "an expansion moves copies only to the disks that are new, repaired or heavier" {
+  disks = with_failed(even_map(2, 5, 5, 4), disk => disk.id == 7)
+  grown =
+    even_map(3, 5, 5, 4).map(disk => Disk { ..disk, weight: if disk.id < 4 { 3000 } else { 1000 } })
+  rule = each(three_racks, Rule { copies: 6, max_per_room: 2, max_per_machine: 1 })
+  listed = moves(Layout.compile(disks, rule), Layout.compile(grown, rule), objects(300))
+  arrivals = listed.flat_map(move => move.to)
+  expect arrivals.all(id => id < 4 or id == 7 or id >= 200)
+  expect arrivals.any(id => id < 4) and arrivals.has(7) and arrivals.any(id => id >= 200)
+  expect listed.all(move => move.from.size <= move.to.size)
+}
+
 test "the moves lead from any layout to any other" (
   old_map: MapSketch,
   old_rule: RuleSketch,
