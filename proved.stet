@@ -2,7 +2,7 @@
 
 part proofs/proved
 
-import ./copies { Layout }
+import ./copies { Layout, move_of }
 import ./equipment { Disk }
 import ./formula
 import ./race
@@ -129,6 +129,37 @@ pub proof fn growth_moves_copies_only_to_its_disks(
 
   compare_layouts(grown, map, after, before, object)
   placed_disks(grown, rule, after, object)
+}
+
+// **A change to one disk moves at most one copy of an object.** It moves to the disk if that's
+// added, repaired or made heavier, and from the disk if it's removed, marked as failed or made
+// lighter.
+pub proof fn one_disk_moves_one_copy(
+  map: [Disk],
+  grown: [Disk],
+  id: u32,
+  rule: Rule,
+  before: Layout,
+  after: Layout,
+  object: u64,
+) {
+  require is_growth(map, grown), every disk in grown { disk.id == id or map.has(disk) }
+  require Layout.compile(map, rule) returns compiled and identical(compiled, before)
+  require Layout.compile(grown, rule) returns compiled and identical(compiled, after)
+  claim if move_of(before, after, object) returns some(move) {
+    move.to == [id] and move.from.size <= 1
+  }
+
+  claim if move_of(after, before, object) returns some(move) {
+    move.from == [id] and move.to.size <= 1
+  }
+
+  growth_moves_copies_only_to_its_disks(map, grown, rule, before, after, object)
+  placed_ids(map, rule, before, object)
+  placed_ids(grown, rule, after, object)
+  if before.place(object) returns held and after.place(object) returns wanted {
+    one_arrival(held.disks, wanted.disks, id)
+  }
 }
 
 // **The order of the list never changes a placement,** or whether the map is accepted.

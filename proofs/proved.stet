@@ -180,3 +180,51 @@ proof fn placed_disks(map: [Disk], rule: Rule, layout: Layout, object: u64) {
     prove every a in map, b in map { a.id != b.id or a == b }
   }
 }
+
+proof fn placed_ids(map: [Disk], rule: Rule, layout: Layout, object: u64) {
+  require Layout.compile(map, rule) returns compiled and identical(compiled, layout)
+  claim if layout.place(object) returns placement {
+    placement.disks.all_distinct(id => id) and every id in placement.disks {
+      any disk in map { disk.id == id }
+    }
+  }
+
+  if layout.race.winners(scoring.seed_of(object)) returns held {
+    allowed_is_obeying(map, rule, held)
+    counted_once(held)
+  }
+}
+
+proof fn counted_once(held: [Disk]) {
+  require every disk in held { held.count(other => other.id == disk.id) == 1 }
+  claim held.map(disk => disk.id).all_distinct(id => id)
+
+  prove every j, later in held {
+    every i in 0..j { held[i].id != later.id }
+  } by {
+    prove held.count(other => other.id == later.id)
+      == held[..j].count(other => other.id == later.id)
+        + held[j..].count(other => other.id == later.id)
+    prove held[j..][0] == later
+    prove held[..j].count(other => other.id == later.id) == 0
+    prove held[..j][i] == held[i]
+  }
+}
+
+// If a list doesn't shrink, it can't lose more ids than it gains.
+proof fn one_arrival(was: [u32], now: [u32], id: u32) {
+  spec left = was.filter(other => not now.has(other))
+  spec arrived = now.filter(other => not was.has(other))
+
+  require now.all_distinct(other => other), was.size <= now.size
+  require every other in now { other == id or was.has(other) }
+
+  claim left.size <= arrived.size, arrived.size == 0 or arrived == [id]
+
+  pigeonhole(
+    now.filter(other => was.has(other)),
+    other => other,
+    was.filter(other => now.has(other)),
+  )
+  pigeonhole(arrived, other => other, [id])
+}

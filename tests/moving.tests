@@ -10,6 +10,10 @@ fn objects(count: Size) -> List<u64> { List.filled_by(count, at => u64(at)) }
 
 fn layout(disks: [Disk]) -> Layout { Layout.compile(disks, three_racks) }
 
+fn with_weight(disks: [Disk], id: u32, weight: u32) -> List<Disk> {
+  disks.map(disk => if disk.id == id { Disk { ..disk, weight } } else { disk })
+}
+
 test "nothing moves between equal maps" {
   disks = even_map(1, 4, 2, 2)
   expect moves(layout(disks), layout(disks.reversed()), objects(100)) == []
@@ -71,6 +75,18 @@ test "a new rack takes its share, and nothing moves between the old ones" {
 
   // Half of the objects should use it, give or take four standard deviations.
   expect (listed.size - 1000).abs() < 90
+}
+
+test "in a large map, one disk's new weight moves one copy, to it or from it" {
+  disks = even_map(2, 5, 5, 4)
+  rule = each(three_racks, Rule { copies: 6, max_per_room: 3, max_per_machine: 1 })
+  weight: u32 = each(0, 1000)
+  light = Layout.compile(with_weight(disks, 77, weight), rule)
+  heavy = Layout.compile(with_weight(disks, 77, 30_000), rule)
+  (gains, losses) = (moves(light, heavy, objects(200)), moves(heavy, light, objects(200)))
+  expect gains.size > 20 and losses.size == gains.size
+  expect gains.all(move => move.to == [77] and move.from.size == 1)
+  expect losses.all(move => move.from == [77] and move.to.size == 1)
 }
 
 test "an expansion moves copies only to the disks that are new, repaired or heavier" {
