@@ -39,6 +39,7 @@ pub data Move {
 // Compiles a map and a rule. The disks may be in any order, and aren't needed after the call. A map
 // that's too small for the rule is accepted, and its placements report the shortfall.
 export fn Layout.compile(disks: [Disk], rule: Rule) -> Layout fails MapError {
+  claim terminates
   claim succeeds == (rule.copies > 0 and equipment.is_tree(disks))
   claim if succeeds {
     result.race.rule == rule and result.race.disks == disks.filter(disk => disk.takes_copies())
@@ -58,6 +59,7 @@ export fn Layout.compile(disks: [Disk], rule: Rule) -> Layout fails MapError {
 
 // Returns the disks that should hold an object's copies.
 export fn Layout.place(self, object: u64) -> Placement {
+  claim terminates
   claim result.disks == @race.winners(scoring.seed_of(object)).map(disk => disk.id)
   claim result.shortfall == @race.rule.copies - result.disks.size
 
@@ -72,6 +74,7 @@ export fn Layout.place(self, object: u64) -> Placement {
 export fn move_of(before: Layout, after: Layout, object: u64) -> Move? {
   spec was = before.place(object).disks
   spec now = after.place(object).disks
+  claim terminates
   claim (result is none) == (was.all(id => now.has(id)) and now.all(id => was.has(id)))
   claim if result is some(move) {
     move.object == object and move.shortfall == after.place(object).shortfall and every id: u32 {
@@ -101,6 +104,7 @@ export fn move_of(before: Layout, after: Layout, object: u64) -> Move? {
 // Lists the moves of those objects that have any, in the order given. The result takes memory for
 // each one, so pass a very long list in batches.
 export fn moves(before: Layout, after: Layout, objects: [u64]) -> List<Move> {
+  claim terminates
   claim every object in objects {
     if move_of(before, after, object) is some(move) { result.has(move) }
   }
