@@ -41,6 +41,10 @@ pub data Move {
 export fn Layout.compile(disks: [Disk], rule: Rule) -> Layout fails MapError {
   claim terminates
   claim succeeds == (rule.copies > 0 and equipment.is_tree(disks))
+  claim if fails error {
+    if error is :no_copies { rule.copies == 0 } else { equipment.has_fault(disks, error) }
+  }
+
   claim if succeeds {
     result.race.rule == rule and result.race.disks == disks.filter(disk => disk.takes_copies())
   }

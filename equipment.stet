@@ -36,8 +36,24 @@ pub spec fn is_tree(disks: [Disk]) -> Bool {
   }
 }
 
+// The equipment that this error names really has that fault.
+pub spec fn has_fault(disks: [Disk], error: MapError) -> Bool {
+  any i, a in disks {
+    any j, b in disks {
+      match error {
+        :disk_listed_twice(id) => i != j and a.id == id and b.id == id
+        :machine_in_two_racks(machine) =>
+          a.machine == machine and b.machine == machine and a.rack != b.rack
+        :rack_in_two_rooms(rack) => a.rack == rack and b.rack == rack and a.room != b.room
+        :no_copies => false
+      }
+    }
+  }
+}
+
 pub fn check_tree(disks: [Disk]) fails MapError {
   claim succeeds == is_tree(disks)
+  claim if fails error { has_fault(disks, error) }
 
   var ids = Set<u32>(), rack_of_machine = Map<u32, u32>(), room_of_rack = Map<u32, u32>()
   for at, disk in disks {
