@@ -103,6 +103,33 @@ static void test_many_pinned_placements(void) {
     EXPECT(digest_of_placements(pinned[i].rule, pinned[i].objects) == pinned[i].digest);
 }
 
+// In a large map only tiny draws win, which the tests of small maps seldom see.
+static void test_first_copies_follow_the_weights(void) {
+  enum { COUNT = 1000, PER_WEIGHT = 100, TOTAL_WEIGHT = 5500 };
+  copies_Disk disks[COUNT];
+  for (uint32_t id = 0; id < COUNT; id++)
+    disks[id] = (copies_Disk){.id = id, .rack = id / 20, .machine = id / 4, .weight = 1 + id % 10};
+  copies_LayoutOrMapError made =
+      copies_Layout_compile((copies_DiskSlice){disks, COUNT}, &three_racks);
+  EXPECT(made.kind == copies_LayoutOrMapError_ok);
+
+  int counts[COUNT] = {0};
+  for (uint64_t object = 0; object < PER_WEIGHT * TOTAL_WEIGHT; object++) {
+    copies_Placement placement = copies_Layout_place(&made.ok, object);
+    counts[placement.disks.data[0]]++;
+    copies_drop_Placement(&placement);
+  }
+
+  double chi_squared = 0;
+  for (uint32_t id = 0; id < COUNT; id++) {
+    double share = PER_WEIGHT * disks[id].weight;
+    chi_squared += (counts[id] - share) * (counts[id] - share) / share;
+  }
+
+  EXPECT(chi_squared < 1178);  // That's four standard deviations above the mean of 999.
+  copies_drop_Layout(&made.ok);
+}
+
 static void test_a_refusal_names_the_equipment(void) {
   copies_Disk disks[] = {{.id = 1, .room = 1, .rack = 7, .machine = 1, .weight = 1},
                          {.id = 2, .room = 2, .rack = 7, .machine = 2, .weight = 1}};
@@ -175,6 +202,7 @@ static void test_threads_share_layouts(void) {
 int main(void) {
   test_a_pinned_placement();
   test_many_pinned_placements();
+  test_first_copies_follow_the_weights();
   test_a_refusal_names_the_equipment();
   test_empty_slices_may_be_null();
   test_threads_share_layouts();
