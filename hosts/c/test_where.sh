@@ -32,6 +32,14 @@ check '1 2 3 4 5' 0 '3: read 9 6 write 5 delete 4' moves example.map new.map
 change 's/^copies 3/copies 2/'
 check 3 0 '3: delete 6' moves example.map new.map
 
+# Each of the rule's limits is read as that limit, and no other.
+change 's/^copies.*/copies 9 max_per_room 1/'
+check 3 1 '3: 9 4 (7 short)' place new.map
+change 's/^copies.*/copies 9 max_per_rack 1/'
+check 3 1 '3: 9 4 6 1 (5 short)' place new.map
+change 's/^copies.*/copies 9 max_per_machine 1/'
+check 3 1 '3: 9 4 6 5 1 8 3 (2 short)' place new.map
+
 # Old copies are kept when they can't all be replaced, or when none can be read.
 change '/^room 1/s/$/ failed/'
 check 3 1 '3: 9 6 (1 short)' place new.map
@@ -40,6 +48,18 @@ change 's/weight .*/weight 0/'
 check 3 1 '3: keep 9 4 6 (3 short)' moves example.map new.map
 change '/disk [469] /s/$/ failed/'
 check 3 1 '3: write 7 5 1 keep 9 4 6 (no working copy)' moves example.map new.map
+
+# A later object that's whole doesn't hide one that isn't.
+check '3 1' 1 '3: write 7 5 1 keep 9 4 6 (no working copy)
+1: read 1 8 write 5 delete 9' moves example.map new.map
+
+# A list of moves that couldn't be written mustn't pass for a finished one.
+status=0
+echo 1 | "$where" moves example.map new.map > /dev/full 2> error || status=$?
+if [ "$status: $(cat error)" != "2: where: couldn't write to standard output" ]; then
+  echo "with a full disk, got $status: $(cat error)"
+  exit 1
+fi
 
 (grep '^copies' example.map; grep '^room' example.map | sort -r) > new.map
 check "$(seq 1000)" 0 '' moves example.map new.map
