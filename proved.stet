@@ -119,12 +119,6 @@ pub proof fn growth_moves_copies_only_to_its_disks(
 
   prove every disk in before.race.disks {
     any later in after.race.disks { race.is_no_lighter(later, disk) }
-  } by {
-    if grown.first_where(
-      later => later.weight >= disk.weight and later == Disk { ..disk, weight: later.weight }
-    ) is some(later) {
-      prove after.race.disks.has(later) and race.is_no_lighter(later, disk)
-    }
   }
 
   compare_layouts(grown, map, after, before, object)
@@ -155,7 +149,6 @@ pub proof fn one_disk_moves_one_copy(
   }
 
   growth_moves_copies_only_to_its_disks(map, grown, rule, before, after, object)
-  placed_ids(map, rule, before, object)
   placed_ids(grown, rule, after, object)
   if before.place(object) returns held and after.place(object) returns wanted {
     one_arrival(held.disks, wanted.disks, id)
@@ -211,13 +204,8 @@ pub proof fn only_one_placement(map: [Disk], rule: Rule, object: u64, one: [Disk
 
   count = min(one.size, other.size)
   placements_start_alike(map, rule, object, one, other, count)
-  if count < one.size {
-    start_obeys(map, rule, one, count)
-    prove other == one[..count]
-  }
 
-  if count < other.size {
-    start_obeys(map, rule, other, count)
-    prove one == other[..count]
-  }
+  // Neither can go on, since the other has no room for its next disk.
+  if count < one.size { start_obeys(map, rule, one, count) }
+  if count < other.size { start_obeys(map, rule, other, count) }
 }

@@ -101,8 +101,6 @@ pub proof fn score_follows_formula(object: u64, id: u32, weight: u32) {
 pub proof fn weight_never_slows(seed: Seed, id: u32, lighter: u32, heavier: u32) {
   require 0 < lighter <= heavier
   claim score_of(seed, id, heavier) <= score_of(seed, id, lighter)
-
-  prove pace_of(heavier) <= pace_of(lighter)
 }
 
 // Returns the highest draw with which a disk might score less than `deadline`. That takes no

@@ -83,7 +83,6 @@ proof fn compare_layouts(map: [Disk], reduced: [Disk], before: Layout, after: La
     }
 
     prove every a in before.race.disks, b in before.race.disks { a.id != b.id or a == b }
-    prove every a in after.race.disks, b in after.race.disks { a.id != b.id or a == b }
     prove every disk in winners { before.race.disks.has(disk) }
 
     race.no_more_winners(rerun)
@@ -104,10 +103,6 @@ proof fn obeying_is_admitted(map: [Disk], rule: Rule, held: [Disk], disk: Disk) 
   claim disk.takes_copies(), rule.admits(held, disk)
 
   obeying_is_allowed(map, rule, held + [disk])
-  prove (held + [disk])[held.size] == disk
-  prove every level: Level {
-    rules.inside(held + [disk], disk, level).size == rules.inside(held, disk, level).size + 1
-  }
 }
 
 proof fn winners_are_the_placement(map: [Disk], rule: Rule, object: u64, held: [Disk]) {
@@ -117,7 +112,6 @@ proof fn winners_are_the_placement(map: [Disk], rule: Rule, object: u64, held: [
 
   claim is_the_placement(map, rule, object, held)
 
-  prove every disk in held { map.has(disk) and disk.takes_copies() }
   allowed_is_obeying(map, rule, held)
   prove every disk in map { not obeys(map, rule, held + [disk]) } by {
     if obeys(map, rule, held + [disk]) { obeying_is_admitted(map, rule, held, disk) }
@@ -128,7 +122,6 @@ proof fn winners_are_the_placement(map: [Disk], rule: Rule, object: u64, held: [
       if obeys(map, rule, held[..at] + [disk]) { not formula.is_ahead(object, disk, chosen) }
     }
   } by {
-    obeying_is_admitted(map, rule, held[..at], disk)
     race.none_is_ahead(disks, rule, object, held, at, disk)
   }
 }
@@ -138,9 +131,7 @@ proof fn start_obeys(map: [Disk], rule: Rule, held: [Disk], at: Int) {
   claim obeys(map, rule, held[..at] + [held[at]]), map.has(held[at]), held[at].weight > 0
 
   obeying_is_allowed(map, rule, held)
-  rules.start_is_allowed(rule, held, at + 1)
   allowed_is_obeying(map, rule, held[..at + 1])
-  prove held[..at + 1] == held[..at] + [held[at]]
 }
 
 proof fn placements_start_alike(
@@ -159,14 +150,14 @@ proof fn placements_start_alike(
   if count > 0 {
     at = count - 1
     placements_start_alike(map, rule, object, one, other, at)
+
+    // Either next disk could have been the other's, so neither is ahead, and they're the same.
     start_obeys(map, rule, one, at)
     start_obeys(map, rule, other, at)
-    prove not formula.is_ahead(object, one[at], other[at])
-    prove not formula.is_ahead(object, other[at], one[at])
-    prove one[at] == other[at]
   }
 }
 
+// A disk whose id is in a placement takes copies.
 proof fn placed_disks(map: [Disk], rule: Rule, layout: Layout, object: u64) {
   require Layout.compile(map, rule) returns compiled and identical(compiled, layout)
   claim if layout.place(object) returns placement {
@@ -177,10 +168,10 @@ proof fn placed_disks(map: [Disk], rule: Rule, layout: Layout, object: u64) {
 
   if layout.race.winners(scoring.seed_of(object)) returns held {
     prove every disk in held { map.has(disk) and layout.race.disks.has(disk) }
-    prove every a in map, b in map { a.id != b.id or a == b }
   }
 }
 
+// A placement names only disks of the map, and each just once.
 proof fn placed_ids(map: [Disk], rule: Rule, layout: Layout, object: u64) {
   require Layout.compile(map, rule) returns compiled and identical(compiled, layout)
   claim if layout.place(object) returns placement {
@@ -198,17 +189,6 @@ proof fn placed_ids(map: [Disk], rule: Rule, layout: Layout, object: u64) {
 proof fn counted_once(held: [Disk]) {
   require every disk in held { held.count(other => other.id == disk.id) == 1 }
   claim held.map(disk => disk.id).all_distinct(id => id)
-
-  prove every j, later in held {
-    every i in 0..j { held[i].id != later.id }
-  } by {
-    prove held.count(other => other.id == later.id)
-      == held[..j].count(other => other.id == later.id)
-        + held[j..].count(other => other.id == later.id)
-    prove held[j..][0] == later
-    prove held[..j].count(other => other.id == later.id) == 0
-    prove held[..j][i] == held[i]
-  }
 }
 
 // If a list doesn't shrink, it can't lose more ids than it gains.

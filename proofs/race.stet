@@ -82,6 +82,7 @@ pub proof fn none_is_ahead(
 
   prove not beats(scoring.seed_of(object), disk, chosen[at])
 
+  // Both disks' times are the formula's scores.
   if disk.weight > 0 and chosen[at].weight > 0 {
     scoring.score_follows_formula(object, disk.id, disk.weight)
     scoring.score_follows_formula(object, chosen[at].id, chosen[at].weight)
@@ -123,11 +124,6 @@ proof fn still_unbeaten(rerun: Rerun, at: Int, disk: Disk) {
     rules.same_room(rerun.rule, rerun.winners[..at], original, disk)
     scoring.weight_never_slows(rerun.seed, disk.id, disk.weight, original.weight)
     prove time_of(rerun.seed, original) <= time_of(rerun.seed, disk)
-    if at < rerun.winners.size {
-      prove is_next(rerun.disks, rerun.rule, rerun.seed, rerun.winners[..at], rerun.winners[at])
-    } else {
-      prove rerun.winners[..at] == rerun.winners
-    }
   }
 }
 
@@ -135,7 +131,6 @@ pub proof fn no_more_winners(rerun: Rerun) {
   require rerun.is_valid()
   claim rerun.new_winners.size <= rerun.winners.size
 
-  prove rerun.winners[..rerun.winners.size] == rerun.winners
   prove every disk in rerun.new_winners { not rerun.rule.admits(rerun.winners, disk) } by {
     still_unbeaten(rerun, rerun.winners.size, disk)
   }
@@ -167,16 +162,7 @@ proof fn same_start(rerun: Rerun, count: Int) {
   if count > 0 {
     at = count - 1
     same_start(rerun, at)
-    prove is_next(rerun.disks, rerun.rule, rerun.seed, rerun.winners[..at], rerun.winners[at])
-    prove is_next(
-      rerun.remaining,
-      rerun.rule,
-      rerun.seed,
-      rerun.new_winners[..at],
-      rerun.new_winners[at],
-    )
     still_unbeaten(rerun, at, rerun.new_winners[at])
-    prove rerun.new_winners[at] == rerun.winners[at]
   }
 }
 
@@ -202,10 +188,8 @@ proof fn wins_again_from(rerun: Rerun, at: Int, count: Int) {
   decreases rerun.new_winners.size - count
 
   (ahead, winner) = (rerun.winners[..at], rerun.winners[at])
-  rules.start_is_allowed(rerun.rule, rerun.new_winners, count)
   rules.rival_has_room_too(rerun.rule, ahead, rerun.new_winners[..count], winner)
   next = rerun.new_winners[count]
-  prove is_next(rerun.remaining, rerun.rule, rerun.seed, rerun.new_winners[..count], next)
   still_unbeaten(rerun, at, next)
   if next != winner { wins_again_from(rerun, at, count + 1) }
 }

@@ -73,12 +73,6 @@ pub proof fn same_branch(disks: [Disk], a: Disk, b: Disk, level: Level) {
 pub proof fn same_room(rule: Rule, chosen: [Disk], a: Disk, b: Disk) {
   require are_together(a, b, :disk)
   claim rule.admits(chosen, a) == rule.admits(chosen, b)
-
-  prove every level: Level {
-    inside(chosen, a, level).size == inside(chosen, b, level).size
-  } by {
-    same_branch(chosen, a, b, level)
-  }
 }
 
 // A choice that has no room for any disk of a rival choice is at least as large as the rival.
