@@ -12,9 +12,10 @@ The spec is a brief, so these were decided without the owner.
 2. **Any shortfall is reported,** and there's only one if the working disks can't hold all the copies under the rule.
 3. **A failed disk gets no copies, and marking it as failed moves only the copies that were on it.**
 4. **The order in which equipment is listed never changes a placement.**
-5. **Every node gets the same answer** from the same map, rule and object, on any processor and in any later version of the library.
-6. **The listed moves take an object from its old disks to its new ones,** with none left out and none needless.
+5. **Every node gets the same answer** from the same map, rule and object, on any processor and in any later version of the library. If two disks' scores tie, the lower id wins.
+6. **The listed moves take an object from its old disks to its new ones,** with none left out and none needless. They're in the order that the objects were given, repeats included.
 7. **A disk's share of the first copies follows its weight.**
+8. **Adding, removing or reweighting a disk moves at most one copy of an object,** to or from that disk. An expansion of any size moves copies only to its new or heavier disks.
 
 ## Other rules
 - Keeping copies apart comes before following weights. With three copies on three racks, each rack gets a third of the copies whatever it weighs. On any map, later copies lean toward lighter equipment, since heavier equipment is likelier to be taken already.
@@ -23,5 +24,4 @@ The spec is a brief, so these were decided without the owner.
 - A disk that the new map leaves out isn't offered as a source. To empty a disk that still works, give it a weight of 0 first.
 - A move's sources assume that the copies are where the old layout put them, so finish one set of moves before listing the next.
 - The rule holds once an object's move is finished. Until its old copies are deleted, a new one may share a rack with one of them.
-- If two disks' scores tie, the lower id wins.
 - The small caller prints `keep` in place of `delete` when an object has a shortfall or no working copy.

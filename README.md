@@ -72,20 +72,31 @@ Time also grows with the square of the number of copies: among 10,000 disks, 14 
 
 ## What's proved, and what's tested
 
-These are proved for every map, rule and object. The first four are stated in proved.stet, and the rest in copies.stet.
+These are proved for every map, rule and object. proved.stet states the laws about placements, and copies.stet the rest.
 
 - A placement never has more copies in a room, rack or machine than the rule allows, or two on a disk, or one on a disk that has failed or has no weight.
 - Its disks and its shortfall add up to the rule's copies, and no other choice of disks would have a smaller shortfall.
 - When disks are marked as failed, given no weight or removed, every copy on another disk stays there. An object that had none on them keeps its exact placement.
+- When disks are added, repaired or made heavier, copies move only to those disks, and no object ends up with fewer. When disks are made lighter, copies move only from them.
+- Adding, repairing or raising the weight of one disk moves at most one copy of an object, to that disk. Removing it, failing it or lowering its weight moves at most one, from it.
 - The order of the disks never changes a placement, or whether the map is accepted.
-- A move names exactly the disks that lose a copy, those that gain one, and the old ones that still work. An object has a move just when its set of disks changes.
-- A map is refused just when it lists a disk twice, has a machine in two racks or a rack in two rooms, or comes with a rule of no copies.
-- No call panics, unless memory runs out.
+- A placement is the one answer that a fixed definition allows, including its order and its ties. That definition is formula.stet, with `is_the_placement` and `obeys` in proved.stet. It shares no code with what places the copies, so a version that placed any object differently would fail the proof.
+- A move names exactly the disks that lose a copy, those that gain one, and the old ones that still work, each once and best first. An object has a move just when its set of disks changes.
+- A list of moves is in the order that the objects were given, and has an object's move as often as it was given.
+- A map is refused just when it lists a disk twice, has a machine in two racks or a rack in two rooms, or comes with a rule of no copies. The fault that a refusal names is really there.
+- Every call ends, and none panics unless memory runs out.
+
+The proofs stop here:
+
+- The limits on what moves compare two maps under the same rule, with each disk staying in its machine, rack and room. They don't cover a disk that's carried elsewhere, or one change that makes some disks heavier and others lighter. The listed moves are still exact for those.
+- They can't notice an edit that's made to both the code and the definition. Never change what the definition computes.
+- They're about the Stet source, and not the compiler's output or any C code. They say nothing about time or memory.
 
 These are only tested:
 
-- First copies follow the weights, and disks' scores are independent.
-- Adding or reweighting a disk moves at most one copy of an object, to or from that disk.
-- Scores and placements match pinned values, and builds with and without AVX-512 agree. No other kind of processor has been tried, but the scores use only integers.
-- The order of a list of moves and of the disks in each, and which fault a refusal names.
+- First copies follow the weights, on maps of 4 and of 1,000 disks, and disks' scores are independent.
+- The definition itself hasn't changed: 100,000 scores and 8,000 placements match a separate program's, and two real ties are pinned.
+- Builds with and without AVX-512 both give those placements. No other kind of processor has been tried, but the scores use only integers.
 - The C interface, its use from several threads, and the small caller, on maps of up to a million disks. test/hosts.sh runs those tests.
+
+If a map has several faults, nothing checks which of them is named. The proved rules aren't checked again at run time.
