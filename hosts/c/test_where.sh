@@ -82,6 +82,12 @@ check 1 2 'where: missing.map: No such file or directory' place missing.map
 check -1 2 'where: standard input:1: expected a number' place example.map
 check 18446744073709551616 2 'where: standard input:1: expected a smaller number' place example.map
 
+# A crash can leave zero bytes in a file. They mustn't pass for a map that has fewer disks.
+change '$s/./\x00/g'
+check 3 2 'where: new.map:13: expected text, and not a zero byte' moves example.map new.map
+change '$s/$/\x00failed/'
+check 3 2 'where: new.map:13: expected text, and not a zero byte' place new.map
+
 # In a map of a million disks, a failure moves just the one copy, and to a rack that has no other.
 awk 'BEGIN {
   print "copies 3 max_per_rack 1"
