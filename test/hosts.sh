@@ -16,6 +16,7 @@ for library in dist/c dist/c-no-avx512; do
   $library/test
   build where $library
   sh hosts/c/test_where.sh $library/where
+  python3 hosts/c/fuzz_where.py $library/where
 done
 
 build bench dist/c

@@ -1,0 +1,63 @@
+"""Tests the caller, whose path is the argument, on generated input. Every run draws the same."""
+
+import os
+import random
+import re
+import subprocess
+import sys
+import tempfile
+from pathlib import Path
+
+WHERE = Path(sys.argv[1]).resolve()
+EXAMPLE = Path(__file__).resolve().with_name("example.map")
+
+
+def where(objects, *arguments):
+    """Returns the caller's exit status, and the lines that it printed."""
+    done = subprocess.run([WHERE, *arguments], input=objects, capture_output=True)
+    return done.returncode, done.stdout.decode().splitlines()
+
+
+# ---- Damaged input is either refused or read in full ----
+
+RULE_LINE = rb"copies \d+( max_per_room \d+)?( max_per_rack \d+)?( max_per_machine \d+)?"
+DISK_LINE = rb"room \d+ rack \d+ machine \d+ disk \d+ weight \d+( failed)?"
+
+
+def damaged_versions(text, rng):
+    """Puts each byte into the text somewhere, and those that might end a word in many places."""
+    for byte in bytes(range(256)) + b"\0 \t\r\n#" * 20:
+        at, size = rng.randrange(len(text)), rng.choice([1, 1, 8])
+        yield text[:at] + bytes([byte]) * size + text[at + rng.choice([0, size]) :]
+
+
+def tidy_lines(text):
+    """Returns the lines without their comments and spare blanks."""
+    words = [re.findall(rb"[^ \t\r]+", line.partition(b"#")[0]) for line in text.split(b"\n")]
+    return [b" ".join(line) for line in words if line]
+
+
+def test_damaged_maps(rng):
+    objects = b"1\n2\n3\n4\n5\n"
+    for text in damaged_versions(EXAMPLE.read_bytes(), rng):
+        Path("damaged.map").write_bytes(text)
+        got = where(objects, "place", "damaged.map")
+
+        rule, *disks = tidy_lines(text)
+        is_map = re.fullmatch(RULE_LINE, rule) and all(re.fullmatch(DISK_LINE, d) for d in disks)
+        wanted = (2, [])
+        # Zeros that begin in a comment may have wiped out the lines after it.
+        if is_map and b"\0" not in text:
+            Path("tidy.map").write_bytes(b"\n".join([rule, *disks]))
+            wanted = where(objects, "place", "tidy.map")
+        assert got == wanted, f"{text}\nwanted {wanted}, got {got}"
+
+
+TESTS = [
+    test_damaged_maps,
+]
+
+with tempfile.TemporaryDirectory() as folder:
+    os.chdir(folder)
+    for test in TESTS:
+        test(random.Random(1))
