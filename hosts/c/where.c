@@ -46,8 +46,10 @@ static _Noreturn void expected(const Reader *in, const char *what) {
 // Moves to the next line that has more than a comment. Returns false at the end of the file.
 static bool next_line(Reader *in) {
   if (in->word) expected(in, "the end of the line");
-  while (getline(&in->line, &in->capacity, in->file) >= 0) {
+  ssize_t size;
+  while ((size = getline(&in->line, &in->capacity, in->file)) >= 0) {
     in->line_number++;
+    if (memchr(in->line, 0, (size_t)size)) expected(in, "text, and not a zero byte");
     in->line[strcspn(in->line, "#")] = '\0';
     if ((in->word = strtok_r(in->line, blanks, &in->rest))) return true;
   }
