@@ -82,6 +82,11 @@ check 1 2 'where: missing.map: No such file or directory' place missing.map
 check -1 2 'where: standard input:1: expected a number' place example.map
 check 18446744073709551616 2 'where: standard input:1: expected a smaller number' place example.map
 
+# A line that's refused gets no steps, since its first word may not be the object that was meant.
+change '/disk 4 /s/$/ failed/'
+check "$(printf '3\r000')" 2 'where: standard input:1: expected the end of the line' \
+  moves example.map new.map
+
 # A crash can leave zero bytes in a file. They mustn't pass for a map that has fewer disks.
 change '$s/./\x00/g'
 check 3 2 'where: new.map:13: expected text, and not a zero byte' moves example.map new.map
