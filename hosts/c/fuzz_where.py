@@ -1,5 +1,6 @@
 """Tests the caller, whose path is the argument, on generated input. Every run draws the same."""
 
+import itertools
 import os
 import random
 import re
@@ -53,8 +54,24 @@ def test_damaged_maps(rng):
         assert got == wanted, f"{text}\nwanted {wanted}, got {got}"
 
 
+def test_damaged_objects(rng):
+    """The objects before the first bad line get their answers, and no others do."""
+    Path("new.map").write_bytes(EXAMPLE.read_bytes().replace(b"copies 3", b"copies 2"))
+    for text in damaged_versions(b"1234\n56\n789012\n3\n", rng):
+        command = rng.choice([("place", EXAMPLE), ("moves", EXAMPLE, "new.map")])
+        got = where(text, *command)
+
+        lines = tidy_lines(text)
+        good = list(itertools.takewhile(bytes.isdigit, lines))
+        _, answers = where(b"\n".join(good), *command)
+        assert [int(answer.partition(":")[0]) for answer in answers] == list(map(int, good))
+        wanted = (0 if good == lines else 2, answers)
+        assert got == wanted, f"{text}: wanted {wanted}, got {got}"
+
+
 TESTS = [
     test_damaged_maps,
+    test_damaged_objects,
 ]
 
 with tempfile.TemporaryDirectory() as folder:
