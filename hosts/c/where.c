@@ -45,7 +45,6 @@ static _Noreturn void expected(const Reader *in, const char *what) {
 
 // Moves to the next line that has more than a comment. Returns false at the end of the file.
 static bool next_line(Reader *in) {
-  if (in->word) expected(in, "the end of the line");
   ssize_t size;
   while ((size = getline(&in->line, &in->capacity, in->file)) >= 0) {
     in->line_number++;
@@ -57,6 +56,10 @@ static bool next_line(Reader *in) {
   if (!feof(in->file)) quit("%s: %s", in->name, strerror(errno));
   free(in->line);
   return false;
+}
+
+static void end_line(const Reader *in) {
+  if (in->word) expected(in, "the end of the line");
 }
 
 static bool skip_word(Reader *in, const char *word) {
@@ -84,6 +87,7 @@ static copies_Rule read_rule(Reader *in) {
   if (skip_word(in, "max_per_room")) rule.max_per_room = read_number(in, UINT32_MAX);
   if (skip_word(in, "max_per_rack")) rule.max_per_rack = read_number(in, UINT32_MAX);
   if (skip_word(in, "max_per_machine")) rule.max_per_machine = read_number(in, UINT32_MAX);
+  end_line(in);
   return rule;
 }
 
@@ -95,7 +99,14 @@ static copies_Disk read_disk(Reader *in) {
   disk.id = read_field(in, "disk");
   disk.weight = read_field(in, "weight");
   disk.is_failed = skip_word(in, "failed");
+  end_line(in);
   return disk;
+}
+
+static uint64_t read_object(Reader *in) {
+  uint64_t object = read_number(in, UINT64_MAX);
+  end_line(in);
+  return object;
 }
 
 static _Noreturn void refuse(const char *path, copies_MapError error) {
@@ -170,7 +181,7 @@ static bool print_move(const copies_Move *move) {
 static bool run_place(Reader *objects, const char *path) {
   copies_Layout layout = load_layout(path);
   bool are_whole = true;
-  while (next_line(objects)) are_whole &= print_placement(&layout, read_number(objects, UINT64_MAX));
+  while (next_line(objects)) are_whole &= print_placement(&layout, read_object(objects));
   copies_drop_Layout(&layout);
   return are_whole;
 }
@@ -179,7 +190,7 @@ static bool run_moves(Reader *objects, const char *old_path, const char *new_pat
   copies_Layout before = load_layout(old_path), after = load_layout(new_path);
   bool are_whole = true;
   while (next_line(objects)) {
-    copies_MoveOrNone move = copies_move_of(&before, &after, read_number(objects, UINT64_MAX));
+    copies_MoveOrNone move = copies_move_of(&before, &after, read_object(objects));
     if (move.is_some) are_whole &= print_move(&move.value);
     copies_drop_MoveOrNone(&move);
   }
