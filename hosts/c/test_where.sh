@@ -87,6 +87,12 @@ change '/disk 4 /s/$/ failed/'
 check "$(printf '3\r000')" 2 'where: standard input:1: expected the end of the line' \
   moves example.map new.map
 
+# Four racks have no room for a fifth copy. Nothing moves, but there's a shortfall to report.
+sed 's/^copies 3/copies 4/' example.map > old.map
+change 's/^copies 3/copies 5/'
+check '1 2' 1 '1: (1 short)
+2: (1 short)' moves old.map new.map
+
 # A crash can leave zero bytes in a file. They mustn't pass for a map that has fewer disks.
 change '$s/./\x00/g'
 check 3 2 'where: new.map:13: expected text, and not a zero byte' moves example.map new.map
