@@ -1,5 +1,6 @@
 """Tests the caller, whose path is the argument, on generated input. Every run draws the same."""
 
+import collections
 import itertools
 import os
 import random
@@ -69,9 +70,57 @@ def test_damaged_objects(rng):
         assert got == wanted, f"{text}: wanted {wanted}, got {got}"
 
 
+# ---- Changes to a map ----
+
+Disk = collections.namedtuple("Disk", "rack weight is_failed")
+OBJECTS = range(8)
+
+
+def draw_disk(rack, rng):
+    return Disk(rack, weight=rng.choice([0, 1, 1, 2, 9]), is_failed=rng.random() < 0.15)
+
+
+def draw_change(rng):
+    """Writes old.map and new.map, which keep copies on separate racks. Returns the new copies and
+    disks. A disk's id is its position."""
+    old = [draw_disk(rng.randrange(4), rng) for _ in range(rng.randrange(9))]
+    new = [draw_disk(disk.rack, rng) if rng.random() < 0.3 else disk for disk in old]
+    old_copies = rng.randint(1, 4)
+    new_copies = rng.choice([old_copies, rng.randint(1, 4)])
+    for path, copies, disks in [("old.map", old_copies, old), ("new.map", new_copies, new)]:
+        with open(path, "w") as file:
+            print(f"copies {copies} max_per_rack 1", file=file)
+            for id, disk in enumerate(disks):
+                line = f"room 0 rack {disk.rack} machine {id} disk {id} weight {disk.weight}"
+                print(line, "failed" if disk.is_failed else "", file=file)
+    return new_copies, new
+
+
+def ask(*command):
+    """Returns the exit status, and what's printed after each object's number, if anything."""
+    status, lines = where(b"".join(b"%d\n" % object for object in OBJECTS), *command)
+    answers = dict(line.split(":") for line in lines)
+    return status, [answers.get(str(object), "") for object in OBJECTS]
+
+
+def test_any_shortfall_is_reported(rng):
+    for _ in range(300):
+        copies, disks = draw_change(rng)
+        racks = {disk.rack for disk in disks if disk.weight > 0 and not disk.is_failed}
+        wanted = [f"({copies - len(racks)} short)"] if len(racks) < copies else []
+        for command in [("place", "new.map"), ("moves", "old.map", "new.map")]:
+            status, answers = ask(*command)
+            for answer in answers:
+                got = re.findall(r"\(\d+ short\)", answer)
+                assert got == wanted, f"{disks}\n{command[0]}: wanted {wanted}, got {got}"
+            is_any_lost = any("(no working copy)" in answer for answer in answers)
+            assert status == (1 if wanted or is_any_lost else 0), f"{answers}: got {status}"
+
+
 TESTS = [
     test_damaged_maps,
     test_damaged_objects,
+    test_any_shortfall_is_reported,
 ]
 
 with tempfile.TemporaryDirectory() as folder:
