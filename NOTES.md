@@ -20,7 +20,7 @@ The spec is a brief, so these were decided without the owner.
 ## Other rules
 - Keeping copies apart comes before following weights. With three copies on three racks, each rack gets a third of the copies whatever it weighs. On any map, later copies lean toward lighter equipment, since heavier equipment is likelier to be taken already.
 - A rule is never relaxed to make up a shortfall. Every object in a layout has the same shortfall, so placing any one tells whether the map is large enough.
-- An object whose disks don't change has no move, even if it's short of copies or their order changes.
+- An object whose disks don't change has no move, even if it's short of copies or their order changes. The small caller still prints its shortfall.
 - A disk that the new map leaves out isn't offered as a source. To empty a disk that still works, give it a weight of 0 first.
 - A move's sources assume that the copies are where the old layout put them, so finish one set of moves before listing the next.
 - The rule holds once an object's move is finished. Until its old copies are deleted, a new one may share a rack with one of them.

@@ -75,6 +75,7 @@ export fn Layout.place(self, object: u64) -> Placement {
 }
 
 // Returns how an object has to move from one layout to another, or none if its disks are the same.
+// An object that has no move may still be short of copies, which placing it in `after` reports.
 export fn move_of(before: Layout, after: Layout, object: u64) -> Move? {
   spec was = before.place(object).disks
   spec now = after.place(object).disks
@@ -106,7 +107,8 @@ export fn move_of(before: Layout, after: Layout, object: u64) -> Move? {
 }
 
 // Lists the moves of those objects that have any, in the order given. The result takes memory for
-// each one, so pass a very long list in batches.
+// each one, so pass a very long list in batches. An empty result doesn't rule out a shortfall, so
+// place any one object in `after` to learn of that.
 export fn moves(before: Layout, after: Layout, objects: [u64]) -> List<Move> {
   claim terminates
   claim every object in objects {

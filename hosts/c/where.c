@@ -1,10 +1,10 @@
 // A small caller. It reads maps from files, and objects' numbers from standard input.
 //
 //     where place MAP        prints each object's disks
-//     where moves OLD NEW    prints what to do for each object that must move
+//     where moves OLD NEW    prints what to do for each object that must move, and any shortfall
 //
-// It exits with 1 if an object that it printed is short of copies or can't be read, and with 2 for
-// bad input. example.map shows the format of a map.
+// It exits with 1 if an object is short of copies or can't be read, and with 2 for bad input.
+// example.map shows the format of a map.
 #define _POSIX_C_SOURCE 200809L
 #include <errno.h>
 #include <inttypes.h>
@@ -153,13 +153,17 @@ static void print_disks(const char *label, copies_U32List ids) {
   for (size_t i = 0; i < ids.size; i++) printf(" %" PRIu32, ids.data[i]);
 }
 
+static void print_shortfall(int64_t shortfall) {
+  if (shortfall > 0) printf(" (%" PRId64 " short)", shortfall);
+}
+
 // Returns whether the object has all of its copies.
 static bool print_placement(const copies_Layout *layout, uint64_t object) {
   copies_Placement placement = copies_Layout_place(layout, object);
   bool is_whole = placement.shortfall == 0;
   printf("%" PRIu64 ":", object);
   print_disks("", placement.disks);
-  if (!is_whole) printf(" (%" PRId64 " short)", placement.shortfall);
+  print_shortfall(placement.shortfall);
   putchar('\n');
   copies_drop_Placement(&placement);
   return is_whole;
@@ -173,9 +177,26 @@ static bool print_move(const copies_Move *move) {
   print_disks(" write", move->to);
   print_disks(is_whole ? " delete" : " keep", move->from);
   if (move->sources.size == 0) fputs(" (no working copy)", stdout);
-  if (move->shortfall > 0) printf(" (%" PRId64 " short)", move->shortfall);
+  print_shortfall(move->shortfall);
   putchar('\n');
   return is_whole;
+}
+
+// Returns whether an object that has no move has all of its copies. It's only printed if it hasn't.
+static bool print_unmoved(uint64_t object, int64_t shortfall) {
+  if (shortfall == 0) return true;
+  printf("%" PRIu64 ":", object);
+  print_shortfall(shortfall);
+  putchar('\n');
+  return false;
+}
+
+// Every object in a layout has the same shortfall, so any one will do.
+static int64_t shortfall_of(const copies_Layout *layout) {
+  copies_Placement placement = copies_Layout_place(layout, 0);
+  int64_t shortfall = placement.shortfall;
+  copies_drop_Placement(&placement);
+  return shortfall;
 }
 
 static bool run_place(Reader *objects, const char *path) {
@@ -188,10 +209,12 @@ static bool run_place(Reader *objects, const char *path) {
 
 static bool run_moves(Reader *objects, const char *old_path, const char *new_path) {
   copies_Layout before = load_layout(old_path), after = load_layout(new_path);
+  int64_t shortfall = shortfall_of(&after);
   bool are_whole = true;
   while (next_line(objects)) {
-    copies_MoveOrNone move = copies_move_of(&before, &after, read_object(objects));
-    if (move.is_some) are_whole &= print_move(&move.value);
+    uint64_t object = read_object(objects);
+    copies_MoveOrNone move = copies_move_of(&before, &after, object);
+    are_whole &= move.is_some ? print_move(&move.value) : print_unmoved(object, shortfall);
     copies_drop_MoveOrNone(&move);
   }
   copies_drop_Layout(&before);
