@@ -93,6 +93,11 @@ change 's/^copies 3/copies 5/'
 check '1 2' 1 '1: (1 short)
 2: (1 short)' moves old.map new.map
 
+# A copy that's replaced is deleted even in a map that's short, or disks 4 and 5 would share a rack.
+sed 's/^copies 3/copies 5/' example.map > old.map
+sed '/disk 4 /s/weight .*/weight 0/' old.map > new.map
+check 3 1 '3: read 9 4 6 1 write 5 delete 4 (1 short)' moves old.map new.map
+
 # A crash can leave zero bytes in a file. They mustn't pass for a map that has fewer disks.
 change '$s/./\x00/g'
 check 3 2 'where: new.map:13: expected text, and not a zero byte' moves example.map new.map
