@@ -117,10 +117,37 @@ def test_any_shortfall_is_reported(rng):
             assert status == (1 if wanted or is_any_lost else 0), f"{answers}: got {status}"
 
 
+def disks_after(label, answer):
+    found = re.search(label + r"((?: \d+)+)", answer)
+    return set(map(int, found[1].split())) if found else set()
+
+
+def test_following_the_steps_does_no_harm(rng):
+    for _ in range(500):
+        copies, disks = draw_change(rng)
+        working = {id for id, disk in enumerate(disks) if not disk.is_failed}
+        usable_racks = {disks[id].rack for id in working if disks[id].weight > 0}
+        _, placements = ask("place", "old.map")
+        _, moves = ask("moves", "old.map", "new.map")
+        for placement, steps in zip(placements, moves):
+            held, deleted = disks_after("^", placement), disks_after("delete", steps)
+            if not held & working or len(usable_racks) < min(len(held), copies):
+                assert not deleted, f"{disks}\n{steps}: deletes when copies can't be replaced"
+                continue
+
+            left = (held | disks_after("write", steps)) - deleted
+            racks = {disks[id].rack for id in left}
+            assert len(racks) == len(left), f"{disks}\n{steps}: leaves two copies in one rack"
+            assert left <= working, f"{disks}\n{steps}: leaves a copy on a failed disk"
+            wanted = min(len(usable_racks), copies)
+            assert len(left) == wanted, f"{disks}\n{steps}: doesn't leave {wanted} copies"
+
+
 TESTS = [
     test_damaged_maps,
     test_damaged_objects,
     test_any_shortfall_is_reported,
+    test_following_the_steps_does_no_harm,
 ]
 
 with tempfile.TemporaryDirectory() as folder:
