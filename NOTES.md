@@ -24,4 +24,4 @@ The spec is a brief, so these were decided without the owner.
 - A disk that the new map leaves out isn't offered as a source. To empty a disk that still works, give it a weight of 0 first.
 - A move's sources assume that the copies are where the old layout put them, so finish one set of moves before listing the next.
 - The rule holds once an object's move is finished. Until its old copies are deleted, a new one may share a rack with one of them.
-- The small caller prints `keep` in place of `delete` when an object has a shortfall or no working copy.
+- The small caller prints `keep` in place of `delete` when an object has no working copy, or has a shortfall and would lose more copies than it gains. Later lists of moves don't know of a copy that was kept.

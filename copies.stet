@@ -31,8 +31,8 @@ pub data Move {
   // The disks that held a copy, and that the new map lists as working. If there are none, the
   // object can't be read.
   sources: List<u32>,
-  // The object's shortfall in the new layout. Unless it's 0, deleting leaves too few copies, and
-  // perhaps none.
+  // The object's shortfall in the new layout. Unless it's 0, deleting leaves too few copies. If
+  // `to` is also shorter than `from`, it leaves fewer than before, and perhaps none.
   shortfall: Int,
 }
 

@@ -169,13 +169,15 @@ static bool print_placement(const copies_Layout *layout, uint64_t object) {
   return is_whole;
 }
 
-// Returns whether the object will have all of its copies. If it won't, the old ones are kept.
+// Returns whether the object will have all of its copies. The old ones are kept if none can be read,
+// or if the object is short and they aren't all replaced.
 static bool print_move(const copies_Move *move) {
   bool is_whole = move->shortfall == 0 && move->sources.size > 0;
+  bool are_replaced = move->to.size >= move->from.size && move->sources.size > 0;
   printf("%" PRIu64 ":", move->object);
   if (move->to.size > 0) print_disks(" read", move->sources);
   print_disks(" write", move->to);
-  print_disks(is_whole ? " delete" : " keep", move->from);
+  print_disks(is_whole || are_replaced ? " delete" : " keep", move->from);
   if (move->sources.size == 0) fputs(" (no working copy)", stdout);
   print_shortfall(move->shortfall);
   putchar('\n');
