@@ -61,6 +61,14 @@ if [ "$status: $(cat error)" != "2: where: couldn't write to standard output" ];
   exit 1
 fi
 
+# It stops there, and doesn't wait for the end of a list that may have none.
+status=0
+yes 1 2> /dev/null | timeout 20 "$where" place example.map > /dev/full 2> error || status=$?
+if [ "$status: $(cat error)" != "2: where: couldn't write to standard output" ]; then
+  echo "with a full disk and endless objects, got $status: $(cat error)"
+  exit 1
+fi
+
 (grep '^copies' example.map; grep '^room' example.map | sort -r) > new.map
 check "$(seq 1000)" 0 '' moves example.map new.map
 
