@@ -143,11 +143,36 @@ def test_following_the_steps_does_no_harm(rng):
             assert len(left) == wanted, f"{disks}\n{steps}: doesn't leave {wanted} copies"
 
 
+# ---- Output that fails ----
+
+
+def test_it_stops_when_output_fails(_rng):
+    """Whatever it's printing, it gives up long before the end of its objects."""
+    Path("objects").write_bytes(b"1\n" * 500_000)
+    Path("short.map").write_bytes(EXAMPLE.read_bytes().replace(b"copies 3", b"copies 5"))
+    reader, closed_pipe = os.pipe()
+    os.close(reader)
+    outputs = [closed_pipe, os.open("/dev/full", os.O_WRONLY), os.open(os.devnull, os.O_RDONLY)]
+    commands = [
+        ("place", EXAMPLE),
+        ("moves", EXAMPLE, "short.map"),
+        ("moves", "short.map", "short.map"),
+    ]
+    for output, command in itertools.product(outputs, commands):
+        with open("objects", "rb", buffering=0) as objects:
+            # The caller inherits Python's setting, which is to ignore SIGPIPE.
+            done = subprocess.run([WHERE, *command], stdin=objects, stdout=output,
+                                  stderr=subprocess.PIPE, restore_signals=False)
+            assert done.returncode == 2 and b"couldn't write" in done.stderr, done
+            assert objects.tell() < 500_000, f"{command[0]}: read {objects.tell()} bytes"
+
+
 TESTS = [
     test_damaged_maps,
     test_damaged_objects,
     test_any_shortfall_is_reported,
     test_following_the_steps_does_no_harm,
+    test_it_stops_when_output_fails,
 ]
 
 with tempfile.TemporaryDirectory() as folder:
