@@ -157,6 +157,11 @@ static void print_shortfall(int64_t shortfall) {
   if (shortfall > 0) printf(" (%" PRId64 " short)", shortfall);
 }
 
+// Stops at the first write that fails, since the objects may never end.
+static void print_newline(void) {
+  if (putchar('\n') == EOF || ferror(stdout)) quit("couldn't write to standard output");
+}
+
 // Returns whether the object has all of its copies.
 static bool print_placement(const copies_Layout *layout, uint64_t object) {
   copies_Placement placement = copies_Layout_place(layout, object);
@@ -164,7 +169,7 @@ static bool print_placement(const copies_Layout *layout, uint64_t object) {
   printf("%" PRIu64 ":", object);
   print_disks("", placement.disks);
   print_shortfall(placement.shortfall);
-  putchar('\n');
+  print_newline();
   copies_drop_Placement(&placement);
   return is_whole;
 }
@@ -180,7 +185,7 @@ static bool print_move(const copies_Move *move) {
   print_disks(is_whole || are_replaced ? " delete" : " keep", move->from);
   if (move->sources.size == 0) fputs(" (no working copy)", stdout);
   print_shortfall(move->shortfall);
-  putchar('\n');
+  print_newline();
   return is_whole;
 }
 
@@ -189,7 +194,7 @@ static bool print_unmoved(uint64_t object, int64_t shortfall) {
   if (shortfall == 0) return true;
   printf("%" PRIu64 ":", object);
   print_shortfall(shortfall);
-  putchar('\n');
+  print_newline();
   return false;
 }
 
