@@ -5,7 +5,7 @@ import ../copies { Layout }
 import ../equipment { Disk }
 import ../formula
 import ../rules { Rule }
-import ../samples { MapSketch, RuleSketch, sketched_map, sketched_rule, with_failed }
+import ../samples { DiskSketch, MapSketch, RuleSketch, sketched_map, sketched_rule, with_failed }
 
 fn is_within(count: Int, limit: u32) -> Bool { limit == 0 or count <= limit }
 
@@ -105,6 +105,52 @@ test "a new weight moves at most one copy, to or from that disk" (
     expect left.size <= 1 and arrived.size <= 1
     expect (left + arrived).is_empty() or (left + arrived).has(disk.id)
   }
+}
+
+test "a disk that's carried elsewhere moves at most two copies" (
+  map: MapSketch,
+  limits: RuleSketch,
+  object: u64,
+  destination: DiskSketch,
+) {
+  rule = sketched_rule(limits)
+  before = place(sketched_map(map), rule, object)
+  for at, disk in map {
+    var changed: List<DiskSketch> = copy map
+    changed[at] = DiskSketch { ..destination, weight: disk.weight, is_failed: disk.is_failed }
+    after = place(sketched_map(changed), rule, object)
+    expect before.count(id => not after.has(id)) <= 2
+    expect after.count(id => not before.has(id)) <= 2
+  }
+}
+
+test "when weights go both ways, no more copies arrive than disks were changed" (
+  map: MapSketch,
+  limits: RuleSketch,
+  object: u64,
+  other: u8,
+) {
+  (disks, rule) = (sketched_map(map), sketched_rule(limits))
+  before = place(disks, rule, object)
+  for at, disk in disks {
+    partner = Int(other) % disks.size
+    var changed = copy disks
+    changed[at].weight = disks[partner].weight
+    changed[partner].weight = disk.weight
+    after = place(changed, rule, object)
+    expect after.count(id => not before.has(id))
+      <= [disk.id, u32(partner)].count(id => before.has(id) != after.has(id))
+  }
+}
+
+test "asking for more copies moves none of the old ones" (
+  map: MapSketch,
+  limits: RuleSketch,
+  object: u64,
+) {
+  (disks, rule) = (sketched_map(map), sketched_rule(limits))
+  more = place(disks, Rule { ..rule, copies: rule.copies + 1 }, object)
+  expect more.first_items(rule.copies) == place(disks, rule, object)
 }
 
 test "the order of the list changes nothing" (map: MapSketch, limits: RuleSketch, seed: u64) {
