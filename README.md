@@ -38,7 +38,7 @@ Save that as first.c and build it with `cc -iquote out first.c out/libcopies.a -
 |-|-|
 | `copies_Layout_compile` | Checks a map, and compiles it with a rule: a number of copies, and optionally the most in one room, one rack and one machine. For several rules, compile a layout for each. |
 | `copies_Layout_place` | Gives an object's disks, best first, and its shortfall. |
-| `copies_move_of`, `copies_moves` | Compare two layouts, for one object or a list. A move has the disks to read from, to write to and to delete from. Delete last, and think twice if it has a shortfall or no source. |
+| `copies_move_of`, `copies_moves` | Compare two layouts, for one object or a list. A move has the disks to read from, to write to and to delete from. Delete last, and think twice if it has a shortfall or no source. An object with no move may still be short, so place any one to find out. |
 
 Free each result with its `copies_drop_…` function. Threads may share a layout. If memory runs out the process aborts, unless the call is inside `copies_TRY` (see out/copies_rt.h).
 
@@ -68,7 +68,7 @@ The price is that a lookup hashes every disk, though in vectors, and only scores
 | 100,000 | 13 ms | 23 µs |
 | 1,000,000 | 190 ms | 340 µs |
 
-Time also grows with the square of the number of copies: among 10,000 disks, 14 copies take 9 µs, and 1,000 take 80 ms. A rule that depends on a tiny part of the map is slower too: 17 µs if it needs a room with 1% of the weight, and 4 ms if it needs a disk with almost none.
+Time also grows with the square of the number of copies: among 10,000 disks, 14 copies take 9 µs, 1,000 take 80 ms, and 10,000 take 2 s. Compiling grows with the disks times the copies, so 10,000 copies among 100,000 disks take 3 s. A rule that depends on a tiny part of the map is slower too: 17 µs if it needs a room with 1% of the weight, and 4 ms if it needs a disk with almost none, which among a million disks is up to 0.6 s.
 
 ## What's proved, and what's tested
 
@@ -94,9 +94,11 @@ The proofs stop here:
 
 These are only tested:
 
-- First copies follow the weights, on maps of 4 and of 1,000 disks, and disks' scores are independent.
+- First copies follow the weights, on maps of 4 and of 1,000 disks, and four pairs of disks have independent scores. Some rare pairs don't, which can skew a very small map (see NOTES.md).
+- A disk that's carried elsewhere moves at most two copies of an object, and so does swapping two disks' weights. Asking for more copies moves none of the old ones.
+- On a map of equal disks, a lookup scores only a few.
 - The definition itself hasn't changed: 100,000 scores and 8,000 placements match a separate program's, and two real ties are pinned.
 - Builds with and without AVX-512 both give those placements. No other kind of processor has been tried, but the scores use only integers.
-- The C interface, its use from several threads, and the small caller, on maps of up to a million disks. test/hosts.sh runs those tests.
+- The C interface, its use from several threads, and the small caller, on maps of up to a million disks. test/hosts.sh runs those tests, and needs Python 3.
 
 If a map has several faults, nothing checks which of them is named. The proved rules aren't checked again at run time.
