@@ -20,7 +20,7 @@ The spec is a brief, so these were decided without the owner.
 4. **The order in which equipment is listed never changes a placement.**
 5. **Every node gets the same answer** from the same map, rule and object, on any processor and in any later version of the library. If two disks' scores tie, the lower id wins.
 6. **The listed moves take an object from its old disks to its new ones,** with none left out and none needless. They're in the order that the objects were given, repeats included.
-7. **A disk's share of the first copies follows its weight.** The first open question has a known exception.
+7. **A disk's share of the first copies follows its weight.** There's a known exception, in the first open question.
 8. **Adding, removing or reweighting a disk moves at most one copy of an object,** to or from that disk. An expansion of any size moves copies only to its new or heavier disks.
 
 ## Other rules

@@ -174,8 +174,8 @@ static bool print_placement(const copies_Layout *layout, uint64_t object) {
   return is_whole;
 }
 
-// Returns whether the object will have all of its copies. The old ones are kept if none can be read,
-// or if the object is short and they aren't all replaced.
+// Returns whether the object will have all of its copies. The old ones are kept if none can be
+// read, or if the object is short and they aren't all replaced.
 static bool print_move(const copies_Move *move) {
   bool is_whole = move->shortfall == 0 && move->sources.size > 0;
   bool are_replaced = move->to.size >= move->from.size && move->sources.size > 0;
