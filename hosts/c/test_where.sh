@@ -106,6 +106,43 @@ sed 's/^copies 3/copies 5/' example.map > old.map
 sed '/disk 4 /s/weight .*/weight 0/' old.map > new.map
 check 3 1 '3: read 9 4 6 1 write 5 delete 4 (1 short)' moves old.map new.map
 
+# In a short map, an old copy that isn't replaced is kept, unless it would crowd a new one. These
+# cases start from a map that has object 3 on disks 1, 2 and 3, each in a rack of its own.
+cat > old.map << END
+copies 3 max_per_rack 1
+room 1 rack 1 machine 1 disk 1 weight 4000
+room 1 rack 2 machine 2 disk 2 weight 4000
+room 1 rack 3 machine 3 disk 3 weight 4000
+END
+check 3 0 '3: 1 2 3' place old.map
+
+# check_short SED_COMMANDS ADDED_DISK OUTPUT
+check_short() {
+  (sed "$1" old.map; echo "$2") > new.map
+  check 3 1 "$3" moves old.map new.map
+}
+
+in_rack_1='room 1 rack 1 machine 4 disk 4 weight 4000'
+check_short '/disk 3/s/$/ failed/' "$in_rack_1" '3: read 1 2 write 4 delete 1 keep 3 (1 short)'
+check_short '/disk 3/d' "$in_rack_1" '3: read 1 2 write 4 delete 1 keep 3 (1 short)'
+check_short '/disk 3/s/4000/0/' "$in_rack_1" '3: read 1 2 3 write 4 delete 1 keep 3 (1 short)'
+
+# A copy on a failed disk crowds nothing.
+check_short '/disk [13]/s/$/ failed/' "$in_rack_1" '3: read 2 write 4 keep 1 3 (1 short)'
+check_short '/disk/s/$/ failed/' "$in_rack_1" '3: write 4 keep 1 2 3 (no working copy) (2 short)'
+
+# Under a tighter rule, the room may keep as many copies as it had, but no more.
+check_short 's/max_per_rack/max_per_room/' '' '3: keep 2 3 (2 short)'
+check_short 's/max_per_rack/max_per_room/' "$in_rack_1" \
+  '3: read 1 2 3 write 4 delete 3 keep 1 2 (2 short)'
+check_short 's/max_per_rack/max_per_room 1 &/' "$in_rack_1" \
+  '3: read 1 2 3 write 4 delete 1 keep 2 3 (2 short)'
+
+# A machine's limit counts too.
+sed -i 's/max_per_rack/max_per_machine/' old.map
+check_short '/disk 3/s/4000/0/' 'room 1 rack 1 machine 1 disk 4 weight 4000' \
+  '3: read 1 2 3 write 4 delete 1 keep 3 (1 short)'
+
 # A crash can leave zero bytes in a file. They mustn't pass for a map that has fewer disks.
 change '$s/./\x00/g'
 check 3 2 'where: new.map:13: expected text, and not a zero byte' moves example.map new.map
