@@ -96,11 +96,11 @@ def draw_change(rng):
     return new_copies, new
 
 
-def ask(*command):
+def ask(*command, objects=OBJECTS):
     """Returns the exit status, and what's printed after each object's number, if anything."""
-    status, lines = where(b"".join(b"%d\n" % object for object in OBJECTS), *command)
+    status, lines = where(b"".join(b"%d\n" % object for object in objects), *command)
     answers = dict(line.split(":") for line in lines)
-    return status, [answers.get(str(object), "") for object in OBJECTS]
+    return status, [answers.get(str(object), "") for object in objects]
 
 
 def test_any_shortfall_is_reported(rng):
@@ -132,7 +132,9 @@ def test_following_the_steps_does_no_harm(rng):
         for placement, steps in zip(placements, moves):
             held, deleted = disks_after("^", placement), disks_after("delete", steps)
             if not held & working or len(usable_racks) < min(len(held), copies):
-                assert not deleted, f"{disks}\n{steps}: deletes when copies can't be replaced"
+                new_racks = {disks[id].rack for id in disks_after("write", steps)}
+                replaced = {id for id in held & working if disks[id].rack in new_racks}
+                assert deleted == replaced, f"{disks}\n{steps}: should delete just {replaced}"
                 continue
 
             left = (held | disks_after("write", steps)) - deleted
@@ -141,6 +143,89 @@ def test_following_the_steps_does_no_harm(rng):
             assert left <= working, f"{disks}\n{steps}: leaves a copy on a failed disk"
             wanted = min(len(usable_racks), copies)
             assert len(left) == wanted, f"{disks}\n{steps}: doesn't leave {wanted} copies"
+
+
+# ---- Changes of every kind, to the tree and to the rule's limits too ----
+
+LEVELS = ["room", "rack", "machine"]
+Drive = collections.namedtuple("Drive", "room rack machine weight is_failed")
+# `limits` has just the levels that have one, and `drives` is by id.
+Map = collections.namedtuple("Map", "copies limits drives")
+
+
+def draw_drive(rng):
+    machine = rng.randrange(12)
+    return Drive(machine // 4, machine // 2, machine, rng.choice([0, 1, 1, 9]), rng.random() < 0.1)
+
+
+def draw_limits(rng):
+    return {level: rng.choice([1, 1, 2, 3]) for level in LEVELS if rng.random() < 0.5}
+
+
+def draw_maps(rng):
+    """Returns an old map and a new one, in which some rooms may have failed or be draining."""
+    drives = {id: draw_drive(rng) for id in range(rng.randrange(14))}
+    old = Map(rng.randint(1, 7), draw_limits(rng), drives)
+
+    fates = [rng.choice([{}, {}, {"weight": 0}, {"is_failed": True}]) for _ in range(3)]
+    drives = {id: drive._replace(**fates[drive.room]) for id, drive in drives.items()}
+    drives = {id: drive for id, drive in drives.items() if rng.random() < 0.9}
+    drives.update({rng.randrange(24): draw_drive(rng) for _ in range(rng.randrange(6))})
+    copies = rng.choice([old.copies, rng.randint(1, 7)])
+    return old, Map(copies, rng.choice([old.limits, draw_limits(rng)]), drives)
+
+
+def write_map(path, map):
+    with open(path, "w") as file:
+        limits = [f"max_per_{level} {limit}" for level, limit in map.limits.items()]
+        print("copies", map.copies, *limits, file=file)
+        for id, drive in map.drives.items():
+            line = "room {} rack {} machine {} disk {id} weight {}".format(*drive, id=id)
+            print(line, "failed" if drive.is_failed else "", file=file)
+
+
+def working_among(ids, map):
+    return [id for id in ids if id in map.drives and not map.drives[id].is_failed]
+
+
+def tally(ids, map, level):
+    """Counts the working copies in each room, rack or machine."""
+    return collections.Counter(getattr(map.drives[id], level) for id in working_among(ids, map))
+
+
+def check_steps_do_no_harm(old, new, objects):
+    write_map("old.map", old)
+    write_map("new.map", new)
+    _, placements = ask("place", "old.map", objects=objects)
+    _, moves = ask("moves", "old.map", "new.map", objects=objects)
+    for placement, steps in zip(placements, moves):
+        held = disks_after("^", placement)
+        left = (held | disks_after("write", steps)) - disks_after("delete", steps)
+        had = len(working_among(held, new))
+        if had == 0:
+            assert held <= left, f"{old}\n{new}\n{steps}: deletes what can't be read"
+            continue
+
+        has = len(working_among(left, new))
+        assert has >= min(had, new.copies), f"{old}\n{new}\n{steps}: leaves {has} of {had} copies"
+        for level, limit in new.limits.items():
+            before = tally(held, new, level)
+            for number, count in tally(left, new, level).items():
+                assert count <= max(limit, before[number]), (
+                    f"{old}\n{new}\n{steps}: leaves {count} copies in {level} {number}"
+                )
+
+
+def test_no_change_crowds_or_loses_copies(rng):
+    for _ in range(2000):
+        check_steps_do_no_harm(*draw_maps(rng), OBJECTS)
+
+
+def test_a_rack_fails_while_the_others_grow(_rng):
+    drives = {id: Drive(1, id // 20, id, 4000, False) for id in range(60)}
+    later = {id: drive._replace(is_failed=drive.rack == 2) for id, drive in drives.items()}
+    later.update({id: Drive(1, id % 2, id, 4000, False) for id in range(60, 80)})
+    check_steps_do_no_harm(Map(3, {"rack": 1}, drives), Map(3, {"rack": 1}, later), range(100_000))
 
 
 # ---- Output that fails ----
@@ -172,6 +257,8 @@ TESTS = [
     test_damaged_objects,
     test_any_shortfall_is_reported,
     test_following_the_steps_does_no_harm,
+    test_no_change_crowds_or_loses_copies,
+    test_a_rack_fails_while_the_others_grow,
     test_it_stops_when_output_fails,
 ]
 
