@@ -36,6 +36,10 @@ pub data Move {
   shortfall: Int,
 }
 
+// A move, and what to do about each disk in its `from` once the new copies are written. Both lists
+// are best first.
+pub data Steps { move: Move, to_delete: List<u32>, to_keep: List<u32> }
+
 // Compiles a map and a rule. The disks may be in any order, and aren't needed after the call. A map
 // that's too small for the rule is accepted, and its placements report the shortfall.
 export fn Layout.compile(disks: [Disk], rule: Rule) -> Layout fails MapError {
@@ -124,4 +128,23 @@ export fn moves(before: Layout, after: Layout, objects: [u64]) -> List<Move> {
     == objects.filter(object => move_of(before, after, object) is not none)
 
   objects.filter_map(object => move_of(before, after, object))
+}
+
+// Returns an object's move, if it has one, and which of its old copies are safe to delete. They're
+// kept if none can be read, or if the object is short and they aren't all replaced.
+export fn steps_of(before: Layout, after: Layout, object: u64) -> Steps? {
+  claim terminates
+  claim result?.move == move_of(before, after, object)
+
+  move = try move_of(before, after, object)
+  to_delete = after.deletions(move)
+  to_keep = move.from.filter(id => not to_delete.has(id))
+  Steps { move, to_delete, to_keep }
+}
+
+// Returns the old copies to delete in a move to this layout.
+fn Layout.deletions(self, move: Move) -> List<u32> {
+  if move.sources.is_empty() { return [] }
+  if move.shortfall == 0 or move.to.size >= move.from.size { return move.from }
+  []
 }

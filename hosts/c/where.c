@@ -174,15 +174,15 @@ static bool print_placement(const copies_Layout *layout, uint64_t object) {
   return is_whole;
 }
 
-// Returns whether the object will have all of its copies. The old ones are kept if none can be
-// read, or if the object is short and they aren't all replaced.
-static bool print_move(const copies_Move *move) {
+// Returns whether the object will have all of its copies.
+static bool print_steps(const copies_Steps *steps) {
+  const copies_Move *move = &steps->move;
   bool is_whole = move->shortfall == 0 && move->sources.size > 0;
-  bool are_replaced = move->to.size >= move->from.size && move->sources.size > 0;
   printf("%" PRIu64 ":", move->object);
   if (move->to.size > 0) print_disks(" read", move->sources);
   print_disks(" write", move->to);
-  print_disks(is_whole || are_replaced ? " delete" : " keep", move->from);
+  print_disks(" delete", steps->to_delete);
+  print_disks(" keep", steps->to_keep);
   if (move->sources.size == 0) fputs(" (no working copy)", stdout);
   print_shortfall(move->shortfall);
   print_newline();
@@ -220,9 +220,9 @@ static bool run_moves(Reader *objects, const char *old_path, const char *new_pat
   bool are_whole = true;
   while (next_line(objects)) {
     uint64_t object = read_object(objects);
-    copies_MoveOrNone move = copies_move_of(&before, &after, object);
-    are_whole &= move.is_some ? print_move(&move.value) : print_unmoved(object, shortfall);
-    copies_drop_MoveOrNone(&move);
+    copies_StepsOrNone steps = copies_steps_of(&before, &after, object);
+    are_whole &= steps.is_some ? print_steps(&steps.value) : print_unmoved(object, shortfall);
+    copies_drop_StepsOrNone(&steps);
   }
   copies_drop_Layout(&before);
   copies_drop_Layout(&after);
