@@ -2,7 +2,7 @@
 
 part proofs/proved
 
-import ./copies { Layout, move_of }
+import ./copies { Layout, Steps, move_of, steps_of }
 import ./equipment { Disk }
 import ./formula
 import ./race
@@ -152,6 +152,51 @@ pub proof fn one_disk_moves_one_copy(
   placed_ids(grown, rule, after, object)
   if before.place(object) returns held and after.place(object) returns wanted {
     one_arrival(held.disks, wanted.disks, id)
+  }
+}
+
+// The disks among `ids` that the map lists and doesn't mark as failed, whatever their weight.
+pub spec fn working_copies(map: [Disk], ids: [u32]) -> [Disk] {
+  map.filter(disk => not disk.is_failed and ids.has(disk.id))
+}
+
+// The disks that hold an object once its steps, if it has any, are finished.
+pub spec fn finished(held: [u32], steps: Steps?) -> [u32] {
+  some(done) = steps else return held
+  (held + done.move.to).filter(id => not done.to_delete.has(id))
+}
+
+// This disk's room, rack and machine each hold no more of `left` than the rule allows, or else no
+// more than they held of `had`.
+pub spec fn is_uncrowded(rule: Rule, had: [Disk], left: [Disk], disk: Disk) -> Bool {
+  in_room = left.count(other => other.room == disk.room)
+  in_rack = left.count(other => other.rack == disk.rack)
+  in_machine = left.count(other => other.machine == disk.machine)
+  (is_within(in_room, rule.max_per_room) or in_room <= had.count(other => other.room == disk.room))
+    and (is_within(in_rack, rule.max_per_rack)
+      or in_rack <= had.count(other => other.rack == disk.rack))
+    and (is_within(in_machine, rule.max_per_machine)
+      or in_machine <= had.count(other => other.machine == disk.machine))
+}
+
+// **An object's steps never crowd its copies, or cost it one that it needs,** however the map and
+// the rule have changed.
+pub proof fn steps_do_no_harm(
+  old_map: [Disk],
+  old_rule: Rule,
+  map: [Disk],
+  rule: Rule,
+  before: Layout,
+  after: Layout,
+  object: u64,
+) {
+  require Layout.compile(old_map, old_rule) returns compiled and identical(compiled, before)
+  require Layout.compile(map, rule) returns compiled and identical(compiled, after)
+  claim if before.place(object) returns held and steps_of(before, after, object) returns steps {
+    had = working_copies(map, held.disks)
+    left = working_copies(map, finished(held.disks, steps))
+    left.size >= min(had.size, Int(rule.copies))
+      and every disk in left { is_uncrowded(rule, had, left, disk) }
   }
 }
 
