@@ -10,7 +10,7 @@ import ./scoring
 
 // One version of the map, compiled with one rule. It never changes, so any number of threads may
 // use it at once.
-pub type Layout { pub readonly race: Race, working_ids: Set<u32> }
+pub type Layout { pub readonly race: Race, pub readonly working_disks: Map<u32, Disk> }
 
 // Where an object's copies belong.
 pub data Placement {
@@ -21,7 +21,8 @@ pub data Placement {
 }
 
 // How one object's copies have to move. Copy it from one of `sources` to each disk in `to`, and
-// only then delete it from each disk in `from`. Each list has disks' ids, best first.
+// only then delete it from each disk in `from`. If it has a shortfall or no source, `steps_of` says
+// which of those to keep. Each list has disks' ids, best first.
 pub data Move {
   object: u64,
   // The disks that held a copy and no longer should, including any that failed.
@@ -55,14 +56,23 @@ export fn Layout.compile(disks: [Disk], rule: Rule) -> Layout fails MapError {
 
   claim if succeeds {
     every id: u32 {
-      result.working_ids.has(id) == disks.any(disk => disk.id == id and not disk.is_failed)
+      result.working_disks.has(id) == disks.any(disk => disk.id == id and not disk.is_failed)
     }
+  }
+
+  claim if succeeds {
+    every disk in disks { disk.is_failed or result.working_disks.get(disk.id) == disk }
   }
 
   if rule.copies == 0 { fail :no_copies }
   equipment.check_tree(disks)
-  working = disks.filter(disk => not disk.is_failed)
-  Layout { race: Race.new(disks, rule), working_ids: Set.of(working.map(disk => disk.id)) }
+  var working_disks = Map<u32, Disk>()
+  working_disks.reserve(disks.size)
+  for disk in disks {
+    if not disk.is_failed { working_disks[disk.id] = disk }
+  }
+
+  Layout { race: Race.new(disks, rule), working_disks }
 }
 
 // Returns the disks that should hold an object's copies.
@@ -89,7 +99,7 @@ export fn move_of(before: Layout, after: Layout, object: u64) -> Move? {
     move.object == object and move.shortfall == after.place(object).shortfall and every id: u32 {
       move.from.has(id) == (was.has(id) and not now.has(id))
         and move.to.has(id) == (now.has(id) and not was.has(id))
-        and move.sources.has(id) == (was.has(id) and after.working_ids.has(id))
+        and move.sources.has(id) == (was.has(id) and after.working_disks.has(id))
     }
   }
 
@@ -97,7 +107,7 @@ export fn move_of(before: Layout, after: Layout, object: u64) -> Move? {
   claim if result is some(move) {
     move.from == was.filter(id => not now.has(id))
       and move.to == now.filter(id => not was.has(id))
-      and move.sources == was.filter(id => after.working_ids.has(id))
+      and move.sources == was.filter(id => after.working_disks.has(id))
   }
 
   held = before.place(object).disks
@@ -106,7 +116,7 @@ export fn move_of(before: Layout, after: Layout, object: u64) -> Move? {
   to = wanted.disks.filter(id => not held.has(id))
   if from.is_empty() and to.is_empty() { return none }
 
-  sources = held.filter(id => after.working_ids.has(id))
+  sources = held.filter(id => after.working_disks.has(id))
   Move { object, from, to, sources, shortfall: wanted.shortfall }
 }
 
@@ -130,8 +140,9 @@ export fn moves(before: Layout, after: Layout, objects: [u64]) -> List<Move> {
   objects.filter_map(object => move_of(before, after, object))
 }
 
-// Returns an object's move, if it has one, and which of its old copies are safe to delete. They're
-// kept if none can be read, or if the object is short and they aren't all replaced.
+// Returns an object's move, if it has one, and which of its old copies to delete. All are kept if
+// none can be read. If the object is short and they aren't all replaced, a working one is deleted
+// only if it would put a room, rack or machine over both its limit and what it held before.
 export fn steps_of(before: Layout, after: Layout, object: u64) -> Steps? {
   claim terminates
   claim result?.move == move_of(before, after, object)
@@ -146,5 +157,12 @@ export fn steps_of(before: Layout, after: Layout, object: u64) -> Steps? {
 fn Layout.deletions(self, move: Move) -> List<u32> {
   if move.sources.is_empty() { return [] }
   if move.shortfall == 0 or move.to.size >= move.from.size { return move.from }
-  []
+
+  had = @disks_of(move.sources)
+  placed = @disks_of(move.sources.filter(id => not move.from.has(id)) + move.to)
+  left = @race.rule.survivors(had, placed)
+  move.from.filter(id => @working_disks.get(id) is some(disk) and not left.has(disk))
 }
+
+// Returns those of the disks that are working.
+fn Layout.disks_of(self, ids: [u32]) -> List<Disk> { ids.filter_map(id => @working_disks.get(id)) }

@@ -30,16 +30,20 @@ pub fn are_together(a: Disk, b: Disk, level: Level) -> Bool {
   }
 }
 
-// Returns the most copies that one branch at this level may hold.
-pub fn Rule.limit(self, level: Level) -> u32 {
-  stated = match level {
+// Returns the rule's own figure for this level, which may be `no_limit`.
+pub fn Rule.stated_limit(self, level: Level) -> u32 {
+  match level {
     :map => @copies
     :room => @max_per_room
     :rack => @max_per_rack
     :machine => @max_per_machine
     :disk => 1
   }
+}
 
+// Returns the most copies of a placement that one branch at this level may hold.
+pub fn Rule.limit(self, level: Level) -> u32 {
+  stated = @stated_limit(level)
   if stated == no_limit { @copies } else { stated }
 }
 
@@ -48,6 +52,28 @@ pub fn Rule.has_room(self, chosen: [Disk], disk: Disk) -> Bool {
   claim result == @admits(chosen, disk)
 
   Level.all.all(level => chosen.count(other => are_together(other, disk, level)) < @limit(level))
+}
+
+// Returns the disks of a new placement, and then each one that had a copy and may keep it too.
+pub fn Rule.survivors(self, had: [Disk], placed: [Disk]) -> List<Disk> {
+  var left = copy placed
+  for disk in had {
+    if not left.has(disk) and not @would_crowd(had, left, disk) { left.push(disk) }
+  }
+
+  left
+}
+
+// Returns whether one more copy on this disk would put its room, rack or machine over both its
+// limit and what it had. So a rule that's tightened by mistake costs no object a copy.
+fn Rule.would_crowd(self, had: [Disk], left: [Disk], disk: Disk) -> Bool {
+  [Level.room, Level.rack, Level.machine].any(level => {
+    limit = @stated_limit(level)
+    count = left.count(other => are_together(other, disk, level))
+    limit != no_limit
+      and count >= limit
+      and count >= had.count(other => are_together(other, disk, level))
+  })
 }
 
 // None of this disk's branches is full.

@@ -27,3 +27,15 @@ test "limits at several levels all apply" {
   expect not rule.has_room(chosen, disk(2121))
   expect rule.has_room(chosen, disk(2211))
 }
+
+test "of two old copies that there's room for one of, the better survives" {
+  rule = Rule { copies: 4, max_per_rack: 2 }
+  expect rule.survivors([disk(1112), disk(1111), disk(1211)], [disk(1121)])
+    == [disk(1121), disk(1112), disk(1211)]
+}
+
+test "a level with no limit may be left with more copies than the rule asks for" {
+  rule = Rule { copies: 2, max_per_rack: 1 }
+  expect rule.survivors([disk(1111), disk(1211)], [disk(1311)])
+    == [disk(1311), disk(1111), disk(1211)]
+}

@@ -117,9 +117,13 @@ def test_any_shortfall_is_reported(rng):
             assert status == (1 if wanted or is_any_lost else 0), f"{answers}: got {status}"
 
 
-def disks_after(label, answer):
+def list_after(label, answer):
     found = re.search(label + r"((?: \d+)+)", answer)
-    return set(map(int, found[1].split())) if found else set()
+    return list(map(int, found[1].split())) if found else []
+
+
+def disks_after(label, answer):
+    return set(list_after(label, answer))
 
 
 def test_following_the_steps_does_no_harm(rng):
@@ -228,6 +232,46 @@ def test_a_rack_fails_while_the_others_grow(_rng):
     check_steps_do_no_harm(Map(3, {"rack": 1}, drives), Map(3, {"rack": 1}, later), range(100_000))
 
 
+def plain_steps(held, placed, map):
+    """Returns what should be printed after an object's number, given its two placements."""
+    sources = working_among(held, map)
+    written = [id for id in placed if id not in held]
+    spare = [id for id in held if id not in placed]
+    shortfall = map.copies - len(placed)
+
+    def crowds(ids, drive, level):
+        number = getattr(drive, level)
+        count = tally(ids, map, level)[number]
+        return count > map.limits[level] and count > tally(held, map, level)[number]
+
+    kept = []
+    if not sources or (shortfall and len(written) < len(spare)):
+        for id in spare:
+            ids = placed + kept + [id]
+            if id not in sources or not any(crowds(ids, map.drives[id], at) for at in map.limits):
+                kept.append(id)
+
+    deleted = [id for id in spare if id not in kept]
+    parts = {"read": sources if written else [], "write": written, "delete": deleted, "keep": kept}
+    line = "".join(f" {word}" for label, ids in parts.items() if ids for word in [label, *ids])
+    line += " (no working copy)" if (written or spare) and not sources else ""
+    return line + (f" ({shortfall} short)" if shortfall else "")
+
+
+def test_steps_match_a_plain_version(rng):
+    mixed_lines = 0
+    for _ in range(500):
+        old, new = draw_maps(rng)
+        write_map("old.map", old)
+        write_map("new.map", new)
+        (_, was), (_, now) = ask("place", "old.map"), ask("place", "new.map")
+        for held, placed, got in zip(was, now, ask("moves", "old.map", "new.map")[1]):
+            wanted = plain_steps(list_after("^", held), list_after("^", placed), new)
+            assert got == wanted, f"{old}\n{new}\nwanted {wanted}, got {got}"
+            mixed_lines += "delete" in got and "keep" in got
+    assert mixed_lines > 50, f"only {mixed_lines} lines both delete and keep"
+
+
 # ---- Output that fails ----
 
 
@@ -259,6 +303,7 @@ TESTS = [
     test_following_the_steps_does_no_harm,
     test_no_change_crowds_or_loses_copies,
     test_a_rack_fails_while_the_others_grow,
+    test_steps_match_a_plain_version,
     test_it_stops_when_output_fails,
 ]
 
