@@ -146,6 +146,18 @@ export fn moves(before: Layout, after: Layout, objects: [u64]) -> List<Move> {
 export fn steps_of(before: Layout, after: Layout, object: u64) -> Steps? {
   claim terminates
   claim result?.move == move_of(before, after, object)
+  claim if result is some(steps) {
+    steps.to_delete == steps.move.from.filter(id => steps.to_delete.has(id))
+      and steps.to_keep == steps.move.from.filter(id => not steps.to_delete.has(id))
+  }
+
+  claim if result is some(steps) {
+    if steps.move.sources.is_empty() {
+      steps.to_delete.is_empty()
+    } else {
+      steps.move.shortfall != 0 or steps.to_keep.is_empty()
+    }
+  }
 
   move = try move_of(before, after, object)
   to_delete = after.deletions(move)
@@ -154,7 +166,9 @@ export fn steps_of(before: Layout, after: Layout, object: u64) -> Steps? {
 }
 
 // Returns the old copies to delete in a move to this layout.
-fn Layout.deletions(self, move: Move) -> List<u32> {
+pub fn Layout.deletions(self, move: Move) -> List<u32> {
+  claim result == move.from.filter(id => result.has(id))
+
   if move.sources.is_empty() { return [] }
   if move.shortfall == 0 or move.to.size >= move.from.size { return move.from }
 
@@ -165,4 +179,6 @@ fn Layout.deletions(self, move: Move) -> List<u32> {
 }
 
 // Returns those of the disks that are working.
-fn Layout.disks_of(self, ids: [u32]) -> List<Disk> { ids.filter_map(id => @working_disks.get(id)) }
+pub fn Layout.disks_of(self, ids: [u32]) -> List<Disk> {
+  ids.filter_map(id => @working_disks.get(id))
+}

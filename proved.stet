@@ -2,7 +2,7 @@
 
 part proofs/proved
 
-import ./copies { Layout, Steps, move_of, steps_of }
+import ./copies { Layout, Move, Steps, move_of, steps_of }
 import ./equipment { Disk }
 import ./formula
 import ./race
@@ -179,6 +179,15 @@ pub spec fn is_uncrowded(rule: Rule, had: [Disk], left: [Disk], disk: Disk) -> B
       or in_machine <= had.count(other => other.machine == disk.machine))
 }
 
+// Going from the disks in `held` to those in `ids` costs no working copy that the rule asks for,
+// and crowds none.
+pub spec fn is_harmless(map: [Disk], rule: Rule, held: [u32], ids: [u32]) -> Bool {
+  had = working_copies(map, held)
+  left = working_copies(map, ids)
+  left.size >= min(had.size, Int(rule.copies))
+    and every disk in left { is_uncrowded(rule, had, left, disk) }
+}
+
 // **An object's steps never crowd its copies, or cost it one that it needs,** however the map and
 // the rule have changed.
 pub proof fn steps_do_no_harm(
@@ -193,10 +202,23 @@ pub proof fn steps_do_no_harm(
   require Layout.compile(old_map, old_rule) returns compiled and identical(compiled, before)
   require Layout.compile(map, rule) returns compiled and identical(compiled, after)
   claim if before.place(object) returns held and steps_of(before, after, object) returns steps {
-    had = working_copies(map, held.disks)
-    left = working_copies(map, finished(held.disks, steps))
-    left.size >= min(had.size, Int(rule.copies))
-      and every disk in left { is_uncrowded(rule, had, left, disk) }
+    is_harmless(map, rule, held.disks, finished(held.disks, steps))
+  }
+
+  placed_ids(old_map, old_rule, before, object)
+  placed_ids(map, rule, after, object)
+  if before.place(object) returns held
+      and after.place(object) returns wanted
+      and after.race.winners(scoring.seed_of(object)) returns winners
+      and steps_of(before, after, object) returns steps {
+    winners_are_copies(map, wanted.disks, winners)
+    if steps is some(done) {
+      prove is_move(map, held.disks, wanted.disks, done.move)
+      move_is_harmless(map, rule, after, held.disks, wanted.disks, winners, done)
+    } else {
+      same_size(held.disks, wanted.disks)
+      placement_is_harmless(map, rule, held.disks, wanted.disks, held.disks, winners)
+    }
   }
 }
 

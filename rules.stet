@@ -56,17 +56,33 @@ pub fn Rule.has_room(self, chosen: [Disk], disk: Disk) -> Bool {
 
 // Returns the disks of a new placement, and then each one that had a copy and may keep it too.
 pub fn Rule.survivors(self, had: [Disk], placed: [Disk]) -> List<Disk> {
+  claim every disk in placed { result.has(disk) }
+  claim every disk in result { placed.has(disk) or had.has(disk) }
+  claim if placed.all_distinct(disk => disk) { result.all_distinct(disk => disk) }
+  claim @adds_no_crowding(had, placed, result)
+  claim if had.all_distinct(disk => disk.id) { result.size >= had.size }
+
   var left = copy placed
-  for disk in had {
-    if not left.has(disk) and not @would_crowd(had, left, disk) { left.push(disk) }
+  for at, disk in had {
+    invariant @adds_no_crowding(had, placed, left)
+    invariant every seen in had[..at] { left.has(seen) or is_made_up(had, left, seen) }
+
+    if not left.has(disk) and not @would_crowd(had, left, disk) {
+      proof keeping_adds_no_crowding(self, had, placed, left, disk)
+      proof adding_stays_made_up(had, left, disk)
+      left.push(disk)
+    }
   }
 
+  proof none_is_lost(had, left)
   left
 }
 
 // Returns whether one more copy on this disk would put its room, rack or machine over both its
 // limit and what it had. So a rule that's tightened by mistake costs no object a copy.
 fn Rule.would_crowd(self, had: [Disk], left: [Disk], disk: Disk) -> Bool {
+  claim result == any level: Level { @is_crowded(had, left, disk, level) }
+
   [Level.room, Level.rack, Level.machine].any(level => {
     limit = @stated_limit(level)
     count = left.count(other => are_together(other, disk, level))
@@ -84,6 +100,33 @@ pub spec fn Rule.admits(self, chosen: [Disk], disk: Disk) -> Bool {
 // No branch holds more of these disks than its limit.
 pub spec fn Rule.allows(self, chosen: [Disk]) -> Bool {
   every disk: Disk, level: Level { inside(chosen, disk, level).size <= @limit(level) }
+}
+
+spec fn Rule.has_limit(self, level: Level) -> Bool {
+  level is :room | :rack | :machine and @stated_limit(level) != no_limit
+}
+
+spec fn Rule.is_crowded(self, had: [Disk], left: [Disk], disk: Disk, level: Level) -> Bool {
+  @has_limit(level)
+    and inside(left, disk, level).size >= @stated_limit(level)
+    and inside(left, disk, level).size >= inside(had, disk, level).size
+}
+
+// No branch that has a limit is left with more than the limit, what it had and what's placed in it.
+pub spec fn Rule.adds_no_crowding(self, had: [Disk], placed: [Disk], left: [Disk]) -> Bool {
+  every disk: Disk, level: Level {
+    not @has_limit(level)
+      or inside(left, disk, level).size <= @stated_limit(level)
+      or inside(left, disk, level).size <= inside(had, disk, level).size
+      or inside(left, disk, level).size <= inside(placed, disk, level).size
+  }
+}
+
+// One of this disk's branches is left with as many copies as it had.
+spec fn is_made_up(had: [Disk], left: [Disk], disk: Disk) -> Bool {
+  any level: Level {
+    inside(left, disk, level).size >= inside(had, disk, level).size
+  }
 }
 
 // Those of the disks that are in this one's branch.

@@ -208,3 +208,219 @@ proof fn one_arrival(was: [u32], now: [u32], id: u32) {
   )
   pigeonhole(arrived, other => other, [id])
 }
+
+// The disks are the working ones among these ids, each once and in any order.
+spec fn are_copies(map: [Disk], ids: [u32], disks: [Disk]) -> Bool {
+  disks.all_distinct(disk => disk)
+    and (every disk in disks { map.has(disk) and not disk.is_failed and ids.has(disk.id) })
+    and every disk in map { disk.is_failed or not ids.has(disk.id) or disks.has(disk) }
+}
+
+proof fn same_counts(map: [Disk], ids: [u32], disks: [Disk]) {
+  spec working = working_copies(map, ids)
+
+  require equipment.is_tree(map), are_copies(map, ids, disks)
+
+  claim disks.size == working.size
+  claim every disk: Disk, level: Level {
+    rules.inside(disks, disk, level).size == rules.inside(working, disk, level).size
+  }
+
+  prove map.all_distinct(disk => disk)
+  same_size(disks, working)
+  prove every disk: Disk, level: Level {
+    rules.inside(disks, disk, level).size == rules.inside(working, disk, level).size
+  } by {
+    same_size(rules.inside(disks, disk, level), rules.inside(working, disk, level))
+  }
+}
+
+proof fn same_size<T: Exact>(a: [T], b: [T]) {
+  require a.all_distinct(item => item), b.all_distinct(item => item)
+  require every item in a { b.has(item) }
+  require every item in b { a.has(item) }
+  claim a.size == b.size
+
+  pigeonhole(a, item => item, b)
+  pigeonhole(b, item => item, a)
+}
+
+proof fn replaced_is_no_smaller(was: [u32], now: [u32]) {
+  require was.all_distinct(id => id)
+  claim if now.filter(id => not was.has(id)).size >= was.filter(id => not now.has(id)).size {
+    now.size >= was.size
+  }
+
+  pigeonhole(was.filter(id => now.has(id)), id => id, now.filter(id => was.has(id)))
+}
+
+proof fn found_disks(map: [Disk], rule: Rule, layout: Layout, ids: [u32]) {
+  require Layout.compile(map, rule) returns compiled and identical(compiled, layout)
+  require ids.all_distinct(id => id)
+  claim if layout.disks_of(ids) returns disks {
+    are_copies(map, ids, disks) and disks.all_distinct(disk => disk.id)
+  }
+}
+
+proof fn winners_are_copies(map: [Disk], ids: [u32], winners: [Disk]) {
+  require equipment.is_tree(map), every disk in winners { map.has(disk) and not disk.is_failed }
+  require ids == winners.map(disk => disk.id), ids.all_distinct(id => id)
+  claim are_copies(map, ids, winners)
+}
+
+// The move goes from the disks in `was` to those in `now`.
+spec fn is_move(map: [Disk], was: [u32], now: [u32], move: Move) -> Bool {
+  move.from == was.filter(id => not now.has(id))
+    and move.to == now.filter(id => not was.has(id))
+    and move.sources.all_distinct(id => id)
+    and (every id in move.sources { was.has(id) })
+    and every disk in map {
+      disk.is_failed or move.sources.has(disk.id) == was.has(disk.id)
+    }
+}
+
+// The two lists name the same working disks.
+spec fn work_alike(map: [Disk], a: [u32], b: [u32]) -> Bool {
+  every disk in map { disk.is_failed or a.has(disk.id) == b.has(disk.id) }
+}
+
+proof fn copies_by_other_ids(map: [Disk], a: [u32], b: [u32], disks: [Disk]) {
+  require are_copies(map, a, disks), work_alike(map, a, b)
+  claim are_copies(map, b, disks)
+}
+
+// It does no harm to be left with just a placement that's whole, or as large as the old one, or
+// that follows one with no working copy.
+proof fn placement_is_harmless(
+  map: [Disk],
+  rule: Rule,
+  was: [u32],
+  now: [u32],
+  ids: [u32],
+  winners: [Disk],
+) {
+  spec had = working_copies(map, was)
+  spec left = working_copies(map, ids)
+
+  require equipment.is_tree(map), rule.allows(winners), are_copies(map, now, winners)
+  require work_alike(map, now, ids)
+  require winners.size == rule.copies or winners.size >= was.size or had.size == 0
+
+  claim is_harmless(map, rule, was, ids)
+
+  copies_by_other_ids(map, now, ids, winners)
+  same_counts(map, ids, winners)
+  prove map.all_distinct(disk => disk.id)
+  pigeonhole(had, disk => disk.id, was)
+  prove every disk in left { is_uncrowded(rule, had, left, disk) } by {
+    branch_counts(map, left, disk)
+  }
+}
+
+proof fn move_is_harmless(
+  map: [Disk],
+  rule: Rule,
+  layout: Layout,
+  was: [u32],
+  now: [u32],
+  winners: [Disk],
+  steps: Steps,
+) {
+  spec move = steps.move
+  spec ids = finished(was, steps)
+
+  require Layout.compile(map, rule) returns compiled and identical(compiled, layout)
+  require was.all_distinct(id => id), now.all_distinct(id => id), is_move(map, was, now, move)
+  require rule.allows(winners), are_copies(map, now, winners), winners.size == now.size
+  require move.shortfall == rule.copies - now.size
+
+  claim if layout.deletions(move) returns deleted and deleted == steps.to_delete {
+    is_harmless(map, rule, was, ids)
+  }
+
+  if layout.deletions(move) returns deleted and deleted == steps.to_delete {
+    if move.sources.is_empty() or move.shortfall == 0 or move.to.size >= move.from.size {
+      replaced_is_no_smaller(was, now)
+      prove work_alike(map, now, ids)
+      placement_is_harmless(map, rule, was, now, ids, winners)
+    } else {
+      wanted = move.sources.filter(id => not move.from.has(id)) + move.to
+      staying_and_new(map, was, now, move)
+      found_disks(map, rule, layout, move.sources)
+      found_disks(map, rule, layout, wanted)
+      if layout.disks_of(move.sources) returns had
+          and layout.disks_of(wanted) returns placed
+          and layout.race.rule.survivors(had, placed) returns left {
+        copies_by_other_ids(map, move.sources, was, had)
+        copies_by_other_ids(map, wanted, now, placed)
+        prove every disk in map {
+          disk.is_failed or deleted.has(disk.id) == (move.from.has(disk.id) and not left.has(disk))
+        }
+
+        survivors_are_what_is_left(map, was, now, steps, had, placed, left)
+        survivors_are_harmless(map, rule, was, now, ids, had, placed, winners, left)
+      }
+    }
+  }
+}
+
+proof fn staying_and_new(map: [Disk], was: [u32], now: [u32], move: Move) {
+  spec wanted = move.sources.filter(id => not move.from.has(id)) + move.to
+
+  require now.all_distinct(id => id), is_move(map, was, now, move)
+
+  claim wanted.all_distinct(id => id), work_alike(map, wanted, now)
+}
+
+proof fn survivors_are_what_is_left(
+  map: [Disk],
+  was: [u32],
+  now: [u32],
+  steps: Steps,
+  had: [Disk],
+  placed: [Disk],
+  left: [Disk],
+) {
+  require is_move(map, was, now, steps.move),
+    are_copies(map, was, had),
+    are_copies(map, now, placed)
+  require left.all_distinct(disk => disk), every disk in placed { left.has(disk) }
+  require every disk in left { placed.has(disk) or had.has(disk) }
+  require every disk in map {
+    disk.is_failed
+      or steps.to_delete.has(disk.id) == (steps.move.from.has(disk.id) and not left.has(disk))
+  }
+
+  claim are_copies(map, finished(was, steps), left)
+}
+
+proof fn survivors_are_harmless(
+  map: [Disk],
+  rule: Rule,
+  was: [u32],
+  now: [u32],
+  ids: [u32],
+  old_disks: [Disk],
+  placed: [Disk],
+  winners: [Disk],
+  survivors: [Disk],
+) {
+  spec had = working_copies(map, was)
+  spec left = working_copies(map, ids)
+
+  require equipment.is_tree(map), rule.allows(winners)
+  require are_copies(map, was, old_disks), are_copies(map, ids, survivors)
+  require are_copies(map, now, placed), are_copies(map, now, winners)
+  require rule.adds_no_crowding(old_disks, placed, survivors), survivors.size >= old_disks.size
+
+  claim is_harmless(map, rule, was, ids)
+
+  same_counts(map, was, old_disks)
+  same_counts(map, ids, survivors)
+  same_counts(map, now, placed)
+  same_counts(map, now, winners)
+  prove every disk in left { is_uncrowded(rule, had, left, disk) } by {
+    branch_counts(map, left, disk)
+    branch_counts(map, had, disk)
+  }
+}

@@ -126,3 +126,95 @@ pub proof fn start_is_allowed(rule: Rule, chosen: [Disk], count: Int) {
   require rule.allows(chosen), 0 <= count <= chosen.size
   claim rule.allows(chosen[..count])
 }
+
+proof fn keeping_adds_no_crowding(
+  rule: Rule,
+  had: [Disk],
+  placed: [Disk],
+  left: [Disk],
+  kept: Disk,
+) {
+  require rule.adds_no_crowding(had, placed, left)
+  require every level: Level { not rule.is_crowded(had, left, kept, level) }
+  claim rule.adds_no_crowding(had, placed, left + [kept])
+
+  prove every disk: Disk, level: Level {
+    if are_together(kept, disk, level) { not rule.is_crowded(had, left, disk, level) }
+  } by {
+    same_branch(left, kept, disk, level)
+    same_branch(had, kept, disk, level)
+  }
+}
+
+proof fn adding_stays_made_up(had: [Disk], left: [Disk], added: Disk) {
+  claim every disk: Disk {
+    if is_made_up(had, left, disk) { is_made_up(had, left + [added], disk) }
+  }
+}
+
+proof fn none_is_lost(had: [Disk], left: [Disk]) {
+  require every disk in had { left.has(disk) or is_made_up(had, left, disk) }
+  claim if had.all_distinct(disk => disk.id) { left.size >= had.size }
+
+  if had.all_distinct(disk => disk.id) {
+    prove every disk in had { is_made_up(had, left, disk) } by {
+      pigeonhole(inside(had, disk, :disk), other => other.id, [disk.id])
+      if left.has(disk) { prove inside(left, disk, :disk).size >= 1 }
+    }
+
+    made_up_is_no_smaller(had, left)
+  }
+}
+
+spec fn has_as_many(had: [Disk], left: [Disk], disk: Disk, level: Level) -> Bool {
+  inside(left, disk, level).size >= inside(had, disk, level).size
+}
+
+// The widest branch of this disk's that's left with as many copies as it had.
+spec fn widest_made_up(had: [Disk], left: [Disk], disk: Disk) -> Level {
+  claim has_as_many(had, left, disk, result) == is_made_up(had, left, disk)
+  claim every level: Level {
+    if has_as_many(had, left, disk, level) { Int(result) <= Int(level) }
+  }
+
+  if has_as_many(had, left, disk, :map) { return :map }
+  if has_as_many(had, left, disk, :room) { return :room }
+  if has_as_many(had, left, disk, :rack) { return :rack }
+  if has_as_many(had, left, disk, :machine) { :machine } else { :disk }
+}
+
+// If every old copy is in a branch that has lost nothing, then neither has the whole map.
+proof fn made_up_is_no_smaller(had: [Disk], left: [Disk]) {
+  require every disk in had { is_made_up(had, left, disk) }
+  claim left.size >= had.size
+  decreases had.size
+
+  if had.size > 0 {
+    // The widest such branches don't overlap, so one of them is left out of both lists.
+    first = had[0]
+    level = widest_made_up(had, left, first)
+    prove has_as_many(had, left, first, level)
+    prove every disk in outside(had, first, level) {
+      is_made_up(outside(had, first, level), outside(left, first, level), disk)
+    } by {
+      widest = widest_made_up(had, left, disk)
+      if are_together(first, disk, widest) {
+        same_branch(had, first, disk, widest)
+        same_branch(left, first, disk, widest)
+      }
+
+      prove not are_together(first, disk, widest)
+      counts_in_branches(had, first, level, disk, widest)
+      counts_in_branches(left, first, level, disk, widest)
+      prove has_as_many(outside(had, first, level), outside(left, first, level), disk, widest)
+    }
+
+    made_up_is_no_smaller(outside(had, first, level), outside(left, first, level))
+    both_sides(had, first, level)
+    both_sides(left, first, level)
+  }
+}
+
+proof fn both_sides(disks: [Disk], disk: Disk, level: Level) {
+  claim inside(disks, disk, level).size + outside(disks, disk, level).size == disks.size
+}
