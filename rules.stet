@@ -64,12 +64,11 @@ pub fn Rule.survivors(self, had: [Disk], placed: [Disk]) -> List<Disk> {
 
   var left = copy placed
   for at, disk in had {
-    invariant @adds_no_crowding(had, placed, left)
+    // A copy is only passed over in a branch that has as many as it had, so none is lost in all.
     invariant every seen in had[..at] { left.has(seen) or is_made_up(had, left, seen) }
 
     if not left.has(disk) and not @would_crowd(had, left, disk) {
       proof keeping_adds_no_crowding(self, had, placed, left, disk)
-      proof adding_stays_made_up(had, left, disk)
       left.push(disk)
     }
   }

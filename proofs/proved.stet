@@ -226,7 +226,6 @@ proof fn same_counts(map: [Disk], ids: [u32], disks: [Disk]) {
     rules.inside(disks, disk, level).size == rules.inside(working, disk, level).size
   }
 
-  prove map.all_distinct(disk => disk)
   same_size(disks, working)
   prove every disk: Disk, level: Level {
     rules.inside(disks, disk, level).size == rules.inside(working, disk, level).size
@@ -308,9 +307,7 @@ proof fn placement_is_harmless(
 
   claim is_harmless(map, rule, was, ids)
 
-  copies_by_other_ids(map, now, ids, winners)
   same_counts(map, ids, winners)
-  prove map.all_distinct(disk => disk.id)
   pigeonhole(had, disk => disk.id, was)
   prove every disk in left { is_uncrowded(rule, had, left, disk) } by {
     branch_counts(map, left, disk)

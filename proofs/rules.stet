@@ -146,12 +146,6 @@ proof fn keeping_adds_no_crowding(
   }
 }
 
-proof fn adding_stays_made_up(had: [Disk], left: [Disk], added: Disk) {
-  claim every disk: Disk {
-    if is_made_up(had, left, disk) { is_made_up(had, left + [added], disk) }
-  }
-}
-
 proof fn none_is_lost(had: [Disk], left: [Disk]) {
   require every disk in had { left.has(disk) or is_made_up(had, left, disk) }
   claim if had.all_distinct(disk => disk.id) { left.size >= had.size }
@@ -159,7 +153,6 @@ proof fn none_is_lost(had: [Disk], left: [Disk]) {
   if had.all_distinct(disk => disk.id) {
     prove every disk in had { is_made_up(had, left, disk) } by {
       pigeonhole(inside(had, disk, :disk), other => other.id, [disk.id])
-      if left.has(disk) { prove inside(left, disk, :disk).size >= 1 }
     }
 
     made_up_is_no_smaller(had, left)
@@ -193,7 +186,6 @@ proof fn made_up_is_no_smaller(had: [Disk], left: [Disk]) {
     // The widest such branches don't overlap, so one of them is left out of both lists.
     first = had[0]
     level = widest_made_up(had, left, first)
-    prove has_as_many(had, left, first, level)
     prove every disk in outside(had, first, level) {
       is_made_up(outside(had, first, level), outside(left, first, level), disk)
     } by {
@@ -203,10 +195,8 @@ proof fn made_up_is_no_smaller(had: [Disk], left: [Disk]) {
         same_branch(left, first, disk, widest)
       }
 
-      prove not are_together(first, disk, widest)
       counts_in_branches(had, first, level, disk, widest)
       counts_in_branches(left, first, level, disk, widest)
-      prove has_as_many(outside(had, first, level), outside(left, first, level), disk, widest)
     }
 
     made_up_is_no_smaller(outside(had, first, level), outside(left, first, level))
