@@ -1,6 +1,6 @@
 // Tests the moves between two versions of a map.
 
-import ../copies { Layout, Move, move_of, moves }
+import ../copies { Layout, Move, move_of, moves, steps_of }
 import ../equipment { Disk }
 import ../rules { Rule }
 import ../samples { MapSketch, RuleSketch, even_map, sketched_map, sketched_rule }
@@ -122,4 +122,15 @@ test "the moves lead from any layout to any other" (
   }
 
   expect held.sorted() == after.place(object).disks.sorted()
+}
+
+test "a short object's steps delete the old copy beside its new one, and keep the other" {
+  old_disks = even_map(1, 3, 1, 1)
+  added = Disk { id: 3, room: 0, rack: 0, machine: 3, weight: 1000 }
+  before = layout(old_disks)
+  after = layout(with_weight(with_weight(old_disks, 0, 0), 2, 0) + [added])
+  steps = steps_of(before, after, 9) else panic("no move")
+  expect steps.move == move_of(before, after, 9)
+  expect steps.move.to == [3] and steps.to_delete == [0] and steps.to_keep == [2]
+  expect steps_of(after, after, 9) is none
 }
