@@ -10,7 +10,7 @@ import ./scoring
 
 // One version of the map, compiled with one rule. It never changes, so any number of threads may
 // use it at once.
-pub type Layout { pub readonly race: Race, pub readonly working_disks: Map<u32, Disk> }
+pub type Layout { pub readonly race: Race, working_disks: Map<u32, Disk> }
 
 // Where an object's copies belong.
 pub data Placement {
