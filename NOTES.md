@@ -1,10 +1,9 @@
 # Notes
 
 ## Open questions
-These were decided without the owner.
+This was decided without the owner.
 
-- **Should later steps allow for a copy that was kept?** Taken as no, since there's no table of objects, and steps assume that the copies are where the old map puts them. So a later map can write a copy into the rack of one that was kept, and nothing lists the kept one for deletion. Rule 9 doesn't count it. Whoever follows a `keep` has to remember that copy, and delete it once the object is whole. The alternative is for the caller to say where the object's copies really are.
-- **Does the number of copies limit a room, rack or machine that has no limit of its own?** Taken as no, which deletes less. Under `copies 3 max_per_rack 1`, kept copies may bring a room to four.
+- **Does "stopping a repair never lowers the spread" compare with the spread that was reported?** Taken as yes, and not with the highest on the way. In a short map, a replaced copy is deleted even if it's on a disk of no weight in a rack of its own. So in the ticket's fourth map, `3: 1 3` has a spread of 2, which is 3 after its writes and 2 again after its deletes. The other reading would keep the copy on disk 3, which the ticket's steps don't.
 
 ## Rules that must always hold
 1. **Two copies never share a rack when the rule forbids it.** The same goes for a room or a machine, and two copies never share a disk. That's of a placement, and rule 9 covers old copies that are kept beside it.
@@ -17,8 +16,11 @@ These were decided without the owner.
 8. **Adding, removing or reweighting a disk moves at most one copy of an object,** to or from that disk. An expansion of any size moves copies only to its new or heavier disks.
 9. **Steps never crowd copies together.** When an object that has a working copy has finished its steps, no room, rack or machine holds more of its working copies than the new rule allows, unless it held at least that many before.
 10. **Steps never leave an object with fewer working copies than it had,** unless it still has all that the new rule asks for.
+11. **One repair is enough.** When its steps are finished, asking again gives nothing to write or delete. If the object had a working copy and isn't short, its copies are then exactly its placement, all working.
+12. **A repair never crowds copies or costs one,** in the sense of rules 9 and 10. With its writes done before its deletes, stopping it at any point never leaves the spread lower than was reported.
+13. **The order of the reports never changes a repair or the order of the repairs,** and nor does how they're repeated or split among lines.
 
-A working copy is one on a disk that the new map lists and doesn't mark as failed, whatever its weight. Its room, rack and machine are those that the new map gives.
+A working copy is an undamaged one on a disk that the new map lists and doesn't mark as failed, whatever its weight. Its room, rack and machine are those that the new map gives. An object's spread is the most of its working copies that could be taken together without breaking the rule.
 
 ## Other rules
 - An object's copies are interchangeable. When a disk fails, the others stay on their disks but may shift up in the list, so erasure-coded shards, which need fixed positions, aren't catered for.
@@ -28,8 +30,18 @@ A working copy is one on a disk that the new map lists and doesn't mark as faile
 - A rule is never relaxed to make up a shortfall. Every object in a layout has the same shortfall, so placing any one tells whether the map is large enough.
 - An object whose disks don't change has no move, even if it's short of copies or their order changes. The small caller still prints its shortfall.
 - A disk that the new map leaves out isn't offered as a source. To empty a disk that still works, give it a weight of 0 first.
-- A move's sources assume that the copies are where the old layout put them, so finish one set of moves before listing the next.
+- A move's sources assume that the copies are where the old layout put them, so finish one set of moves before listing the next. Nor do later moves allow for a copy that was kept, and rule 9 doesn't count it for them. A repair does, if it's reported.
 - Until an object's steps are finished, a new copy may share a rack with an old one that's to be deleted.
 - An object with no working copy keeps all of its old ones.
 - If an object is short and would lose more copies than it gains, the ones that it would lose are judged in turn, best first, starting from its new placement. A working one is deleted if keeping it too would give its room, rack or machine both more working copies than the new rule allows and more than it held before. Otherwise it's kept, and counts when the next is judged. One that isn't working is kept, and isn't counted.
 - In any other move, every old copy that isn't in the new placement is deleted.
+- The number of copies doesn't limit a room, rack or machine that has no limit of its own. Under `copies 3 max_per_rack 1`, kept copies may bring a room to four.
+
+## Other rules for repairs
+- All of an object's reports are merged. A disk that's named twice counts once, and as damaged if either mention says so.
+- With no working copy, nothing is written and every copy is kept. Otherwise each disk of the placement that lacks a working copy is written to, which replaces a damaged copy there, and if there's a write, every working copy is offered to read.
+- Copies outside the placement are deleted, unless the map is short and they outnumber the writes, counting those that aren't working. Then they're judged as a short move's are, but in rising order of disk number, with the reported working copies as what was held before.
+- Repairs are listed with the lowest spread first, and ties by rising object number. A reported object is left out only if it isn't short, and its copies are just its placement, all working.
+- The disks to write to are listed best first, and the others in rising order.
+- `where repair` exits with 1 if a reported object is short or has no working copy. For bad input it names the line, prints no steps at all, and exits with 2.
+- A report's colon ends a word, so `3:1` and `3 : 1` are both refused.
