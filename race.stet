@@ -63,23 +63,9 @@ pub fn Race.new(listed: [Disk], rule: Rule) -> Race {
   claim result.disks == listed.filter(disk => disk.takes_copies()), result.rule == rule
 
   disks = listed.filter(disk => disk.takes_copies())
-  capacity = capacity_of(disks, rule)
+  capacity = rule.most_of(disks).size
   first_deadline = first_deadline_for(disks, capacity)
   Race { disks, rule, capacity, first_deadline, sieve: Sieve.new(disks, first_deadline) }
-}
-
-// Taking the disks in any order gives the same count, because a rule's limits nest.
-fn capacity_of(disks: [Disk], rule: Rule) -> Size {
-  claim holds_at_most(disks, rule, result), result <= disks.size
-
-  var chosen = List<Disk>()
-  for at, disk in disks {
-    invariant every seen in disks[..at] { not rule.admits(chosen, seen) }
-
-    if rule.has_room(chosen, disk) { chosen.push(disk) }
-  }
-
-  chosen.size
 }
 
 // Each spare finisher has to be scored, but too few of them cost another pass over the disks.

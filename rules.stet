@@ -54,6 +54,25 @@ pub fn Rule.has_room(self, chosen: [Disk], disk: Disk) -> Bool {
   Level.all.all(level => chosen.count(other => are_together(other, disk, level)) < @limit(level))
 }
 
+// Returns as many of the disks as the rule allows together. Taking them in any order gives the same
+// count, because a rule's limits nest.
+pub fn Rule.most_of(self, disks: [Disk]) -> List<Disk> {
+  claim @allows(result), result.size <= disks.size, every disk in result { disks.has(disk) }
+  claim every disk in disks { not @admits(result, disk) }
+
+  var chosen = List<Disk>()
+  for at, disk in disks {
+    invariant every seen in disks[..at] { not @admits(chosen, seen) }
+
+    if @has_room(chosen, disk) {
+      proof adding_stays_allowed(self, chosen, disk)
+      chosen.push(disk)
+    }
+  }
+
+  chosen
+}
+
 // Returns the disks of a new placement, and then each one that had a copy and may keep it too.
 pub fn Rule.survivors(self, had: [Disk], placed: [Disk]) -> List<Disk> {
   claim every disk in placed { result.has(disk) }

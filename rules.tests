@@ -28,6 +28,18 @@ test "limits at several levels all apply" {
   expect rule.has_room(chosen, disk(2211))
 }
 
+test "as many disks are taken as every limit allows, whichever comes first" {
+  disks = [disk(1111), disk(1112), disk(1121), disk(1211), disk(2111)]
+  (rule, count) = each(
+    (Rule { copies: 3 }, 3),
+    (Rule { copies: 9 }, 5),
+    (Rule { copies: 9, max_per_machine: 1 }, 4),
+    (Rule { copies: 9, max_per_rack: 1 }, 3),
+    (Rule { copies: 9, max_per_room: 1, max_per_rack: 2 }, 2),
+  )
+  expect rule.most_of(disks).size == count and rule.most_of(disks.reversed()).size == count
+}
+
 test "of two old copies that there's room for one of, the better survives" {
   rule = Rule { copies: 4, max_per_rack: 2 }
   expect rule.survivors([disk(1112), disk(1111), disk(1211)], [disk(1121)])
