@@ -5,6 +5,7 @@ must not panic
 
 import ./equipment { Disk, MapError }
 import ./race { Race }
+import ./reports { Report }
 import ./rules { Rule }
 import ./scoring
 
@@ -40,6 +41,24 @@ pub data Move {
 // A move, and what to do about each disk in its `from` once the new copies are written. Both lists
 // are best first.
 pub data Steps { move: Move, to_delete: List<u32>, to_keep: List<u32> }
+
+// What to do about an object, given where its copies really are. Copy it from one of `to_read` to
+// each disk in `to_write`, and only then delete it from each disk in `to_delete`. `to_write` is
+// best first, and the other lists are in rising order.
+pub data Repair {
+  object: u64,
+  // The working copies, if there's anything to write.
+  to_read: List<u32>,
+  // The disks of the placement that lack a working copy. A write replaces a damaged copy there.
+  to_write: List<u32>,
+  to_delete: List<u32>,
+  // The copies outside the placement that aren't to be deleted, or every copy if none is working.
+  to_keep: List<u32>,
+  // The most of the working copies that the rule allows together. It's 0 just when there are none.
+  spread: Int,
+  // How many of the rule's copies have nowhere to go.
+  shortfall: Int,
+}
 
 // Compiles a map and a rule. The disks may be in any order, and aren't needed after the call. A map
 // that's too small for the rule is accepted, and its placements report the shortfall.
@@ -165,7 +184,34 @@ export fn steps_of(before: Layout, after: Layout, object: u64) -> Steps? {
   Steps { move, to_delete, to_keep }
 }
 
-// Returns the old copies to delete in a move to this layout.
+// Returns the steps that take an object from its reported copies to its placement, or none if it
+// isn't short and has just those copies, all working. The report has to name all of its copies. A
+// working one is undamaged, and on a disk that the map lists and doesn't mark as failed.
+export fn repair_of(layout: Layout, report: Report) -> Repair? {
+  claim terminates
+
+  object = report.object
+  wanted = layout.place(object)
+  shortfall = wanted.shortfall
+  sources = report.undamaged().filter(id => layout.working_disks.has(id))
+  spread = layout.race.rule.most_of(layout.disks_of(sources)).size
+  if sources.is_empty() {
+    to_keep = report.held()
+    return Repair { object, to_read: [], to_write: [], to_delete: [], to_keep, spread, shortfall }
+  }
+
+  from = report.held().filter(id => not wanted.disks.has(id))
+  to = wanted.disks.filter(id => not sources.has(id))
+  if from.is_empty() and to.is_empty() and shortfall == 0 { return none }
+
+  to_delete = layout.deletions(Move { object, from, to, sources, shortfall })
+  to_keep = reports.without(from, to_delete)
+  to_read: List<u32> = if to.is_empty() { [] } else { sources }
+  Repair { object, to_read, to_write: to, to_delete, to_keep, spread, shortfall }
+}
+
+// Returns the old copies to delete in a move to this layout. A damaged copy isn't among the move's
+// sources, though its disk may be working.
 pub fn Layout.deletions(self, move: Move) -> List<u32> {
   claim result == move.from.filter(id => result.has(id))
 
@@ -175,7 +221,9 @@ pub fn Layout.deletions(self, move: Move) -> List<u32> {
   had = @disks_of(move.sources)
   placed = @disks_of(move.sources.filter(id => not move.from.has(id)) + move.to)
   left = @race.rule.survivors(had, placed)
-  move.from.filter(id => @working_disks.get(id) is some(disk) and not left.has(disk))
+  move.from.filter(id => {
+    move.sources.has(id) and @working_disks.get(id) is some(disk) and not left.has(disk)
+  })
 }
 
 // Returns those of the disks that are working.

@@ -1,0 +1,102 @@
+// Tests the repairs that start from reports of where the copies are.
+
+import ../copies { Layout, Repair, repair_of }
+import ../equipment { Disk }
+import ../reports { Report }
+import ../rules { Rule }
+import ../samples { three_racks, with_failed }
+
+// Disks 1 and 4 share a rack, and so do 2 and 5. Object 3 is placed on 4 5 3.
+fn five_disks() -> List<Disk> {
+  ids: List<u32> = [1, 2, 3, 4, 5]
+  ids.map(id => Disk { id, room: 1, rack: (id - 1) % 3, machine: id, weight: 4000 })
+}
+
+fn whole() -> Layout { Layout.compile(five_disks(), three_racks) }
+
+// This places object 3 on 4 5, and so does the next.
+fn disk_3_failed() -> Layout {
+  Layout.compile(with_failed(five_disks(), disk => disk.id == 3), three_racks)
+}
+
+fn disk_3_emptied() -> Layout {
+  disks = five_disks().map(disk => if disk.id == 3 { Disk { ..disk, weight: 0 } } else { disk })
+  Layout.compile(disks, three_racks)
+}
+
+fn repair(layout: Layout, good: [u32], damaged: [u32] = []) -> Repair? {
+  repair_of(layout, Report { object: 3, good, damaged })
+}
+
+fn steps(
+  spread: Int,
+  short: Int = 0,
+  read: [u32] = [],
+  write: [u32] = [],
+  delete: [u32] = [],
+  keep: [u32] = [],
+) -> Repair {
+  Repair {
+    object: 3,
+    to_read: read,
+    to_write: write,
+    to_delete: delete,
+    to_keep: keep,
+    spread,
+    shortfall: short,
+  }
+}
+
+test "copies that are in place need no repair, however they're listed" {
+  expect repair(whole(), [3, 5, 4]) is none
+  expect repair(whole(), [4, 4, 5, 3, 5]) is none
+}
+
+test "missing copies are written, and those left over are deleted" {
+  expect repair(whole(), [5, 4, 3, 2, 1]) == steps(3, delete: [1, 2])
+  expect repair(whole(), [1, 4, 2]) == steps(2, read: [1, 2, 4], write: [5, 3], delete: [1, 2])
+  expect repair(whole(), [9, 1]) == steps(1, read: [1], write: [4, 5, 3], delete: [1, 9])
+}
+
+test "a damaged copy is replaced if it's in the placement, and else deleted" {
+  expect repair(whole(), [4, 5, 3], [4]) == steps(2, read: [3, 5], write: [4])
+  expect repair(whole(), [4, 5, 3], [1]) == steps(3, delete: [1])
+}
+
+test "with no working copy, nothing is written and every copy is kept" {
+  expect repair(whole(), [9], [4, 2]) == steps(0, keep: [2, 4, 9])
+  expect repair(whole(), []) == steps(0)
+  expect repair(disk_3_failed(), [3]) == steps(0, short: 1, keep: [3])
+}
+
+test "in a short map, spare copies are judged only if they outnumber the writes" {
+  layout = disk_3_failed()
+  expect repair(layout, [4, 5]) == steps(2, short: 1)
+  expect repair(layout, [1, 2, 3])
+    == steps(2, short: 1, read: [1, 2], write: [4, 5], delete: [1, 2], keep: [3])
+  expect repair(layout, [1, 2, 4])
+    == steps(2, short: 1, read: [1, 2, 4], write: [5], delete: [2], keep: [1])
+  expect repair(layout, [1, 3]) == steps(1, short: 1, read: [1], write: [4, 5], delete: [1, 3])
+}
+
+test "a copy on a disk of no weight is working" {
+  layout = disk_3_emptied()
+  expect repair(layout, [1, 2, 3])
+    == steps(3, short: 1, read: [1, 2, 3], write: [4, 5], delete: [1, 2], keep: [3])
+  expect repair(layout, [3, 4, 5]) == steps(3, short: 1, keep: [3])
+}
+
+test "spare copies are judged in rising order" {
+  layout = Layout.compile(five_disks(), Rule { copies: 3, max_per_room: 1 })
+  expect repair(layout, [5, 3, 2])
+    == steps(1, short: 2, read: [2, 3, 5], write: [4], delete: [5], keep: [2, 3])
+}
+
+test "a damaged copy that's judged is kept, and isn't counted" {
+  expect repair(disk_3_failed(), [4, 5], [1]) == steps(2, short: 1, keep: [1])
+
+  // The room held two working copies, so it may keep one beside the new one on disk 4.
+  layout = Layout.compile(five_disks(), Rule { copies: 3, max_per_room: 1 })
+  expect repair(layout, [3, 5], [1, 4])
+    == steps(1, short: 2, read: [3, 5], write: [4], delete: [5], keep: [1, 3])
+}
