@@ -210,6 +210,22 @@ export fn repair_of(layout: Layout, report: Report) -> Repair? {
   Repair { object, to_read, to_write: to, to_delete, to_keep, spread, shortfall }
 }
 
+// Merges each object's reports, and lists the repairs of those objects that have any. The lowest
+// spread is first, and ties go by rising object number. All of an object's reports have to be in
+// one call, but they may come anywhere in it.
+export fn repairs(layout: Layout, reported: [Report]) -> List<Repair> {
+  claim terminates
+
+  var listed = reported.group_by(report => report.object).filter_map((object, group) => {
+    good = group.flat_map(report => copy report.good)
+    damaged = group.flat_map(report => copy report.damaged)
+    repair_of(layout, Report { object, good, damaged })
+  })
+
+  listed.sort_by(repair => (repair.spread, repair.object))
+  listed
+}
+
 // Returns the old copies to delete in a move to this layout. A damaged copy isn't among the move's
 // sources, though its disk may be working.
 pub fn Layout.deletions(self, move: Move) -> List<u32> {

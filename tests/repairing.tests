@@ -1,6 +1,6 @@
 // Tests the repairs that start from reports of where the copies are.
 
-import ../copies { Layout, Repair, repair_of }
+import ../copies { Layout, Repair, repair_of, repairs }
 import ../equipment { Disk }
 import ../reports { Report }
 import ../rules { Rule }
@@ -100,3 +100,34 @@ test "a damaged copy that's judged is kept, and isn't counted" {
   expect repair(layout, [3, 5], [1, 4])
     == steps(1, short: 2, read: [3, 5], write: [4], delete: [5], keep: [1, 3])
 }
+
+test "an object's reports are merged, and the most urgent repair is first" {
+  var reported: List<Report> = [
+    Report { object: 1, good: [1, 2, 3, 4], damaged: [] },
+    Report { object: 10, good: [2], damaged: [] },
+    Report { object: 3, good: [4], damaged: [] },
+    Report { object: 6, good: [2, 3], damaged: [] },
+    Report { object: 5, good: [], damaged: [] },
+    Report { object: 2, good: [3], damaged: [] },
+    Report { object: 3, good: [2], damaged: [] },
+    Report { object: 6, good: [4], damaged: [] },
+    Report { object: 3, good: [2], damaged: [] },
+  ]
+  reported.swap(each(0..9), each(0..9))
+  expect repairs(whole(), reported) == [
+    Repair { ..steps(0), object: 5 },
+    Repair { ..steps(1, read: [3], write: [1, 5]), object: 2 },
+    Repair { ..steps(1, read: [2], write: [3, 4]), object: 10 },
+    steps(2, read: [2, 4], write: [5, 3], delete: [2]),
+    Repair { ..steps(3, delete: [4]), object: 1 },
+  ]
+}
+
+test "a copy is damaged if any report says so" {
+  good = Report { object: 3, good: [4, 5, 3], damaged: [] }
+  bad = Report { object: 3, good: [], damaged: [4] }
+  expect repairs(whole(), each([good, bad, good], [bad, good, bad]))
+    == [steps(2, read: [3, 5], write: [4])]
+}
+
+test "no reports give no repairs, even in a short map" { expect repairs(disk_3_failed(), []) == [] }

@@ -147,6 +147,12 @@ static void test_empty_slices_may_be_null(void) {
   copies_MoveList moves = copies_moves(&made.ok, &made.ok, (copies_U64Slice){NULL, 0});
   EXPECT(moves.size == 0);
   copies_drop_MoveList(&moves);
+  copies_RepairList repairs = copies_repairs(&made.ok, (copies_ReportSlice){NULL, 0});
+  EXPECT(repairs.size == 0);
+  copies_drop_RepairList(&repairs);
+  copies_RepairOrNone repair = copies_repair_of(&made.ok, &(copies_Report){.object = 1});
+  EXPECT(repair.is_some && repair.value.spread == 0 && repair.value.shortfall == 3);
+  copies_drop_RepairOrNone(&repair);
   copies_drop_Placement(&placement);
   copies_drop_Layout(&made.ok);
 }
@@ -199,6 +205,64 @@ static void test_threads_share_layouts(void) {
   copies_drop_Layout(&failure.after);
 }
 
+static bool are_same(copies_U32List a, copies_U32List b) {
+  return a.size == b.size && (a.size == 0 || memcmp(a.data, b.data, a.size * sizeof *a.data) == 0);
+}
+
+// Each object has two good copies and a damaged one, on disks that its number picks.
+typedef struct {
+  copies_Layout layout;
+  uint32_t ids[OBJECTS][3];
+  copies_Report reports[2 * OBJECTS];
+} Survey;
+
+// Checks that the list of repairs is in order, and has the answer that each object gets alone.
+static void *check_survey(void *argument) {
+  const Survey *survey = argument;
+  copies_RepairList repairs =
+      copies_repairs(&survey->layout, (copies_ReportSlice){survey->reports, 2 * OBJECTS});
+  EXPECT(repairs.size == OBJECTS);
+  EXPECT(repairs.data[0].spread == 0 && repairs.data[OBJECTS - 1].spread == 2);
+  for (size_t i = 0; i < repairs.size; i++) {
+    const copies_Repair *listed = &repairs.data[i];
+    EXPECT(i == 0 || listed[-1].spread < listed->spread ||
+           (listed[-1].spread == listed->spread && listed[-1].object < listed->object));
+
+    const uint32_t *ids = survey->ids[listed->object];
+    copies_Report report = {.object = listed->object, .good = {ids, 2}, .damaged = {ids + 2, 1}};
+    copies_RepairOrNone alone = copies_repair_of(&survey->layout, &report);
+    EXPECT(alone.is_some && alone.value.spread == listed->spread);
+    EXPECT(are_same(alone.value.to_read, listed->to_read));
+    EXPECT(are_same(alone.value.to_write, listed->to_write));
+    EXPECT(are_same(alone.value.to_delete, listed->to_delete));
+    EXPECT(are_same(alone.value.to_keep, listed->to_keep));
+    copies_drop_RepairOrNone(&alone);
+  }
+
+  copies_drop_RepairList(&repairs);
+  return NULL;
+}
+
+static void test_threads_share_reports(void) {
+  static Survey survey;
+  survey.layout = sample_layout(17);
+  uint64_t number = 0;
+  for (uint64_t object = 0; object < OBJECTS; object++) {
+    // Some of these disks aren't in the map.
+    uint32_t *ids = survey.ids[object];
+    for (int i = 0; i < 3; i++) ids[i] = ((number = next_number(number)) >> 32) % (DISKS + 60);
+    copies_Report *halves = &survey.reports[2 * (OBJECTS - 1 - object)];
+    halves[0] = (copies_Report){.object = object, .good = {ids, 1}, .damaged = {ids + 2, 1}};
+    halves[1] = (copies_Report){.object = object, .good = {ids + 1, 1}};
+  }
+
+  pthread_t threads[THREADS];
+  for (int i = 0; i < THREADS; i++)
+    EXPECT(pthread_create(&threads[i], NULL, check_survey, &survey) == 0);
+  for (int i = 0; i < THREADS; i++) EXPECT(pthread_join(threads[i], NULL) == 0);
+  copies_drop_Layout(&survey.layout);
+}
+
 int main(void) {
   test_a_pinned_placement();
   test_many_pinned_placements();
@@ -206,4 +270,5 @@ int main(void) {
   test_a_refusal_names_the_equipment();
   test_empty_slices_may_be_null();
   test_threads_share_layouts();
+  test_threads_share_reports();
 }
