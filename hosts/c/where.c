@@ -1,7 +1,9 @@
-// A small caller. It reads maps from files, and objects' numbers from standard input.
+// A small caller. It reads maps from files, and objects' numbers or reports from standard input.
 //
 //     where place MAP        prints each object's disks
 //     where moves OLD NEW    prints what to do for each object that must move, and any shortfall
+//     where repair MAP       prints what to do for each object, most urgent first, given reports of
+//                            where its copies are, such as "3: 1 2 damaged 5"
 //
 // It exits with 1 if an object is short of copies or can't be read, and with 2 for bad input.
 // example.map shows the format of a map.
@@ -25,6 +27,14 @@ static _Noreturn void quit(const char *format, ...) {
   exit(2);
 }
 
+// Returns the array, enlarged if it has no room for one more than `count` items.
+static void *with_room(void *items, size_t item_size, size_t count, size_t *capacity) {
+  if (count < *capacity) return items;
+  *capacity = 2 * *capacity + 16;
+  if (!(items = realloc(items, *capacity * item_size))) quit("out of memory");
+  return items;
+}
+
 // ---- Reading ----
 
 // A file that's read a line at a time, and each line a word at a time.
@@ -34,7 +44,7 @@ typedef struct {
   long line_number;
   char *line, *rest;
   size_t capacity;
-  const char *word;  // The next word, or NULL at the end of the line.
+  char *word;  // The next word, or NULL at the end of the line.
 } Reader;
 
 static const char blanks[] = " \t\r\n";
@@ -109,6 +119,57 @@ static uint64_t read_object(Reader *in) {
   return object;
 }
 
+// The reports, and the disks' ids that they point to.
+typedef struct {
+  copies_Report *reports;
+  uint32_t *ids;
+  size_t report_count, report_capacity, id_count, id_capacity;
+} Survey;
+
+// Reads disks' ids up to the word "damaged" or the end of the line, and returns their count.
+static size_t read_ids(Reader *in, Survey *survey) {
+  size_t start = survey->id_count;
+  while (in->word && strcmp(in->word, "damaged") != 0) {
+    survey->ids = with_room(survey->ids, sizeof(uint32_t), survey->id_count, &survey->id_capacity);
+    survey->ids[survey->id_count++] = (uint32_t)read_number(in, UINT32_MAX);
+  }
+  return survey->id_count - start;
+}
+
+// Sets the sizes of the report's lists, but not their addresses, since the ids may yet be moved.
+static copies_Report read_report(Reader *in, Survey *survey) {
+  char *colon = strchr(in->word, ':');
+  if (!colon || colon == in->word || colon[1]) expected(in, "an object's number and a colon");
+  *colon = '\0';
+  copies_Report report = {.object = read_number(in, UINT64_MAX)};
+  report.good.size = read_ids(in, survey);
+  if (skip_word(in, "damaged")) {
+    report.damaged.size = read_ids(in, survey);
+    if (report.damaged.size == 0) expected(in, "a number");
+  }
+  end_line(in);
+  return report;
+}
+
+static Survey read_survey(Reader *in) {
+  Survey survey = {0};
+  while (next_line(in)) {
+    copies_Report report = read_report(in, &survey);
+    survey.reports =
+        with_room(survey.reports, sizeof report, survey.report_count, &survey.report_capacity);
+    survey.reports[survey.report_count++] = report;
+  }
+
+  const uint32_t *next = survey.ids;
+  for (size_t i = 0; next && i < survey.report_count; i++) {
+    copies_Report *report = &survey.reports[i];
+    report->good.data = next;
+    report->damaged.data = next + report->good.size;
+    next += report->good.size + report->damaged.size;
+  }
+  return survey;
+}
+
 static _Noreturn void refuse(const char *path, copies_MapError error) {
   switch (error.kind) {
     case copies_MapError_disk_listed_twice:
@@ -132,10 +193,7 @@ static copies_Layout load_layout(const char *path) {
   copies_Disk *disks = NULL;
   size_t count = 0, capacity = 0;
   while (next_line(&in)) {
-    if (count == capacity) {
-      capacity = 2 * capacity + 16;
-      if (!(disks = realloc(disks, capacity * sizeof *disks))) quit("out of memory");
-    }
+    disks = with_room(disks, sizeof *disks, count, &capacity);
     disks[count++] = read_disk(&in);
   }
   fclose(in.file);
@@ -198,6 +256,23 @@ static bool print_unmoved(uint64_t object, int64_t shortfall) {
   return false;
 }
 
+// Returns whether the object will have all of its copies.
+static bool print_repair(const copies_Repair *repair) {
+  printf("%" PRIu64 ":", repair->object);
+  print_disks(" read", repair->to_read);
+  print_disks(" write", repair->to_write);
+  print_disks(" delete", repair->to_delete);
+  print_disks(" keep", repair->to_keep);
+  if (repair->spread > 0) {
+    printf(" (spread %" PRId64 ")", repair->spread);
+  } else {
+    fputs(" (no working copy)", stdout);
+  }
+  print_shortfall(repair->shortfall);
+  print_newline();
+  return repair->shortfall == 0 && repair->spread > 0;
+}
+
 // Every object in a layout has the same shortfall, so any one will do.
 static int64_t shortfall_of(const copies_Layout *layout) {
   copies_Placement placement = copies_Layout_place(layout, 0);
@@ -229,6 +304,21 @@ static bool run_moves(Reader *objects, const char *old_path, const char *new_pat
   return are_whole;
 }
 
+static bool run_repair(Reader *in, const char *path) {
+  copies_Layout layout = load_layout(path);
+  Survey survey = read_survey(in);
+  copies_RepairList repairs =
+      copies_repairs(&layout, (copies_ReportSlice){survey.reports, survey.report_count});
+  free(survey.reports);
+  free(survey.ids);
+
+  bool are_whole = true;
+  for (size_t i = 0; i < repairs.size; i++) are_whole &= print_repair(&repairs.data[i]);
+  copies_drop_RepairList(&repairs);
+  copies_drop_Layout(&layout);
+  return are_whole;
+}
+
 int main(int argc, char **argv) {
   Reader objects = {.file = stdin, .name = "standard input"};
   bool are_whole;
@@ -236,8 +326,11 @@ int main(int argc, char **argv) {
     are_whole = run_place(&objects, argv[2]);
   } else if (argc == 4 && strcmp(argv[1], "moves") == 0) {
     are_whole = run_moves(&objects, argv[2], argv[3]);
+  } else if (argc == 3 && strcmp(argv[1], "repair") == 0) {
+    are_whole = run_repair(&objects, argv[2]);
   } else {
-    quit("usage: where place MAP < OBJECTS, or where moves OLD NEW < OBJECTS");
+    quit("usage: where place MAP < OBJECTS, where moves OLD NEW < OBJECTS, "
+         "or where repair MAP < REPORTS");
   }
 
   if (fflush(stdout) != 0 || ferror(stdout)) quit("couldn't write to standard output");

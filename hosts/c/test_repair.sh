@@ -1,0 +1,94 @@
+#!/bin/sh
+# Tests the repairs of the caller, whose path is the argument.
+set -eu
+
+where=$(realpath "$1")
+work=$(mktemp -d)
+trap 'rm -r "$work"' EXIT
+cd "$work"
+
+cat > whole.map << END
+copies 3 max_per_rack 1
+room 1 rack 1 machine 1 disk 1 weight 4000
+room 1 rack 2 machine 2 disk 2 weight 4000
+room 1 rack 3 machine 3 disk 3 weight 4000
+room 1 rack 1 machine 4 disk 4 weight 4000
+room 1 rack 2 machine 5 disk 5 weight 4000
+END
+
+# Writes the map that's checked against, which is that one after a sed command.
+change() { sed "$1" whole.map > new.map; }
+
+# check REPORTS STATUS OUTPUT [ERROR], where the reports may have printf's escapes.
+check() {
+  status=0
+  output=$(printf '%b' "$1" | "$where" repair new.map 2> error) || status=$?
+  if [ "$status" = "$2" ] && [ "$output" = "$3" ] && [ "$(cat error)" = "${4-}" ]; then return; fi
+  printf '%s\nwanted %s: %s\ngot %s: %s\n' "$1" "$2" "$3${4-}" "$status" "$output$(cat error)"
+  exit 1
+}
+
+change ''
+check '3: 3 5 4' 0 ''
+check '3: 5 4 3 2 1' 0 '3: delete 1 2 (spread 3)'
+check '3: 1 4 2' 0 '3: read 1 2 4 write 5 3 delete 1 2 (spread 2)'
+check '3: 9 1' 0 '3: read 1 write 4 5 3 delete 1 9 (spread 1)'
+
+check '3: 4 5 3 damaged 4' 0 '3: read 3 5 write 4 (spread 2)'
+check '3: 4 5 3 damaged 1' 0 '3: delete 1 (spread 3)'
+check '3: 9 damaged 4 2' 1 '3: keep 2 4 9 (no working copy)'
+
+change '/disk 3 /s/$/ failed/'
+check '3: 4 5' 1 '3: (spread 2) (1 short)'
+check '3: 1 2 3' 1 '3: read 1 2 write 4 5 delete 1 2 keep 3 (spread 2) (1 short)'
+check '3: 1 2 4' 1 '3: read 1 2 4 write 5 delete 2 keep 1 (spread 2) (1 short)'
+check '3: 1 3' 1 '3: read 1 write 4 5 delete 1 3 (spread 1) (1 short)'
+check '3:' 1 '3: (no working copy) (1 short)'
+check '' 0 ''
+
+change '/disk 3 /s/4000/0/'
+check '3: 1 2 3' 1 '3: read 1 2 3 write 4 5 delete 1 2 keep 3 (spread 3) (1 short)'
+check '3: 3 4 5' 1 '3: keep 3 (spread 3) (1 short)'
+
+change 's/max_per_rack/max_per_room/'
+check '3: 5 3 2' 1 '3: read 2 3 5 write 4 delete 5 keep 2 3 (spread 1) (2 short)'
+
+change ''
+reports=$(printf '%s\n' '1: 1 2 3 4' '10: 2' '3: 4' '6: 2 3' '5:' '2: 3' '3: 2' '6: 4' '3: 2')
+for reorder in cat tac sort; do
+  check "$(echo "$reports" | $reorder)" 1 '5: (no working copy)
+2: read 3 write 1 5 (spread 1)
+10: read 2 write 3 4 (spread 1)
+3: read 2 4 write 5 3 delete 2 (spread 2)
+1: delete 4 (spread 3)'
+done
+
+# Blanks, comments and the limits on numbers are as in the other commands.
+check '' 0 ''
+check '# Node 1\n\n \t003:\t4  5 # 3\r\n3:#\n3: damaged 4294967295\r\n' 0 \
+  '3: read 4 5 write 3 delete 4294967295 (spread 2)'
+check '18446744073709551615:\n0: 0' 1 '0: keep 0 (no working copy)
+18446744073709551615: (no working copy)'
+
+# refused LINE EXPECTED. The good line before it gets no steps either.
+refused() { check "3: 1 2\n$1\n" 2 '' "where: standard input:2: expected $2"; }
+
+for line in '3 1 2' '3' '3 : 1' '3:1' '3:: 1' ': 1' 'damaged 1'; do
+  refused "$line" "an object's number and a colon"
+done
+for line in '3: 1 x' '3: 1 damaged' '3: damaged damaged 1' '3: 1 4: 2' '-3: 1' '3: -1'; do
+  refused "$line" 'a number'
+done
+refused '3: damaged 1 damaged 2' 'the end of the line'
+refused '3: 4294967296' 'a smaller number'
+refused '3: damaged 4294967296' 'a smaller number'
+refused '18446744073709551616: 1' 'a smaller number'
+refused '3: 1\0 2' 'text, and not a zero byte'
+
+# A list of repairs that couldn't be written mustn't pass for a finished one.
+status=0
+echo '3: 1' | "$where" repair new.map > /dev/full 2> error || status=$?
+if [ "$status: $(cat error)" != "2: where: couldn't write to standard output" ]; then
+  echo "with a full disk, got $status: $(cat error)"
+  exit 1
+fi
