@@ -8,3 +8,4 @@ cc -O2 -Wall -Wextra -Werror -iquote $library hosts/c/where.c $library/libcopies
   -o $library/where
 
 sh hosts/c/test_repair.sh $library/where
+python3 hosts/c/fuzz_repair.py $library/where

@@ -307,7 +307,13 @@ TESTS = [
     test_it_stops_when_output_fails,
 ]
 
-with tempfile.TemporaryDirectory() as folder:
-    os.chdir(folder)
-    for test in TESTS:
-        test(random.Random(1))
+
+def run(tests):
+    with tempfile.TemporaryDirectory() as folder:
+        os.chdir(folder)
+        for test in tests:
+            test(random.Random(1))
+
+
+if __name__ == "__main__":
+    run(TESTS)

@@ -1,0 +1,200 @@
+"""Tests the repairs of the caller, whose path is the argument, on generated input. Every run draws
+the same."""
+
+import collections
+import itertools
+import re
+
+from fuzz_where import EXAMPLE, ask, damaged_versions, disks_after, draw_maps, list_after, run
+from fuzz_where import tally, tidy_lines, where, working_among, write_map
+
+# All that's reported of one object. The two sets of disks don't overlap.
+Copies = collections.namedtuple("Copies", "good damaged")
+
+
+def report_line(object, good, damaged):
+    return " ".join(map(str, [f"{object}:", *good, *(["damaged", *damaged] if damaged else [])]))
+
+
+def whole_lines(objects):
+    return [report_line(object, *copies) for object, copies in objects.items()]
+
+
+def repair(lines):
+    """Returns the exit status and the printed lines, for these reports against new.map."""
+    return where("\n".join(lines).encode(), "repair", "new.map")
+
+
+def steps_by_object(lines):
+    """Returns what's printed after each object's number, or "" for one that's left out."""
+    steps = collections.defaultdict(str)
+    steps.update((int(line.partition(":")[0]), line.partition(":")[2]) for line in lines)
+    return steps
+
+
+def placements_of(objects):
+    _, answers = ask("place", "new.map", objects=objects)
+    return {object: list_after("^", answer) for object, answer in zip(objects, answers)}
+
+
+def draw_copies(map, placed, rng):
+    """The copies are in or near the placement, or anywhere. Disks 24 and 25 are in no map."""
+    kept_share, damaged_share = rng.choice([0, 0.5, 1]), rng.choice([0, 0, 0.2, 0.6])
+    others = [*map.drives, 24, 25]
+    held = {id for id in placed if rng.random() < kept_share}
+    held.update(rng.sample(others, min(len(others), rng.choice([0, 1, 2, 4, 7]))))
+    damaged = {id for id in sorted(held) if rng.random() < damaged_share}
+    return Copies(held - damaged, damaged)
+
+
+def draw_survey(rng):
+    """Writes new.map. Returns it, and some objects' placements and copies."""
+    map = rng.choice(draw_maps(rng))
+    write_map("new.map", map)
+    placements = placements_of(rng.sample(range(120), rng.choice([1, 20, 20])))
+    return map, placements, {key: draw_copies(map, ids, rng) for key, ids in placements.items()}
+
+
+# ---- A plain version, from the ticket's words ----
+
+
+def plain_spread(good, map):
+    """Tries every choice of working copies, largest first."""
+    working = working_among(good, map)
+    for size in range(min(len(working), map.copies), 0, -1):
+        for ids in itertools.combinations(working, size):
+            if all(max(tally(ids, map, at).values()) <= map.limits[at] for at in map.limits):
+                return size
+    return 0
+
+
+def plain_repair(copies, placed, map):
+    """Returns what should be printed after an object's number, or "" if it's left out."""
+    held = sorted(copies.good | copies.damaged)
+    working = sorted(working_among(copies.good, map))
+    shortfall = map.copies - len(placed)
+    if not shortfall and held == working == sorted(placed):
+        return ""
+
+    def crowds(ids, drive, level):
+        number = getattr(drive, level)
+        count = tally(ids, map, level)[number]
+        return count > map.limits[level] and count > tally(working, map, level)[number]
+
+    written = [id for id in placed if id not in working] if working else []
+    spare = [id for id in held if id not in placed]
+    kept = [] if working else held
+    if working and shortfall and len(spare) > len(written):
+        for id in spare:
+            ids = placed + [other for other in kept if other in working] + [id]
+            if id not in working or not any(crowds(ids, map.drives[id], at) for at in map.limits):
+                kept.append(id)
+
+    deleted = [id for id in spare if id not in kept]
+    parts = {"read": working if written else [], "write": written, "delete": deleted, "keep": kept}
+    line = "".join(f" {word}" for label, ids in parts.items() if ids for word in [label, *ids])
+    line += f" (spread {plain_spread(working, map)})" if working else " (no working copy)"
+    return line + (f" ({shortfall} short)" if shortfall else "")
+
+
+def scattered_lines(objects, rng):
+    """Splits, repeats and shuffles the reports. A damaged copy may be called good too."""
+    lines = []
+    for object, (good, damaged) in objects.items():
+        parts = [([], []) for _ in range(rng.randint(1, 4))]
+        for id in [*good, *(id for id in damaged if rng.random() < 0.5)] * rng.randint(1, 2):
+            rng.choice(parts)[0].append(id)
+        for id in [*damaged] * rng.randint(1, 2):
+            rng.choice(parts)[1].append(id)
+        lines += [report_line(object, *(rng.sample(ids, len(ids)) for ids in it)) for it in parts]
+    return rng.sample(lines, len(lines))
+
+
+def test_repairs_match_a_plain_version(rng):
+    mixed_lines = whole_runs = 0
+    for _ in range(500):
+        map, placements, objects = draw_survey(rng)
+        order = sorted(objects, key=lambda it: (plain_spread(objects[it].good, map), it))
+        steps = {object: plain_repair(objects[object], placements[object], map) for object in order}
+        lines = [f"{object}:{line}" for object, line in steps.items() if line]
+        wanted = (int(any("short" in line or "no working" in line for line in lines)), lines)
+        for reports in [whole_lines(objects), scattered_lines(objects, rng)]:
+            got = repair(reports)
+            assert got == wanted, f"{map}\n{reports}\nwanted {wanted}, got {got}"
+        mixed_lines += sum("delete" in line and "keep" in line for line in lines)
+        whole_runs += wanted[0] == 0
+    assert mixed_lines > 200, f"only {mixed_lines} lines both delete and keep"
+    assert whole_runs > 10, f"only {whole_runs} runs exit with 0"
+
+
+# ---- Following the steps ----
+
+
+def followed(copies, steps):
+    written, deleted = disks_after("write", steps), disks_after("delete", steps)
+    return Copies((copies.good | written) - deleted, copies.damaged - written - deleted)
+
+
+def check_repair_does_no_harm(map, copies, steps, rng):
+    context = f"{map}\n{copies}\n{steps}"
+    left = followed(copies, steps).good
+    had, has = len(working_among(copies.good, map)), len(working_among(left, map))
+    assert has >= min(had, map.copies), f"{context}: leaves {has} of {had} copies"
+    assert had > 0 or followed(copies, steps) == copies, f"{context}: touches what can't be read"
+    for level, limit in map.limits.items():
+        before = tally(copies.good, map, level)
+        for number, count in tally(left, map, level).items():
+            assert count <= max(limit, before[number]), f"{context}: crowds {level} {number}"
+
+    # A write can't lower the spread, so this stops after each delete.
+    spread, good = plain_spread(copies.good, map), copies.good | disks_after("write", steps)
+    deleted = list_after("delete", steps)
+    for id in rng.sample(deleted, len(deleted)):
+        good.discard(id)
+        assert plain_spread(good, map) >= spread, f"{context}: leaves just {good}"
+
+
+def test_one_repair_is_enough_and_does_no_harm(rng):
+    for _ in range(500):
+        map, placements, objects = draw_survey(rng)
+        steps = steps_by_object(repair(whole_lines(objects))[1])
+        later = {object: followed(copies, steps[object]) for object, copies in objects.items()}
+        _, again = repair(whole_lines(later))
+        assert not re.search("write|delete", " ".join(again)), f"{map}\n{objects}\n{again}"
+        for object, copies in objects.items():
+            check_repair_does_no_harm(map, copies, steps[object], rng)
+            if working_among(copies.good, map) and len(placements[object]) == map.copies:
+                assert later[object] == (set(placements[object]), set()), f"{map}\n{copies}"
+
+
+# ---- Damaged input is either refused or read in full ----
+
+REPORT_LINE = rb"\d+:( \d+)*( damaged( \d+)+)?"
+
+
+def is_report(line):
+    if not re.fullmatch(REPORT_LINE, line):
+        return False
+    object, *ids = map(int, re.findall(rb"\d+", line))
+    return object < 2**64 and all(id < 2**32 for id in ids)
+
+
+def test_damaged_reports(rng):
+    for text in damaged_versions(b"12: 1 9 8\n3:\n12: 4 damaged 9 7\n456: damaged 2\n", rng):
+        got = where(text, "repair", EXAMPLE)
+
+        lines = tidy_lines(text)
+        wanted = (2, [])
+        if all(map(is_report, lines)) and b"\0" not in text:
+            wanted = where(b"\n".join(lines), "repair", EXAMPLE)
+            assert wanted[0] != 2, f"{text}: is refused"
+        assert got == wanted, f"{text}: wanted {wanted}, got {got}"
+
+
+TESTS = [
+    test_repairs_match_a_plain_version,
+    test_one_repair_is_enough_and_does_no_harm,
+    test_damaged_reports,
+]
+
+run(TESTS)
