@@ -5,8 +5,8 @@ import collections
 import itertools
 import re
 
-from fuzz_where import EXAMPLE, ask, damaged_versions, disks_after, draw_maps, list_after, run
-from fuzz_where import tally, tidy_lines, where, working_among, write_map
+from fuzz_where import EXAMPLE, Drive, Map, ask, damaged_versions, disks_after, draw_maps
+from fuzz_where import list_after, run, tally, tidy_lines, where, working_among, write_map
 
 # All that's reported of one object. The two sets of disks don't overlap.
 Copies = collections.namedtuple("Copies", "good damaged")
@@ -191,10 +191,63 @@ def test_damaged_reports(rng):
         assert got == wanted, f"{text}: wanted {wanted}, got {got}"
 
 
+# ---- Real sizes ----
+
+
+def write_racks(count, failed=None):
+    """Writes new.map, in which rack K has the 20 disks that are numbered from 100 * K."""
+    ids = [100 * rack + at for rack in range(1, count + 1) for at in range(20)]
+    drives = {id: Drive(1, id // 100, id, 4000, id == failed) for id in ids}
+    write_map("new.map", Map(3, {"rack": 1}, drives))
+
+
+def test_a_disk_fails_half_way_through_an_expansion(_rng):
+    write_racks(8)
+    placements = placements_of(range(50_000))
+    write_racks(6)
+    placements |= placements_of(range(50_000, 100_000))
+    objects = {object: Copies(set(ids), set()) for object, ids in placements.items()}
+
+    write_racks(8, failed=105)
+    status, lines = repair(whole_lines(objects))
+    assert status == 0 and len(lines) > 2131
+    assert all(line.endswith("(spread 2)") for line in lines[:2131])
+    assert all(line.endswith("(spread 3)") for line in lines[2131:])
+
+    steps = steps_by_object(lines)
+    later = {object: followed(copies, steps[object]) for object, copies in objects.items()}
+    assert repair(whole_lines(later)) == (0, [])
+
+
+def test_a_million_objects_on_a_thousand_disks(_rng):
+    """Each copy has a line of its own, far from the object's others."""
+    write_racks(50)
+    _, placements = ask("place", "new.map", objects=range(1_000_000))
+    lines = [f"{key}: {ids.split()[at]}" for at in range(3) for key, ids in enumerate(placements)]
+
+    write_racks(50, failed=105)
+    status, lines = repair(lines)
+    hit = [object for object, ids in enumerate(placements) if "105" in ids.split()]
+    assert status == 0 and list(steps_by_object(lines)) == hit
+    assert all(line.endswith(" delete 105 (spread 2)") for line in lines)
+
+
+def test_a_million_copies_of_one_object(_rng):
+    """This would take many minutes if each disk were looked for among the others."""
+    write_racks(50)
+    placed = placements_of([3])[3]
+    status, [line] = repair([report_line(3, range(1_000_000), range(500_000, 1_000_000))])
+    assert status == 0 and line.endswith("(spread 3)")
+    assert list_after("delete", line) == [id for id in range(1_000_000) if id not in placed]
+
+
 TESTS = [
     test_repairs_match_a_plain_version,
     test_one_repair_is_enough_and_does_no_harm,
     test_damaged_reports,
+    test_a_disk_fails_half_way_through_an_expansion,
+    test_a_million_objects_on_a_thousand_disks,
+    test_a_million_copies_of_one_object,
 ]
 
 run(TESTS)
