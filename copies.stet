@@ -188,7 +188,46 @@ export fn steps_of(before: Layout, after: Layout, object: u64) -> Steps? {
 // isn't short and has just those copies, all working. The report has to name all of its copies. A
 // working one is undamaged, and on a disk that the map lists and doesn't mark as failed.
 export fn repair_of(layout: Layout, report: Report) -> Repair? {
+  spec held = report.held()
+  spec working = report.undamaged().filter(id => layout.working_disks.has(id))
+  spec now = layout.place(report.object).disks
+  spec spare = held.filter(id => not now.has(id))
   claim terminates
+  claim (result is none)
+    == (layout.place(report.object).shortfall == 0
+      and not working.is_empty()
+      and held.all(id => now.has(id))
+      and now.all(id => working.has(id)))
+  claim if result is some(repair) {
+    repair.object == report.object and repair.shortfall == layout.place(report.object).shortfall
+  }
+
+  claim if result is some(repair) and working.is_empty() {
+    repair.to_read.is_empty()
+      and repair.to_write.is_empty()
+      and repair.to_delete.is_empty()
+      and repair.to_keep == held
+  }
+
+  claim if result is some(repair) and not working.is_empty() {
+    repair.to_write == now.filter(id => not working.has(id))
+      and (if repair.to_write.is_empty() {
+        repair.to_read.is_empty()
+      } else {
+        repair.to_read == working
+      })
+      and repair.to_delete == spare.filter(id => repair.to_delete.has(id))
+      and repair.to_keep == spare.filter(id => not repair.to_delete.has(id))
+  }
+
+  // A spare copy is only kept in a short map, and then so is every one that isn't working.
+  claim if result is some(repair) and not working.is_empty() {
+    if repair.shortfall == 0 or spare.size <= repair.to_write.size {
+      repair.to_keep.is_empty()
+    } else {
+      repair.to_delete.all(id => working.has(id))
+    }
+  }
 
   object = report.object
   wanted = layout.place(object)
@@ -204,6 +243,7 @@ export fn repair_of(layout: Layout, report: Report) -> Repair? {
   to = wanted.disks.filter(id => not sources.has(id))
   if from.is_empty() and to.is_empty() and shortfall == 0 { return none }
 
+  prove sources == working and from == spare
   to_delete = layout.deletions(Move { object, from, to, sources, shortfall })
   to_keep = reports.without(from, to_delete)
   to_read: List<u32> = if to.is_empty() { [] } else { sources }
@@ -230,6 +270,11 @@ export fn repairs(layout: Layout, reported: [Report]) -> List<Repair> {
 // sources, though its disk may be working.
 pub fn Layout.deletions(self, move: Move) -> List<u32> {
   claim result == move.from.filter(id => result.has(id))
+  claim if not move.sources.is_empty() and (move.shortfall == 0 or move.to.size >= move.from.size) {
+    result == move.from
+  } else {
+    every id in result { move.sources.has(id) }
+  }
 
   if move.sources.is_empty() { return [] }
   if move.shortfall == 0 or move.to.size >= move.from.size { return move.from }

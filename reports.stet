@@ -7,21 +7,38 @@ pub data Report { object: u64, good: [u32], damaged: [u32] }
 
 // Returns the disks that hold a copy, good or bad, in rising order.
 pub fn Report.held(self) -> List<u32> {
+  claim is_rising(result), every id: u32 { result.has(id) == (@good.has(id) or @damaged.has(id)) }
+
   var ids = copy @good
   ids.extend(@damaged)
   rising(ids)
 }
 
 // Returns the disks that hold an undamaged copy, in rising order.
-pub fn Report.undamaged(self) -> List<u32> { rising(without(@good, @damaged)) }
+pub fn Report.undamaged(self) -> List<u32> {
+  claim is_rising(result)
+  claim every id: u32 { result.has(id) == (@good.has(id) and not @damaged.has(id)) }
+
+  rising(without(@good, @damaged))
+}
 
 // Returns the ids that aren't among the others. A report may make both lists very long.
 pub fn without(ids: [u32], others: [u32]) -> List<u32> {
+  claim result == ids.filter(id => not others.has(id))
+
   excluded = Set.of(others)
   ids.filter(id => not excluded.has(id))
 }
 
+pub spec fn is_rising(ids: [u32]) -> Bool {
+  every j, later in ids {
+    every i in 0..j { ids[i] < later }
+  }
+}
+
 fn rising(take ids: List<u32>) -> List<u32> {
+  claim is_rising(result), every id: u32 { result.has(id) == (old ids).has(id) }
+
   ids.sort()
   ids.dedup()
   ids

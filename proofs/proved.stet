@@ -267,9 +267,12 @@ proof fn winners_are_copies(map: [Disk], ids: [u32], winners: [Disk]) {
   claim are_copies(map, ids, winners)
 }
 
-// The move goes from the disks in `was` to those in `now`.
+// The move goes from the disks in `was` to those in `now`. It may give up other disks too, as a
+// repair does those whose copies aren't working.
 spec fn is_move(map: [Disk], was: [u32], now: [u32], move: Move) -> Bool {
-  move.from == was.filter(id => not now.has(id))
+  (every id in was { now.has(id) or move.from.has(id) })
+    and (every id in move.from { not now.has(id) })
+    and move.from.size >= was.filter(id => not now.has(id)).size
     and move.to == now.filter(id => not was.has(id))
     and move.sources.all_distinct(id => id)
     and (every id in move.sources { was.has(id) })
@@ -351,7 +354,9 @@ proof fn move_is_harmless(
         copies_by_other_ids(map, move.sources, was, had)
         copies_by_other_ids(map, wanted, now, placed)
         prove every disk in map {
-          disk.is_failed or deleted.has(disk.id) == (move.from.has(disk.id) and not left.has(disk))
+          disk.is_failed
+            or deleted.has(disk.id)
+              == (was.has(disk.id) and not now.has(disk.id) and not left.has(disk))
         }
 
         survivors_are_what_is_left(map, was, now, steps, had, placed, left)
@@ -385,7 +390,8 @@ proof fn survivors_are_what_is_left(
   require every disk in left { placed.has(disk) or had.has(disk) }
   require every disk in map {
     disk.is_failed
-      or steps.to_delete.has(disk.id) == (steps.move.from.has(disk.id) and not left.has(disk))
+      or steps.to_delete.has(disk.id)
+        == (was.has(disk.id) and not now.has(disk.id) and not left.has(disk))
   }
 
   claim are_copies(map, finished(was, steps), left)
