@@ -189,7 +189,7 @@ export fn steps_of(before: Layout, after: Layout, object: u64) -> Steps? {
 // working one is undamaged, and on a disk that the map lists and doesn't mark as failed.
 export fn repair_of(layout: Layout, report: Report) -> Repair? {
   spec held = report.held()
-  spec working = report.undamaged().filter(id => layout.working_disks.has(id))
+  spec working = layout.sources_of(report)
   spec now = layout.place(report.object).disks
   spec spare = held.filter(id => not now.has(id))
   claim terminates
@@ -232,7 +232,7 @@ export fn repair_of(layout: Layout, report: Report) -> Repair? {
   object = report.object
   wanted = layout.place(object)
   shortfall = wanted.shortfall
-  sources = report.undamaged().filter(id => layout.working_disks.has(id))
+  sources = layout.sources_of(report)
   spread = layout.race.rule.most_of(layout.disks_of(sources)).size
   if sources.is_empty() {
     to_keep = report.held()
@@ -264,6 +264,17 @@ export fn repairs(layout: Layout, reported: [Report]) -> List<Repair> {
 
   listed.sort_by(repair => (repair.spread, repair.object))
   listed
+}
+
+// Returns the disks that hold a working copy, in rising order.
+pub fn Layout.sources_of(self, report: Report) -> List<u32> {
+  claim reports.is_rising(result)
+  claim every id: u32 {
+    result.has(id)
+      == (report.good.has(id) and not report.damaged.has(id) and @working_disks.has(id))
+  }
+
+  report.undamaged().filter(id => @working_disks.has(id))
 }
 
 // Returns the old copies to delete in a move to this layout. A damaged copy isn't among the move's

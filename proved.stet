@@ -1,11 +1,12 @@
 // The rules of NOTES.md, stated of the exported functions for every map, rule and object.
 
-part proofs/proved
+part proofs/proved, proofs/repairs
 
-import ./copies { Layout, Move, Steps, move_of, steps_of }
+import ./copies { Layout, Move, Repair, Steps, move_of, repair_of, steps_of }
 import ./equipment { Disk }
 import ./formula
 import ./race
+import ./reports { Report }
 import ./rules { Level, Rule }
 import ./scoring
 
@@ -275,4 +276,26 @@ pub proof fn only_one_placement(map: [Disk], rule: Rule, object: u64, one: [Disk
   // Neither can go on, since the other has no room for its next disk.
   if count < one.size { start_obeys(map, rule, one, count) }
   if count < other.size { start_obeys(map, rule, other, count) }
+}
+
+// The disks that a report says hold a good copy, and doesn't call damaged.
+pub spec fn undamaged(report: Report) -> [u32] {
+  report.good.filter(id => not report.damaged.has(id))
+}
+
+// The disks that hold an undamaged copy once a repair is finished.
+pub spec fn repaired(report: Report, repair: Repair) -> [u32] {
+  (undamaged(report) + repair.to_write).filter(id => not repair.to_delete.has(id))
+}
+
+// **A repair never crowds an object's copies, or costs it one that it needs,** wherever they are.
+pub proof fn repair_does_no_harm(map: [Disk], rule: Rule, layout: Layout, report: Report) {
+  require Layout.compile(map, rule) returns compiled and identical(compiled, layout)
+  claim if repair_of(layout, report) returns some(repair) {
+    is_harmless(map, rule, undamaged(report), repaired(report, repair))
+  }
+
+  if repair_of(layout, report) returns some(repair) {
+    repair_is_harmless(map, rule, layout, report, repair)
+  }
 }

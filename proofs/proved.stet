@@ -308,13 +308,17 @@ proof fn placement_is_harmless(
   require work_alike(map, now, ids)
   require winners.size == rule.copies or winners.size >= was.size or had.size == 0
 
-  claim is_harmless(map, rule, was, ids)
+  claim is_harmless(map, rule, was, ids), winners.size == rule.copies or left.size >= had.size
 
   same_counts(map, ids, winners)
   pigeonhole(had, disk => disk.id, was)
   prove every disk in left { is_uncrowded(rule, had, left, disk) } by {
     branch_counts(map, left, disk)
   }
+}
+
+spec fn loses_none(map: [Disk], was: [u32], ids: [u32]) -> Bool {
+  working_copies(map, ids).size >= working_copies(map, was).size
 }
 
 proof fn move_is_harmless(
@@ -335,7 +339,7 @@ proof fn move_is_harmless(
   require move.shortfall == rule.copies - now.size
 
   claim if layout.deletions(move) returns deleted and deleted == steps.to_delete {
-    is_harmless(map, rule, was, ids)
+    is_harmless(map, rule, was, ids) and (move.shortfall == 0 or loses_none(map, was, ids))
   }
 
   if layout.deletions(move) returns deleted and deleted == steps.to_delete {
@@ -416,7 +420,7 @@ proof fn survivors_are_harmless(
   require are_copies(map, now, placed), are_copies(map, now, winners)
   require rule.adds_no_crowding(old_disks, placed, survivors), survivors.size >= old_disks.size
 
-  claim is_harmless(map, rule, was, ids)
+  claim is_harmless(map, rule, was, ids), left.size >= had.size
 
   same_counts(map, was, old_disks)
   same_counts(map, ids, survivors)

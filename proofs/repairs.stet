@@ -1,0 +1,73 @@
+// Lemmas about repairs. One that has a working copy is a move from those copies, so most of the
+// work is done by the lemmas about moves.
+
+part of proved
+
+// The ids are those of the report's working copies, in rising order.
+spec fn are_sources(map: [Disk], report: Report, ids: [u32]) -> Bool {
+  reports.is_rising(ids) and every id: u32 {
+    ids.has(id)
+      == (undamaged(report).has(id) and map.any(disk => disk.id == id and not disk.is_failed))
+  }
+}
+
+proof fn found_sources(map: [Disk], rule: Rule, layout: Layout, report: Report) {
+  require Layout.compile(map, rule) returns compiled and identical(compiled, layout)
+  claim if layout.sources_of(report) returns sources {
+    are_sources(map, report, sources)
+      and sources.all_distinct(id => id)
+      and work_alike(map, sources, undamaged(report))
+  }
+}
+
+proof fn same_working_copies(map: [Disk], a: [u32], b: [u32]) {
+  require work_alike(map, a, b)
+  claim working_copies(map, a) == working_copies(map, b)
+}
+
+proof fn repair_is_harmless(
+  map: [Disk],
+  rule: Rule,
+  layout: Layout,
+  report: Report,
+  repair: Repair,
+) {
+  spec was = undamaged(report)
+  spec ids = repaired(report, repair)
+
+  require Layout.compile(map, rule) returns compiled and identical(compiled, layout)
+  require repair_of(layout, report) returns _, repair_of(layout, report) == repair
+
+  claim is_harmless(map, rule, was, ids), repair.shortfall == 0 or loses_none(map, was, ids)
+
+  found_sources(map, rule, layout, report)
+  placed_ids(map, rule, layout, report.object)
+  if layout.sources_of(report) returns sources
+      and report.held() returns held
+      and layout.place(report.object) returns wanted
+      and layout.race.winners(scoring.seed_of(report.object)) returns winners {
+    if sources.is_empty() {
+      same_working_copies(map, was, ids)
+    } else {
+      from = held.filter(id => not wanted.disks.has(id))
+      move = Move {
+        object: report.object,
+        from,
+        to: repair.to_write,
+        sources,
+        shortfall: repair.shortfall,
+      }
+
+      steps = Steps { move, to_delete: repair.to_delete, to_keep: repair.to_keep }
+      winners_are_copies(map, wanted.disks, winners)
+      prove sources.filter(id => not wanted.disks.has(id)).all_distinct(id => id)
+      pigeonhole(sources.filter(id => not wanted.disks.has(id)), id => id, from)
+      prove is_move(map, sources, wanted.disks, move)
+      prove layout.deletions(move) returns _
+      prove layout.deletions(move) == repair.to_delete
+      move_is_harmless(map, rule, layout, sources, wanted.disks, winners, steps)
+      same_working_copies(map, sources, was)
+      same_working_copies(map, finished(sources, steps), ids)
+    }
+  }
+}
