@@ -299,3 +299,51 @@ pub proof fn repair_does_no_harm(map: [Disk], rule: Rule, layout: Layout, report
     repair_is_harmless(map, rule, layout, report, repair)
   }
 }
+
+// These of the working copies can be taken together without breaking the rule.
+pub spec fn are_spread(working: [Disk], rule: Rule, chosen: [Disk]) -> Bool {
+  (every disk in chosen { working.has(disk) }) and are_apart(rule, chosen)
+}
+
+pub spec fn are_apart(rule: Rule, held: [Disk]) -> Bool {
+  held.size <= rule.copies and every disk in held {
+    held.count(other => other.id == disk.id) == 1
+      and is_within(held.count(other => other.room == disk.room), rule.max_per_room)
+      and is_within(held.count(other => other.rack == disk.rack), rule.max_per_rack)
+      and is_within(held.count(other => other.machine == disk.machine), rule.max_per_machine)
+  }
+}
+
+// **A repair's spread is the most of the working copies that can be taken together,** and it's 0
+// just when there are none.
+pub proof fn spread_is_the_most(
+  map: [Disk],
+  rule: Rule,
+  layout: Layout,
+  report: Report,
+  rival: [Disk],
+) {
+  spec working = working_copies(map, undamaged(report))
+
+  require Layout.compile(map, rule) returns compiled and identical(compiled, layout)
+
+  claim if repair_of(layout, report) returns some(repair) {
+    (any chosen: List<Disk> {
+      are_spread(working, rule, chosen) and chosen.size == repair.spread
+    })
+      and (if are_spread(working, rule, rival) { rival.size <= repair.spread })
+      and (repair.spread == 0) == (working.size == 0)
+  }
+
+  if layout.sources_of(report) returns sources
+      and layout.disks_of(sources) returns disks
+      and rule.most_of(disks) returns chosen {
+    found_spread(map, rule, layout, report, chosen)
+    allowed_is_apart(map, rule, chosen)
+    if working.first() is some(disk) { prove not rule.admits(chosen, disk) and chosen.size > 0 }
+    if are_spread(working, rule, rival) {
+      apart_is_allowed(map, rule, rival)
+      rules.no_rival_is_larger(rule, chosen, rival)
+    }
+  }
+}

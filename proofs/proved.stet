@@ -18,6 +18,13 @@ proof fn allowed_is_obeying(map: [Disk], rule: Rule, held: [Disk]) {
   require every disk in held { map.has(disk) and disk.takes_copies() }
   claim obeys(map, rule, held)
 
+  allowed_is_apart(map, rule, held)
+}
+
+proof fn allowed_is_apart(map: [Disk], rule: Rule, held: [Disk]) {
+  require equipment.is_tree(map), rule.allows(held), every disk in held { map.has(disk) }
+  claim are_apart(rule, held)
+
   prove every disk in held {
     held.size <= rule.copies
       and held.count(other => other.id == disk.id) == 1
@@ -31,6 +38,13 @@ proof fn allowed_is_obeying(map: [Disk], rule: Rule, held: [Disk]) {
 
 proof fn obeying_is_allowed(map: [Disk], rule: Rule, held: [Disk]) {
   require equipment.is_tree(map), obeys(map, rule, held)
+  claim rule.allows(held)
+
+  apart_is_allowed(map, rule, held)
+}
+
+proof fn apart_is_allowed(map: [Disk], rule: Rule, held: [Disk]) {
+  require equipment.is_tree(map), are_apart(rule, held), every disk in held { map.has(disk) }
   claim rule.allows(held)
 
   prove every disk: Disk, level: Level {

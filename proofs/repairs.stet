@@ -71,3 +71,24 @@ proof fn repair_is_harmless(
     }
   }
 }
+
+// The rule allows the chosen copies, and has no room beside them for any other that's working.
+spec fn are_most(map: [Disk], rule: Rule, ids: [u32], chosen: [Disk]) -> Bool {
+  rule.allows(chosen)
+    and (every disk in chosen { working_copies(map, ids).has(disk) })
+    and every disk in working_copies(map, ids) { not rule.admits(chosen, disk) }
+}
+
+proof fn found_spread(map: [Disk], rule: Rule, layout: Layout, report: Report, chosen: [Disk]) {
+  require Layout.compile(map, rule) returns compiled and identical(compiled, layout)
+  require rule.most_of(layout.disks_of(layout.sources_of(report))) returns _
+  require chosen == rule.most_of(layout.disks_of(layout.sources_of(report)))
+  claim are_most(map, rule, undamaged(report), chosen)
+  claim if repair_of(layout, report) returns some(repair) { repair.spread == chosen.size }
+
+  found_sources(map, rule, layout, report)
+  if layout.sources_of(report) returns sources {
+    found_disks(map, rule, layout, sources)
+    same_working_copies(map, sources, undamaged(report))
+  }
+}
