@@ -335,15 +335,60 @@ pub proof fn spread_is_the_most(
       and (repair.spread == 0) == (working.size == 0)
   }
 
-  if layout.sources_of(report) returns sources
-      and layout.disks_of(sources) returns disks
-      and rule.most_of(disks) returns chosen {
+  if rule.most_of(layout.disks_of(layout.sources_of(report))) returns chosen {
     found_spread(map, rule, layout, report, chosen)
     allowed_is_apart(map, rule, chosen)
     if working.first() is some(disk) { prove not rule.admits(chosen, disk) and chosen.size > 0 }
     if are_spread(working, rule, rival) {
       apart_is_allowed(map, rule, rival)
       rules.no_rival_is_larger(rule, chosen, rival)
+    }
+  }
+}
+
+// `later` reports the same object after these disks were written to, and these deleted from.
+pub spec fn is_later_report(report: Report, written: [u32], deleted: [u32], later: Report) -> Bool {
+  later.object == report.object and every id: u32 {
+    undamaged(later).has(id)
+        == ((undamaged(report).has(id) or written.has(id)) and not deleted.has(id))
+      and later.damaged.has(id)
+        == (report.damaged.has(id) and not written.has(id) and not deleted.has(id))
+  }
+}
+
+// **Stopping a repair never lowers the spread,** so long as nothing is deleted until all is
+// written. If the later report has no repair, its copies are a whole placement, which has the
+// highest spread.
+pub proof fn stopping_never_lowers_the_spread(
+  map: [Disk],
+  rule: Rule,
+  layout: Layout,
+  report: Report,
+  written: [u32],
+  deleted: [u32],
+  later: Report,
+) {
+  require Layout.compile(map, rule) returns compiled and identical(compiled, layout)
+  require is_later_report(report, written, deleted, later)
+  claim if repair_of(layout, report) returns some(repair)
+      and repair_of(layout, later) returns some(next) {
+    if deleted.is_empty()
+        or (written == repair.to_write and deleted.all(id => repair.to_delete.has(id))) {
+      next.spread >= repair.spread
+    }
+  }
+
+  if repair_of(layout, report) returns some(repair)
+      and rule.most_of(layout.disks_of(layout.sources_of(report))) returns before
+      and rule.most_of(layout.disks_of(layout.sources_of(later))) returns after {
+    found_spread(map, rule, layout, report, before)
+    found_spread(map, rule, layout, later, after)
+    if deleted.is_empty() {
+      fewer_have_no_room(map, rule, undamaged(report), undamaged(later), after)
+      rules.no_rival_is_larger(rule, after, before)
+    } else if written == repair.to_write and deleted.all(id => repair.to_delete.has(id)) {
+      fewer_have_no_room(map, rule, repaired(report, repair), undamaged(later), after)
+      repair_is_no_less_spread(map, rule, layout, report, repair, before, after)
     }
   }
 }

@@ -92,3 +92,117 @@ proof fn found_spread(map: [Disk], rule: Rule, layout: Layout, report: Report, c
     same_working_copies(map, sources, undamaged(report))
   }
 }
+
+proof fn fewer_have_no_room(map: [Disk], rule: Rule, fewer: [u32], ids: [u32], chosen: [Disk]) {
+  require are_most(map, rule, ids, chosen), every id in fewer { ids.has(id) }
+  claim every disk in working_copies(map, fewer) { not rule.admits(chosen, disk) }
+
+  prove every disk in working_copies(map, fewer) { working_copies(map, ids).has(disk) }
+}
+
+proof fn placement_is_left(layout: Layout, report: Report, repair: Repair) {
+  require repair_of(layout, report) returns _, repair_of(layout, report) == repair
+  require not layout.sources_of(report).is_empty()
+  claim if layout.place(report.object) returns wanted {
+    every id in wanted.disks { repaired(report, repair).has(id) }
+  }
+
+  if layout.place(report.object) returns wanted and layout.sources_of(report) returns sources {
+    prove every id in wanted.disks { sources.has(id) or repair.to_write.has(id) }
+    prove every id in sources { undamaged(report).has(id) }
+    prove every id in repair.to_delete { not wanted.disks.has(id) }
+  }
+}
+
+proof fn listed_once(map: [Disk], ids: [u32], disk: Disk) {
+  spec working = working_copies(map, ids)
+  spec same = rules.inside(working, disk, :disk)
+
+  require equipment.is_tree(map), map.has(disk)
+
+  claim same.size <= 1, working.has(disk) or same.size == 0
+
+  prove map.all_distinct(other => other)
+  prove working.all_distinct(other => other)
+  prove same.all_distinct(other => other)
+  prove every other in same { other == disk }
+  pigeonhole(same, other => other, [disk])
+}
+
+proof fn repair_is_no_less_spread(
+  map: [Disk],
+  rule: Rule,
+  layout: Layout,
+  report: Report,
+  repair: Repair,
+  before: [Disk],
+  after: [Disk],
+) {
+  spec left = working_copies(map, repaired(report, repair))
+
+  require Layout.compile(map, rule) returns compiled and identical(compiled, layout)
+  require repair_of(layout, report) returns _, repair_of(layout, report) == repair
+  require are_most(map, rule, undamaged(report), before)
+  require every disk in left { not rule.admits(after, disk) }
+
+  claim after.size >= before.size
+
+  if repair.shortfall != 0 {
+    repair_is_harmless(map, rule, layout, report, repair)
+    harmless_is_no_less_spread(
+      map,
+      rule,
+      undamaged(report),
+      repaired(report, repair),
+      before,
+      after,
+    )
+  } else if before.size > 0
+      and layout.race.winners(scoring.seed_of(report.object)) returns winners {
+    // The whole placement is left.
+    found_sources(map, rule, layout, report)
+    prove undamaged(report).has(before[0].id) and map.has(before[0]) and not before[0].is_failed
+    placement_is_left(layout, report, repair)
+    prove every disk in winners { map.has(disk) and not disk.is_failed }
+    prove every disk in winners { left.has(disk) }
+    rules.no_rival_is_larger(rule, after, winners)
+    prove rules.inside(before, before[0], :map).size <= rule.copies
+  }
+}
+
+proof fn harmless_is_no_less_spread(
+  map: [Disk],
+  rule: Rule,
+  was: [u32],
+  ids: [u32],
+  before: [Disk],
+  after: [Disk],
+) {
+  spec had = working_copies(map, was)
+  spec left = working_copies(map, ids)
+
+  require equipment.is_tree(map), is_harmless(map, rule, was, ids), loses_none(map, was, ids)
+  require are_most(map, rule, was, before), every disk in left { not rule.admits(after, disk) }
+
+  claim after.size >= before.size
+
+  allowed_is_apart(map, rule, before)
+  counted_once(before)
+  prove every disk: Disk, level: Level {
+    rules.inside(before, disk, level).size <= rules.inside(had, disk, level).size
+  } by {
+    pigeonhole(rules.inside(before, disk, level), other => other, rules.inside(had, disk, level))
+  }
+
+  prove every disk in left { rule.is_no_fuller(had, left, disk) } by {
+    branch_counts(map, left, disk)
+    branch_counts(map, had, disk)
+    listed_once(map, ids, disk)
+  }
+
+  prove every disk in before { left.has(disk) or rules.inside(left, disk, :disk).size == 0 } by {
+    listed_once(map, ids, disk)
+  }
+
+  rules.uncrowded_is_no_less_spread(rule, had, left, before, after)
+}

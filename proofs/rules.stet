@@ -208,3 +208,48 @@ proof fn made_up_is_no_smaller(had: [Disk], left: [Disk]) {
 proof fn both_sides(disks: [Disk], disk: Disk, level: Level) {
   claim inside(disks, disk, level).size + outside(disks, disk, level).size == disks.size
 }
+
+// This disk is left once, and none of its branches is over both its limit and what it had.
+pub spec fn Rule.is_no_fuller(self, had: [Disk], left: [Disk], disk: Disk) -> Bool {
+  inside(left, disk, :disk).size <= 1 and every level: Level {
+    not @has_limit(level)
+      or inside(left, disk, level).size <= @stated_limit(level)
+      or inside(left, disk, level).size <= inside(had, disk, level).size
+  }
+}
+
+// `before` is a choice among `had`, and `after` has no room for any of `left`. If `left` is as long
+// as `had` and no more crowded, then `after` is as long as `before`.
+pub proof fn uncrowded_is_no_less_spread(
+  rule: Rule,
+  had: [Disk],
+  left: [Disk],
+  before: [Disk],
+  after: [Disk],
+) {
+  require rule.allows(before), left.size >= had.size
+  require every disk: Disk, level: Level { has_as_many(before, had, disk, level) }
+  require every disk in before { left.has(disk) or inside(left, disk, :disk).size == 0 }
+  require every disk in left {
+    rule.is_no_fuller(had, left, disk) and not rule.admits(after, disk)
+  }
+
+  claim after.size >= before.size
+
+  if before.first() is some(first) { prove inside(before, first, :map).size <= rule.copies }
+  if after.size < rule.copies {
+    // In a branch that's full, `after` passes over no more of `left` than `before` did of `had`.
+    prove every disk in left { is_made_up(left + before, had + after, disk) } by {
+      level = widest_full(rule, after, disk)
+      prove inside(before, disk, level).size <= rule.limit(level)
+      prove has_as_many(before, had, disk, level)
+      prove has_as_many(left + before, had + after, disk, level)
+    }
+
+    prove every disk in before { is_made_up(left + before, had + after, disk) } by {
+      prove left.has(disk) or has_as_many(left + before, had + after, disk, :disk)
+    }
+
+    made_up_is_no_smaller(left + before, had + after)
+  }
+}
