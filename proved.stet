@@ -392,3 +392,53 @@ pub proof fn stopping_never_lowers_the_spread(
     }
   }
 }
+
+// **One repair is enough.**
+pub proof fn one_repair_is_enough(
+  map: [Disk],
+  rule: Rule,
+  layout: Layout,
+  report: Report,
+  repair: Repair,
+  later: Report,
+) {
+  require Layout.compile(map, rule) returns compiled and identical(compiled, layout)
+  require repair_of(layout, report) returns _, repair_of(layout, report) == repair
+  require is_later_report(report, repair.to_write, repair.to_delete, later)
+
+  // Asking again gives nothing to write or delete.
+  claim if repair_of(layout, later) returns some(next) {
+    next.to_write.is_empty() and next.to_delete.is_empty()
+  }
+
+  // An object that had a working copy and isn't short has just its placement, and no repair at all.
+  claim if repair.spread > 0
+      and repair.shortfall == 0
+      and layout.place(report.object) returns wanted
+      and repair_of(layout, later) returns next {
+    next is none
+      and later.damaged.is_empty()
+      and every id: u32 { later.good.has(id) == wanted.disks.has(id) }
+  }
+
+  if layout.sources_of(report) returns sources
+      and layout.sources_of(later) returns later_sources
+      and layout.place(report.object) returns wanted {
+    if sources.is_empty() {
+      prove repair.spread == 0
+      prove every id: u32 { later_sources.has(id) == sources.has(id) }
+      prove later_sources.is_empty()
+    } else {
+      placement_is_left(layout, report, repair)
+      found_sources(map, rule, layout, later)
+      placed_ids_work(map, rule, layout, report.object)
+      prove every id in wanted.disks { later_sources.has(id) }
+      if repair.shortfall == 0 {
+        only_placement_is_left(layout, report, repair, later)
+        placement_needs_no_repair(map, rule, layout, later)
+      } else {
+        short_placement_needs_no_steps(map, rule, layout, later)
+      }
+    }
+  }
+}

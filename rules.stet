@@ -81,6 +81,11 @@ pub fn Rule.survivors(self, had: [Disk], placed: [Disk]) -> List<Disk> {
   claim @adds_no_crowding(had, placed, result)
   claim if had.all_distinct(disk => disk.id) { result.size >= had.size }
 
+  // If no copy is new, none is given up.
+  claim if placed.all_distinct(disk => disk) and every disk in placed { had.has(disk) } {
+    every disk in had { result.has(disk) }
+  }
+
   var left = copy placed
   for at, disk in had {
     // A copy is only passed over in a branch that has as many as it had, so none is lost in all.
@@ -93,6 +98,7 @@ pub fn Rule.survivors(self, had: [Disk], placed: [Disk]) -> List<Disk> {
   }
 
   proof none_is_lost(had, left)
+  proof part_is_not_made_up(had, left)
   left
 }
 

@@ -206,3 +206,101 @@ proof fn harmless_is_no_less_spread(
 
   rules.uncrowded_is_no_less_spread(rule, had, left, before, after)
 }
+
+proof fn placed_ids_work(map: [Disk], rule: Rule, layout: Layout, object: u64) {
+  require Layout.compile(map, rule) returns compiled and identical(compiled, layout)
+  claim if layout.place(object) returns wanted {
+    every id in wanted.disks { map.any(disk => disk.id == id and not disk.is_failed) }
+  }
+
+  if layout.race.winners(scoring.seed_of(object)) returns winners {
+    prove every disk in winners { map.has(disk) and not disk.is_failed }
+  }
+}
+
+proof fn only_placement_is_left(layout: Layout, report: Report, repair: Repair, later: Report) {
+  require repair_of(layout, report) returns _, repair_of(layout, report) == repair
+  require not layout.sources_of(report).is_empty(), repair.shortfall == 0
+  require is_later_report(report, repair.to_write, repair.to_delete, later)
+  claim later.damaged.is_empty()
+  claim if layout.place(report.object) returns wanted {
+    every id in later.good { wanted.disks.has(id) }
+  }
+
+  if layout.place(report.object) returns wanted
+      and layout.sources_of(report) returns sources
+      and report.held() returns held {
+    prove repair.to_keep.is_empty()
+    prove every id in held { wanted.disks.has(id) or repair.to_delete.has(id) }
+    prove every id in wanted.disks { sources.has(id) or repair.to_write.has(id) }
+    prove every id in repair.to_write { wanted.disks.has(id) }
+    prove every id: u32 { not later.damaged.has(id) }
+    prove every id in later.good { undamaged(later).has(id) }
+  }
+}
+
+proof fn placement_needs_no_repair(map: [Disk], rule: Rule, layout: Layout, report: Report) {
+  require Layout.compile(map, rule) returns compiled and identical(compiled, layout)
+  require report.damaged.is_empty()
+  claim if layout.sources_of(report) returns sources
+      and layout.place(report.object) returns placement
+      and repair_of(layout, report) returns next {
+    if placement.shortfall == 0
+        and (every id in report.good { placement.disks.has(id) })
+        and every id in placement.disks { sources.has(id) } {
+      next is none
+    }
+  }
+}
+
+proof fn short_placement_needs_no_steps(map: [Disk], rule: Rule, layout: Layout, report: Report) {
+  require Layout.compile(map, rule) returns compiled and identical(compiled, layout)
+  require layout.place(report.object).shortfall != 0
+  require every id in layout.place(report.object).disks { layout.sources_of(report).has(id) }
+  claim if repair_of(layout, report) returns some(repair) {
+    repair.to_write.is_empty() and repair.to_delete.is_empty()
+  }
+
+  found_sources(map, rule, layout, report)
+  if repair_of(layout, report) returns some(repair)
+      and layout.sources_of(report) returns sources
+      and report.held() returns held
+      and layout.place(report.object) returns wanted
+      and not sources.is_empty() {
+    prove repair.to_write.is_empty()
+    from = held.filter(id => not wanted.disks.has(id))
+    move = Move {
+      object: report.object,
+      from,
+      to: repair.to_write,
+      sources,
+      shortfall: repair.shortfall,
+    }
+
+    prove layout.deletions(move) returns _
+    prove layout.deletions(move) == repair.to_delete
+    no_write_no_deletion(map, rule, layout, move)
+  }
+}
+
+proof fn no_write_no_deletion(map: [Disk], rule: Rule, layout: Layout, move: Move) {
+  require Layout.compile(map, rule) returns compiled and identical(compiled, layout)
+  require move.to.is_empty(), move.shortfall != 0, move.sources.all_distinct(id => id)
+  claim if layout.deletions(move) returns deleted { deleted.is_empty() }
+
+  staying = move.sources.filter(id => not move.from.has(id)) + move.to
+  prove staying.all_distinct(id => id)
+  found_disks(map, rule, layout, move.sources)
+  found_disks(map, rule, layout, staying)
+  if layout.disks_of(move.sources) returns had
+      and layout.disks_of(staying) returns placed
+      and layout.race.rule.survivors(had, placed) returns left {
+    prove every disk in placed { had.has(disk) }
+    prove every disk in had { left.has(disk) }
+    if layout.deletions(move) returns deleted and deleted.first() is some(id) {
+      prove move.to.size < move.from.size and not move.sources.is_empty()
+      prove move.sources.has(id)
+      prove any disk in map { disk.id == id and not disk.is_failed and not left.has(disk) }
+    }
+  }
+}

@@ -159,6 +159,24 @@ proof fn none_is_lost(had: [Disk], left: [Disk]) {
   }
 }
 
+// Only a new copy can make up for one that's given up.
+proof fn part_is_not_made_up(had: [Disk], left: [Disk]) {
+  spec is_part = left.all_distinct(disk => disk) and every disk in left { had.has(disk) }
+  claim if is_part {
+    every disk in had { left.has(disk) or not is_made_up(had, left, disk) }
+  }
+
+  if is_part {
+    prove every disk: Disk, level: Level {
+      if had.has(disk) and not left.has(disk) { not has_as_many(had, left, disk, level) }
+    } by {
+      prove inside(left, disk, level).all_distinct(other => other)
+      prove inside(had, disk, level).has(disk)
+      pigeonhole(inside(left, disk, level) + [disk], other => other, inside(had, disk, level))
+    }
+  }
+}
+
 spec fn has_as_many(had: [Disk], left: [Disk], disk: Disk, level: Level) -> Bool {
   inside(left, disk, level).size >= inside(had, disk, level).size
 }
