@@ -255,15 +255,63 @@ export fn repair_of(layout: Layout, report: Report) -> Repair? {
 // one call, but they may come anywhere in it.
 export fn repairs(layout: Layout, reported: [Report]) -> List<Repair> {
   claim terminates
+  claim every repair in result {
+    reported.any(report => report.object == repair.object)
+      and layout.merged_repair(repair.object, reports.about(reported, repair.object)) == repair
+  }
 
-  var listed = reported.group_by(report => report.object).filter_map((object, group) => {
-    good = group.flat_map(report => copy report.good)
-    damaged = group.flat_map(report => copy report.damaged)
-    repair_of(layout, Report { object, good, damaged })
-  })
+  claim every report in reported {
+    layout.merged_repair(report.object, reports.about(reported, report.object)) returns _
+      and if layout.merged_repair(report.object, reports.about(reported, report.object))
+          is some(repair) {
+            result.has(repair)
+          }
+  }
 
+  claim every j, later in result {
+    every i in 0..j { is_more_urgent(result[i], later) }
+  }
+
+  groups = reported.group_by(report => report.object)
+  prove every object, group in groups {
+    identical(group, reports.about(reported, object)) and group.size > 0
+  }
+
+  prove every object, _ in groups { reported.any(report => report.object == object) }
+  var listed = groups.filter_map((object, group) => layout.merged_repair(object, group))
+  prove every repair in listed {
+    groups.get(repair.object) is some(group)
+      and layout.merged_repair(repair.object, group) == repair
+  }
+
+  prove every object, group in groups {
+    if layout.merged_repair(object, group) is some(repair) { listed.has(repair) }
+  }
+
+  prove listed.all_distinct(repair => repair.object)
   listed.sort_by(repair => (repair.spread, repair.object))
   listed
+}
+
+pub spec fn is_more_urgent(a: Repair, b: Repair) -> Bool {
+  a.spread < b.spread or (a.spread == b.spread and a.object < b.object)
+}
+
+// Returns an object's repair, given all of its reports.
+pub fn Layout.merged_repair(self, object: u64, group: [Report]) -> Repair? {
+  claim if result is some(repair) { repair.object == object }
+  claim any whole: Report {
+    whole.object == object
+      and reports.is_merger(group, whole)
+      and repair_of(self, whole) returns _
+      and repair_of(self, whole) == result
+  }
+
+  good = group.flat_map(report => copy report.good)
+  damaged = group.flat_map(report => copy report.damaged)
+  whole = Report { object, good, damaged }
+  prove reports.is_merger(group, whole)
+  repair_of(self, whole)
 }
 
 // Returns the disks that hold a working copy, in rising order.

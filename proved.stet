@@ -2,7 +2,7 @@
 
 part proofs/proved, proofs/repairs
 
-import ./copies { Layout, Move, Repair, Steps, move_of, repair_of, steps_of }
+import ./copies { Layout, Move, Repair, Steps, move_of, repair_of, repairs, steps_of }
 import ./equipment { Disk }
 import ./formula
 import ./race
@@ -440,5 +440,55 @@ pub proof fn one_repair_is_enough(
         short_placement_needs_no_steps(map, rule, layout, later)
       }
     }
+  }
+}
+
+// **An object gets the same repair in a list as it would alone,** from one report that says it all.
+pub proof fn listing_changes_no_repair(layout: Layout, reported: [Report], whole: Report) {
+  spec group = reports.about(reported, whole.object)
+
+  require group.size > 0, reports.is_merger(group, whole)
+
+  claim if repairs(layout, reported) returns listed and repair_of(layout, whole) returns alone {
+    every repair: Repair {
+      (listed.has(repair) and repair.object == whole.object) == (alone == repair)
+    }
+  }
+
+  merged_is_alone(layout, group, whole)
+}
+
+// The two lists report the same objects, with the same copies and the same damage.
+pub spec fn say_the_same(one: [Report], other: [Report]) -> Bool {
+  every object: u64 {
+    one.any(report => report.object == object) == other.any(report => report.object == object)
+      and name_the_same(reports.about(one, object), reports.about(other, object))
+  }
+}
+
+pub spec fn name_the_same(one: [Report], other: [Report]) -> Bool {
+  every id: u32 {
+    reports.is_named(one, id) == reports.is_named(other, id)
+      and reports.is_damaged(one, id) == reports.is_damaged(other, id)
+  }
+}
+
+// **The order of the reports never changes the answer,** and nor does repeating or splitting them.
+pub proof fn reporting_order_changes_nothing(layout: Layout, one: [Report], other: [Report]) {
+  require say_the_same(one, other)
+  claim if repairs(layout, one) returns first and repairs(layout, other) returns second {
+    first == second
+  }
+
+  if repairs(layout, one) returns first and repairs(layout, other) returns second {
+    prove every repair in first { second.has(repair) } by {
+      is_listed_too(layout, one, other, repair)
+    }
+
+    prove every repair in second { first.has(repair) } by {
+      is_listed_too(layout, other, one, repair)
+    }
+
+    same_members_sorted(first, second, (a, b) => copies.is_more_urgent(a, b))
   }
 }

@@ -30,6 +30,27 @@ pub fn without(ids: [u32], others: [u32]) -> List<u32> {
   ids.filter(id => not excluded.has(id))
 }
 
+pub spec fn about(reported: [Report], object: u64) -> [Report] {
+  reported.filter(report => report.object == object)
+}
+
+// One of the reports names this disk, as holding either kind of copy.
+pub spec fn is_named(group: [Report], id: u32) -> Bool {
+  any report in group { report.good.has(id) or report.damaged.has(id) }
+}
+
+pub spec fn is_damaged(group: [Report], id: u32) -> Bool {
+  any report in group { report.damaged.has(id) }
+}
+
+// One report says all that the group does, and no more.
+pub spec fn is_merger(group: [Report], whole: Report) -> Bool {
+  every id: u32 {
+    (whole.good.has(id) or whole.damaged.has(id)) == is_named(group, id)
+      and whole.damaged.has(id) == is_damaged(group, id)
+  }
+}
+
 pub spec fn is_rising(ids: [u32]) -> Bool {
   every j, later in ids {
     every i in 0..j { ids[i] < later }
