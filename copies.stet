@@ -229,22 +229,18 @@ export fn repair_of(layout: Layout, report: Report) -> Repair? {
     }
   }
 
-  object = report.object
-  wanted = layout.place(object)
-  shortfall = wanted.shortfall
-  sources = layout.sources_of(report)
+  move = layout.move_from(report)
+  Move { object, from, to, sources, shortfall } = move
   spread = layout.race.rule.most_of(layout.disks_of(sources)).size
   if sources.is_empty() {
     to_keep = report.held()
     return Repair { object, to_read: [], to_write: [], to_delete: [], to_keep, spread, shortfall }
   }
 
-  from = report.held().filter(id => not wanted.disks.has(id))
-  to = wanted.disks.filter(id => not sources.has(id))
   if from.is_empty() and to.is_empty() and shortfall == 0 { return none }
 
   prove sources == working and from == spare
-  to_delete = layout.deletions(Move { object, from, to, sources, shortfall })
+  to_delete = layout.deletions(move)
   to_keep = reports.without(from, to_delete)
   to_read: List<u32> = if to.is_empty() { [] } else { sources }
   Repair { object, to_read, to_write: to, to_delete, to_keep, spread, shortfall }
@@ -312,6 +308,19 @@ pub fn Layout.merged_repair(self, object: u64, group: [Report]) -> Repair? {
   whole = Report { object, good, damaged }
   prove reports.is_merger(group, whole)
   repair_of(self, whole)
+}
+
+// Returns the move from an object's reported copies to its placement, even if it's empty. Its
+// `from` and `sources` are in rising order, so that's the order in which the copies are judged.
+pub fn Layout.move_from(self, report: Report) -> Move {
+  claim reports.is_rising(result.from), reports.is_rising(result.sources)
+  claim every id in result.sources { result.from.has(id) != @place(report.object).disks.has(id) }
+
+  wanted = @place(report.object)
+  sources = @sources_of(report)
+  from = report.held().filter(id => not wanted.disks.has(id))
+  to = wanted.disks.filter(id => not sources.has(id))
+  Move { object: report.object, from, to, sources, shortfall: wanted.shortfall }
 }
 
 // Returns the disks that hold a working copy, in rising order.

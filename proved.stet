@@ -338,7 +338,7 @@ pub proof fn spread_is_the_most(
   if rule.most_of(layout.disks_of(layout.sources_of(report))) returns chosen {
     found_spread(map, rule, layout, report, chosen)
     allowed_is_apart(map, rule, chosen)
-    if working.first() is some(disk) { prove not rule.admits(chosen, disk) and chosen.size > 0 }
+    one_copy_is_spread(map, rule, undamaged(report), chosen)
     if are_spread(working, rule, rival) {
       apart_is_allowed(map, rule, rival)
       rules.no_rival_is_larger(rule, chosen, rival)

@@ -371,15 +371,32 @@ proof fn move_is_harmless(
           and layout.race.rule.survivors(had, placed) returns left {
         copies_by_other_ids(map, move.sources, was, had)
         copies_by_other_ids(map, wanted, now, placed)
-        prove every disk in map {
-          disk.is_failed
-            or deleted.has(disk.id)
-              == (was.has(disk.id) and not now.has(disk.id) and not left.has(disk))
-        }
-
+        deletes_all_but_survivors(map, rule, layout, move, left)
         survivors_are_what_is_left(map, was, now, steps, had, placed, left)
         survivors_are_harmless(map, rule, was, now, ids, had, placed, winners, left)
       }
+    }
+  }
+}
+
+proof fn deletes_all_but_survivors(
+  map: [Disk],
+  rule: Rule,
+  layout: Layout,
+  move: Move,
+  left: [Disk],
+) {
+  spec wanted = move.sources.filter(id => not move.from.has(id)) + move.to
+
+  require Layout.compile(map, rule) returns compiled and identical(compiled, layout)
+  require not move.sources.is_empty(), move.shortfall != 0, move.to.size < move.from.size
+  require left == layout.race.rule.survivors(layout.disks_of(move.sources), layout.disks_of(wanted))
+
+  claim if layout.deletions(move) returns deleted {
+    every disk in map {
+      disk.is_failed
+        or deleted.has(disk.id)
+          == (move.from.has(disk.id) and move.sources.has(disk.id) and not left.has(disk))
     }
   }
 }

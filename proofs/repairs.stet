@@ -25,6 +25,29 @@ proof fn same_working_copies(map: [Disk], a: [u32], b: [u32]) {
   claim working_copies(map, a) == working_copies(map, b)
 }
 
+proof fn reported_move(map: [Disk], rule: Rule, layout: Layout, report: Report) {
+  require Layout.compile(map, rule) returns compiled and identical(compiled, layout)
+  claim if layout.move_from(report) returns move and layout.place(report.object) returns wanted {
+    is_move(map, move.sources, wanted.disks, move)
+  }
+
+  if layout.move_from(report) returns move and layout.place(report.object) returns wanted {
+    spare = move.sources.filter(id => not wanted.disks.has(id))
+    prove move.sources.all_distinct(id => id)
+    prove spare.all_distinct(id => id)
+    prove every id in spare { move.from.has(id) }
+    pigeonhole(spare, id => id, move.from)
+  }
+}
+
+proof fn deletes_as_a_move(layout: Layout, report: Report, repair: Repair) {
+  require repair_of(layout, report) returns _, repair_of(layout, report) == repair
+  require not layout.sources_of(report).is_empty()
+  claim layout.deletions(layout.move_from(report)) returns _
+  claim layout.deletions(layout.move_from(report)) == repair.to_delete
+  claim layout.move_from(report).to == repair.to_write
+}
+
 proof fn repair_is_harmless(
   map: [Disk],
   rule: Rule,
@@ -43,28 +66,16 @@ proof fn repair_is_harmless(
   found_sources(map, rule, layout, report)
   placed_ids(map, rule, layout, report.object)
   if layout.sources_of(report) returns sources
-      and report.held() returns held
+      and layout.move_from(report) returns move
       and layout.place(report.object) returns wanted
       and layout.race.winners(scoring.seed_of(report.object)) returns winners {
     if sources.is_empty() {
       same_working_copies(map, was, ids)
     } else {
-      from = held.filter(id => not wanted.disks.has(id))
-      move = Move {
-        object: report.object,
-        from,
-        to: repair.to_write,
-        sources,
-        shortfall: repair.shortfall,
-      }
-
       steps = Steps { move, to_delete: repair.to_delete, to_keep: repair.to_keep }
       winners_are_copies(map, wanted.disks, winners)
-      prove sources.filter(id => not wanted.disks.has(id)).all_distinct(id => id)
-      pigeonhole(sources.filter(id => not wanted.disks.has(id)), id => id, from)
-      prove is_move(map, sources, wanted.disks, move)
-      prove layout.deletions(move) returns _
-      prove layout.deletions(move) == repair.to_delete
+      reported_move(map, rule, layout, report)
+      deletes_as_a_move(layout, report, repair)
       move_is_harmless(map, rule, layout, sources, wanted.disks, winners, steps)
       same_working_copies(map, sources, was)
       same_working_copies(map, finished(sources, steps), ids)
@@ -77,6 +88,20 @@ spec fn are_most(map: [Disk], rule: Rule, ids: [u32], chosen: [Disk]) -> Bool {
   rule.allows(chosen)
     and (every disk in chosen { working_copies(map, ids).has(disk) })
     and every disk in working_copies(map, ids) { not rule.admits(chosen, disk) }
+}
+
+proof fn one_copy_is_spread(map: [Disk], rule: Rule, ids: [u32], chosen: [Disk]) {
+  spec working = working_copies(map, ids)
+
+  require rule.copies > 0, are_most(map, rule, ids, chosen)
+
+  claim (chosen.size == 0) == (working.size == 0)
+
+  if chosen.size > 0 {
+    prove working.has(chosen[0])
+  } else if working.size > 0 {
+    prove rule.admits(chosen, working[0])
+  }
 }
 
 proof fn found_spread(map: [Disk], rule: Rule, layout: Layout, report: Report, chosen: [Disk]) {
@@ -264,21 +289,10 @@ proof fn short_placement_needs_no_steps(map: [Disk], rule: Rule, layout: Layout,
   found_sources(map, rule, layout, report)
   if repair_of(layout, report) returns some(repair)
       and layout.sources_of(report) returns sources
-      and report.held() returns held
-      and layout.place(report.object) returns wanted
+      and layout.move_from(report) returns move
       and not sources.is_empty() {
     prove repair.to_write.is_empty()
-    from = held.filter(id => not wanted.disks.has(id))
-    move = Move {
-      object: report.object,
-      from,
-      to: repair.to_write,
-      sources,
-      shortfall: repair.shortfall,
-    }
-
-    prove layout.deletions(move) returns _
-    prove layout.deletions(move) == repair.to_delete
+    deletes_as_a_move(layout, report, repair)
     no_write_no_deletion(map, rule, layout, move)
   }
 }
