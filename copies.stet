@@ -305,9 +305,7 @@ pub fn Layout.merged_repair(self, object: u64, group: [Report]) -> Repair? {
 
   good = group.flat_map(report => copy report.good)
   damaged = group.flat_map(report => copy report.damaged)
-  whole = Report { object, good, damaged }
-  prove reports.is_merger(group, whole)
-  repair_of(self, whole)
+  repair_of(self, Report { object, good, damaged })
 }
 
 // Returns the move from an object's reported copies to its placement, even if it's empty. Its

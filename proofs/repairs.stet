@@ -96,12 +96,6 @@ proof fn one_copy_is_spread(map: [Disk], rule: Rule, ids: [u32], chosen: [Disk])
   require rule.copies > 0, are_most(map, rule, ids, chosen)
 
   claim (chosen.size == 0) == (working.size == 0)
-
-  if chosen.size > 0 {
-    prove working.has(chosen[0])
-  } else if working.size > 0 {
-    prove rule.admits(chosen, working[0])
-  }
 }
 
 proof fn found_spread(map: [Disk], rule: Rule, layout: Layout, report: Report, chosen: [Disk]) {
@@ -112,17 +106,12 @@ proof fn found_spread(map: [Disk], rule: Rule, layout: Layout, report: Report, c
   claim if repair_of(layout, report) returns some(repair) { repair.spread == chosen.size }
 
   found_sources(map, rule, layout, report)
-  if layout.sources_of(report) returns sources {
-    found_disks(map, rule, layout, sources)
-    same_working_copies(map, sources, undamaged(report))
-  }
+  if layout.sources_of(report) returns sources { found_disks(map, rule, layout, sources) }
 }
 
 proof fn fewer_have_no_room(map: [Disk], rule: Rule, fewer: [u32], ids: [u32], chosen: [Disk]) {
   require are_most(map, rule, ids, chosen), every id in fewer { ids.has(id) }
   claim every disk in working_copies(map, fewer) { not rule.admits(chosen, disk) }
-
-  prove every disk in working_copies(map, fewer) { working_copies(map, ids).has(disk) }
 }
 
 proof fn placement_is_left(layout: Layout, report: Report, repair: Repair) {
@@ -147,10 +136,7 @@ proof fn listed_once(map: [Disk], ids: [u32], disk: Disk) {
 
   claim same.size <= 1, working.has(disk) or same.size == 0
 
-  prove map.all_distinct(other => other)
   prove working.all_distinct(other => other)
-  prove same.all_distinct(other => other)
-  prove every other in same { other == disk }
   pigeonhole(same, other => other, [disk])
 }
 
@@ -189,7 +175,6 @@ proof fn repair_is_no_less_spread(
     prove undamaged(report).has(before[0].id) and map.has(before[0]) and not before[0].is_failed
     placement_is_left(layout, report, repair)
     prove every disk in winners { map.has(disk) and not disk.is_failed }
-    prove every disk in winners { left.has(disk) }
     rules.no_rival_is_larger(rule, after, winners)
     prove rules.inside(before, before[0], :map).size <= rule.copies
   }
@@ -212,7 +197,6 @@ proof fn harmless_is_no_less_spread(
   claim after.size >= before.size
 
   allowed_is_apart(map, rule, before)
-  counted_once(before)
   prove every disk: Disk, level: Level {
     rules.inside(before, disk, level).size <= rules.inside(had, disk, level).size
   } by {
@@ -286,12 +270,10 @@ proof fn short_placement_needs_no_steps(map: [Disk], rule: Rule, layout: Layout,
     repair.to_write.is_empty() and repair.to_delete.is_empty()
   }
 
-  found_sources(map, rule, layout, report)
   if repair_of(layout, report) returns some(repair)
       and layout.sources_of(report) returns sources
       and layout.move_from(report) returns move
       and not sources.is_empty() {
-    prove repair.to_write.is_empty()
     deletes_as_a_move(layout, report, repair)
     no_write_no_deletion(map, rule, layout, move)
   }
@@ -339,8 +321,6 @@ proof fn same_repair(layout: Layout, one: Report, other: Report) {
 proof fn same_rising(a: [u32], b: [u32]) {
   require reports.is_rising(a), reports.is_rising(b), every id: u32 { a.has(id) == b.has(id) }
   claim a == b
-
-  same_members_sorted(a, b, (x, y) => x < y)
 }
 
 proof fn merged_is_alone(layout: Layout, group: [Report], whole: Report) {

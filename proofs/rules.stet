@@ -170,8 +170,6 @@ proof fn part_is_not_made_up(had: [Disk], left: [Disk]) {
     prove every disk: Disk, level: Level {
       if had.has(disk) and not left.has(disk) { not has_as_many(had, left, disk, level) }
     } by {
-      prove inside(left, disk, level).all_distinct(other => other)
-      prove inside(had, disk, level).has(disk)
       pigeonhole(inside(left, disk, level) + [disk], other => other, inside(had, disk, level))
     }
   }
@@ -254,14 +252,12 @@ pub proof fn uncrowded_is_no_less_spread(
 
   claim after.size >= before.size
 
-  if before.first() is some(first) { prove inside(before, first, :map).size <= rule.copies }
   if after.size < rule.copies {
     // In a branch that's full, `after` passes over no more of `left` than `before` did of `had`.
     prove every disk in left { is_made_up(left + before, had + after, disk) } by {
       level = widest_full(rule, after, disk)
       prove inside(before, disk, level).size <= rule.limit(level)
       prove has_as_many(before, had, disk, level)
-      prove has_as_many(left + before, had + after, disk, level)
     }
 
     prove every disk in before { is_made_up(left + before, had + after, disk) } by {
