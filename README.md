@@ -1,6 +1,6 @@
 # Where the Copies Go
 
-A library for C that computes which disks should hold an object's copies, from a weighted map of rooms, racks and machines. Every node that has the same map and rule gets the same answer, with no table of objects. Given two versions of the map, it lists the copies that must move, and the caller moves them.
+A library for C that computes which disks should hold an object's copies, from a weighted map of rooms, racks and machines. Every node that has the same map and rule gets the same answer, with no table of objects. Given two versions of the map, it lists the copies that must move, and the caller moves them. Given reports of where the copies really are, it lists the steps that repair them, most urgent first.
 
 ## Build and call it
 
@@ -40,6 +40,8 @@ Save that as first.c and build it with `cc -iquote out first.c out/libcopies.a -
 | `copies_Layout_place` | Gives an object's disks, best first, and its shortfall. |
 | `copies_move_of`, `copies_moves` | Compare two layouts, for one object or a list. A move has the disks to read from, to write to and to delete from. Delete last, and if it has a shortfall or no source, only what `copies_steps_of` says to. An object with no move may still be short, so place any one to find out. |
 | `copies_steps_of` | Gives an object's move, with its old copies split into those to delete and those to keep. |
+| `copies_repair_of` | Takes a report of all of one object's good and damaged copies, and gives the disks to read from, write to, delete from and keep, with its spread and shortfall. It gives nothing if the object is whole and in place. |
+| `copies_repairs` | Takes any number of reports, merges each object's, and lists the repairs, most urgent first. All of an object's reports have to be in one call. |
 
 Free each result with its `copies_drop_…` function. Threads may share a layout. If memory runs out the process aborts, unless the call is inside `copies_TRY` (see out/copies_rt.h).
 
@@ -60,9 +62,31 @@ A line's parts come in the order `read`, `write`, `delete`, `keep`, and then any
 
     3: read 1 2 write 4 delete 1 keep 3 (1 short)
 
-Later lists of moves don't know of a copy that was kept, so note it, and delete it once the object is whole.
+Moves assume that every copy is where the old map put it, so later ones don't know of a copy that was kept. A repair deletes it once the map has room for the whole object.
 
-**A map file has no end mark, so one that's cut short can pass for a smaller map,** and `where moves` would say to move the copies off the disks that are missing. Check that a file is complete before you use it.
+**A map file has no end mark, so one that's cut short can pass for a smaller map,** and `where moves` or `where repair` would say to move the copies off the disks that are missing. Check that a file is complete before you use it.
+
+## Repairs
+
+`where repair MAP` starts from what the disks really hold. Each line of standard input has an object's number with a colon attached, the disks that hold a good copy, and optionally `damaged` and those that hold a bad one. An object's lines are merged, wherever they come.
+
+    $ cat reports
+    1: 1 9 8 2
+    2: 1 5
+    3: 9 4 6
+    2: 8
+    3: damaged 4
+    4: damaged 7
+    $ out/where repair hosts/c/example.map < reports
+    4: keep 7 (no working copy)
+    3: read 6 9 write 4 (spread 2)
+    1: delete 2 (spread 3)
+
+Object 2 is whole and in place, so it's left out. An object's spread is the most of its working copies that the rule allows together, so under `max_per_rack 1` two in one rack count as one. The lowest spread comes first. `write` is best first, and the other lists are in rising order. Finish an object's writes before its deletes. The exit status is 1 if an object is short or has no working copy, and 2 for bad input, which gets no steps at all. NOTES.md has the rules.
+
+**The steps trust the reports.** If a copy is reported as good but is bad or gone, the steps may delete the last real one. A copy that isn't reported is never read or deleted, and an object that no line names gets no line, even if it's lost. Reports have no end mark either, so ones that are cut short can pass for complete, or name the wrong disk. Use fresh reports from every node, and don't mix them with ones from before a repair.
+
+A million objects on a thousand disks take 3.5 s and 270 MB if each has one line and few need repair, or 7 s and 550 MB if each copy has its own line and every object needs repair. In a short map, an object's time grows with the square of its working copies: 1,000 take 40 ms, 10,000 take 0.8 s, and 100,000 take 100 s.
 
 ## How it picks
 
@@ -83,7 +107,7 @@ Time also grows with the square of the number of copies: among 10,000 disks, 14 
 
 ## What's proved, and what's tested
 
-These are proved for every map, rule and object. proved.stet states the laws about placements and steps, and copies.stet the rest.
+These are proved for every map, rule, object and report. proved.stet states the laws about placements, steps and repairs, and copies.stet the rest.
 
 - A placement never has more copies in a room, rack or machine than the rule allows, or two on a disk, or one on a disk that has failed or has no weight.
 - Its disks and its shortfall add up to the rule's copies, and no other choice of disks would have a smaller shortfall.
@@ -94,15 +118,19 @@ These are proved for every map, rule and object. proved.stet states the laws abo
 - A placement is the one answer that a fixed definition allows, including its order and its ties. That definition is formula.stet, with `is_the_placement` and `obeys` in proved.stet. It shares no code with what places the copies, so a version that placed any object differently would fail the proof.
 - A move names exactly the disks that lose a copy, those that gain one, and the old ones that still work, each once and best first. An object has a move just when its set of disks changes.
 - A list of moves is in the order that the objects were given, and has an object's move as often as it was given.
-- Once an object's steps are finished, no room, rack or machine holds more of its working copies than the new rule allows, unless it held at least that many before. The object has as many working copies as it had, or else all that the new rule asks for.
-- Steps either delete or keep each copy that the move gives up, and list them best first. An object with no working copy keeps them all, and any other keeps none unless it's short.
+- Once a move's or a repair's steps are finished, no room, rack or machine holds more of its working copies than the new rule allows, unless it held at least that many before. The object has as many working copies as it had, or else all that the new rule asks for.
+- A move's steps either delete or keep each copy that it gives up, and list them best first. An object with no working copy keeps them all, and any other keeps none unless it's short.
+- A repair writes to just the disks of the placement that lack a working copy, and if there are any, offers every working copy to read. It deletes or keeps each copy outside the placement, and keeps none unless the map is short and they outnumber the writes. With no working copy, it writes nothing and keeps them all. An object has no repair just when it isn't short and its copies are its placement, all working.
+- A repair's spread is the most working copies that can be taken together without breaking the rule. If its writes are done before its deletes, stopping it at any point never leaves a lower spread than was reported.
+- Once a repair is finished, asking again gives nothing to write or delete. If the object had a working copy and isn't short, its copies are then exactly its placement, all working.
+- A list of repairs has the lowest spread first, and ties by rising object number. It gives each reported object the repair that it would get alone, and no others. The order of the reports, and how they're repeated or split, never changes it.
 - A map is refused just when it lists a disk twice, has a machine in two racks or a rack in two rooms, or comes with a rule of no copies. The fault that a refusal names is really there.
 - Every call ends, and none panics unless memory runs out.
 
 The proofs stop here:
 
 - The limits on what moves compare two maps under the same rule, with each disk staying in its machine, rack and room. They don't cover a disk that's carried elsewhere, or one change that makes some disks heavier and others lighter. The listed moves are still exact for those.
-- The laws about steps take an object's copies to be just where the old map puts them, so they don't count one that earlier steps kept.
+- The laws about a move's steps take an object's copies to be just where the old map puts them, so they don't count one that earlier steps kept. Those about repairs take the reports to be true and complete, and each step to succeed, even a delete on a failed disk.
 - They can't notice an edit that's made to both the code and the definition. Never change what the definition computes.
 - They're about the Stet source, and not the compiler's output or any C code. They say nothing about time or memory.
 
@@ -110,10 +138,10 @@ These are only tested:
 
 - First copies follow the weights, on maps of 4 and of 1,000 disks, and four pairs of disks have independent scores. Some rare pairs don't, as described above.
 - A disk that's carried elsewhere moves at most two copies of an object, and so does swapping two disks' weights. Asking for more copies moves none of the old ones.
-- Just which of a short object's old copies are kept. The small caller's lines match a plain version's, on generated changes.
+- Just which of a short object's working copies are kept, in a move or a repair. The small caller's lines match a plain version's, on generated changes and reports.
 - On a map of equal disks, a lookup scores only a few.
 - The definition itself hasn't changed: 100,000 scores and 8,000 placements match a separate program's, and two real ties are pinned.
 - Builds with and without AVX-512 both give those placements. No other kind of processor has been tried, but the scores use only integers.
-- The C interface, its use from several threads, and the small caller, on maps of up to a million disks. test/hosts.sh runs those tests, and needs Python 3.
+- The C interface, its use from several threads, and the small caller, on maps of up to a million disks and reports of a million objects. test/hosts.sh and test/repair.sh run those tests, and need Python 3.
 
 If a map has several faults, nothing checks which of them is named. The proved rules aren't checked again at run time.
