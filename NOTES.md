@@ -3,7 +3,7 @@
 ## Open questions
 This was decided without the owner.
 
-- **Does "stopping a repair never lowers the spread" compare with the spread that was reported?** Taken as yes, and not with the highest on the way. In a short map, a replaced copy is deleted even if it's on a disk of no weight in a rack of its own. So in the ticket's fourth map, `3: 1 3` has a spread of 2, which is 3 after its writes and 2 again after its deletes. The other reading would keep the copy on disk 3, which the ticket's steps don't.
+- **May a repair delete a copy whose replacement waits?** Taken as no, where that would break rule 10, 11 or 12, though the ticket says that the rest of a repair goes ahead as before. In its map, `3: 1 3 5` would get `wait 4 delete 1`, which leaves two copies of three. It gets `wait 4 keep 1`. "Other rules for full disks" says which copies are kept.
 
 ## Rules that must always hold
 1. **Two copies never share a rack when the rule forbids it.** The same goes for a room or a machine, and two copies never share a disk. That's of a placement, and rule 9 covers old copies that are kept beside it.
@@ -16,9 +16,11 @@ This was decided without the owner.
 8. **Adding, removing or reweighting a disk moves at most one copy of an object,** to or from that disk. An expansion of any size moves copies only to its new or heavier disks.
 9. **Steps never crowd copies together.** When an object that has a working copy has finished its steps, no room, rack or machine holds more of its working copies than the new rule allows, unless it held at least that many before.
 10. **Steps never leave an object with fewer working copies than it had,** unless it still has all that the new rule asks for.
-11. **One repair is enough.** When its steps are finished, asking again gives nothing to write or delete. If the object had a working copy and isn't short, its copies are then exactly its placement, all working.
+11. **One repair is enough.** When its steps are finished, asking again gives nothing to write or delete. If the object had a working copy, isn't short and doesn't wait, its copies are then exactly its placement, all working. One that waits needs another repair once the mark is gone.
 12. **A repair never crowds copies or costs one,** in the sense of rules 9 and 10. With its writes done before its deletes, stopping it at any point never leaves the spread lower than was reported.
 13. **The order of the reports never changes a repair or the order of the repairs,** and nor does how they're repeated or split among lines.
+14. **A repair never writes to a full disk.**
+15. **Marking a disk as full never changes a placement, a move or a move's steps.**
 
 A working copy is an undamaged one on a disk that the new map lists and doesn't mark as failed, whatever its weight. Its room, rack and machine are those that the new map gives. An object's spread is the most of its working copies that could be taken together without breaking the rule.
 
@@ -39,9 +41,16 @@ A working copy is an undamaged one on a disk that the new map lists and doesn't 
 
 ## Other rules for repairs
 - All of an object's reports are merged. A disk that's named twice counts once, and as damaged if either mention says so.
-- With no working copy, nothing is written and every copy is kept. Otherwise each disk of the placement that lacks a working copy is written to, which replaces a damaged copy there, and if there's a write, every working copy is offered to read.
+- With no working copy, nothing is written and every copy is kept. Otherwise each disk of the placement that lacks a working copy is written to, which replaces a damaged copy there, and if there's a write, every working copy is offered to read. If the disk is full, the write waits.
 - Copies outside the placement are deleted, unless the map is short and they outnumber the writes, counting those that aren't working. Then they're judged as a short move's are, but in rising order of disk number, with the reported working copies as what was held before.
 - Repairs are listed with the lowest spread first, and ties by rising object number. A reported object is left out only if it isn't short, and its copies are just its placement, all working.
 - The disks to write to are listed best first, and the others in rising order.
-- `where repair` exits with 1 if a reported object is short or has no working copy. For bad input it names the line, prints no steps at all, and exits with 2.
+- `where repair` exits with 1 if a reported object is short, waits or has no working copy. For bad input it names the line, prints no steps at all, and exits with 2.
 - A report's colon ends a word, so `3:1` and `3 : 1` are both refused.
+
+## Other rules for full disks
+- A disk's line may have `full` once, before or after any `failed`. A disk that's both is simply failed. A full disk's copies work, and can be read and deleted.
+- The disks that are waited for are listed best first, just after those to write to. Waiting isn't a shortfall, and changes neither the spread nor the order of the repairs. An object with no working copy waits for nothing.
+- A repair that waits deletes what it would without the marks, apart from the fewest working copies that rules 10 and 12 need. Those that bring the spread back are kept first, and then those that make up the number, each in rising order of disk number and passing over any that would crowd the others.
+- In a short map, a repair that waits and has nothing to write deletes no working copy. Otherwise each repair could delete one more for the same write that waits, against rule 11.
+- A program that marks no disk needs no change to its source, even if it fills in a disk's fields one by one. So the marks are a list beside the map, and not a field of a disk. An id there that the map doesn't list is ignored.
