@@ -102,6 +102,29 @@ pub fn Rule.survivors(self, had: [Disk], placed: [Disk]) -> List<Disk> {
   left
 }
 
+// Returns the disks that are staying, and then the fewest others that had a copy and have to keep
+// it, so that the copies are as well spread as they were and there are at least `count` of them.
+pub fn Rule.with_stand_ins(self, had: [Disk], staying: [Disk], count: Int) -> List<Disk> {
+  spread = @most_of(had).size
+  var left = copy staying, apart = @most_of(staying)
+
+  // The spread comes first, since a copy that adds to it adds to the count too.
+  for disk in had {
+    if apart.size < spread and @has_room(apart, disk) and not @would_crowd(had, left, disk) {
+      apart.push(disk)
+      left.push(disk)
+    }
+  }
+
+  for disk in had {
+    if left.size < count and not left.has(disk) and not @would_crowd(had, left, disk) {
+      left.push(disk)
+    }
+  }
+
+  left
+}
+
 // Returns whether one more copy on this disk would put its room, rack or machine over both its
 // limit and what it had. So a rule that's tightened by mistake costs no object a copy.
 fn Rule.would_crowd(self, had: [Disk], left: [Disk], disk: Disk) -> Bool {

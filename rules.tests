@@ -51,3 +51,25 @@ test "a level with no limit may be left with more copies than the rule asks for"
   expect rule.survivors([disk(1111), disk(1211)], [disk(1311)])
     == [disk(1311), disk(1111), disk(1211)]
 }
+
+test "no copy stands in if those that are staying are enough" {
+  rule = Rule { copies: 3, max_per_rack: 1 }
+  staying = [disk(1311), disk(1411)]
+  expect rule.with_stand_ins([disk(1111), disk(1211)], staying, 2) == staying
+}
+
+test "a copy that brings the spread back stands in before one that only adds to the count" {
+  rule = Rule { copies: 3, max_per_rack: 1 }
+  had = [disk(1111), disk(1112), disk(1113), disk(1211)]
+  expect rule.with_stand_ins(had, [disk(1113)], each(0, 2)) == [disk(1113), disk(1211)]
+  expect rule.with_stand_ins(had, [disk(1113)], 3) == [disk(1113), disk(1211), disk(1111)]
+}
+
+test "a copy that would crowd a new one doesn't stand in, even to add to the spread" {
+  rule = Rule { copies: 3, max_per_room: 2, max_per_rack: 1 }
+  staying = [disk(1111), disk(1112)]
+  expect rule.with_stand_ins([disk(1111), disk(1211), disk(2111)], staying, 3)
+    == [disk(1111), disk(1112), disk(2111)]
+  expect rule.with_stand_ins([disk(1111), disk(2111), disk(2112)], [disk(1112), disk(2111)], 3)
+    == [disk(1112), disk(2111), disk(2112)]
+}
