@@ -11,7 +11,7 @@ import ./scoring
 
 // One version of the map, compiled with one rule. It never changes, so any number of threads may
 // use it at once.
-pub type Layout { pub readonly race: Race, working_disks: Map<u32, Disk> }
+pub type Layout { pub readonly race: Race, working_disks: Map<u32, Disk>, full_ids: Set<u32> }
 
 // Where an object's copies belong.
 pub data Placement {
@@ -43,14 +43,18 @@ pub data Move {
 pub data Steps { move: Move, to_delete: List<u32>, to_keep: List<u32> }
 
 // What to do about an object, given where its copies really are. Copy it from one of `to_read` to
-// each disk in `to_write`, and only then delete it from each disk in `to_delete`. `to_write` is
-// best first, and the other lists are in rising order.
+// each disk in `to_write`, and only then delete it from each disk in `to_delete`. `to_write` and
+// `to_wait` are best first, and the other lists are in rising order.
 pub data Repair {
   object: u64,
   // The working copies, if there's anything to write.
   to_read: List<u32>,
-  // The disks of the placement that lack a working copy. A write replaces a damaged copy there.
+  // The disks of the placement that lack a working copy and aren't full. A write replaces a damaged
+  // copy there.
   to_write: List<u32>,
+  // Those that lack one and are full. If there are any, the object needs another repair once their
+  // marks are gone.
+  to_wait: List<u32> = [],
   to_delete: List<u32>,
   // The copies outside the placement that aren't to be deleted, or every copy if none is working.
   to_keep: List<u32>,
@@ -83,6 +87,38 @@ export fn Layout.compile(disks: [Disk], rule: Rule) -> Layout fails MapError {
     every disk in disks { disk.is_failed or result.working_disks.get(disk.id) == disk }
   }
 
+  Layout.compile_with_full(disks, rule, [])
+}
+
+// Compiles a map in which some disks are marked as full, so that repairs wait for them and don't
+// write to them. Placements and moves take no notice. The ids may be in any order or repeated, and
+// one is ignored if its disk has failed or isn't in the map.
+export fn Layout.compile_with_full(disks: [Disk], rule: Rule, full_ids: [u32]) -> Layout
+    fails MapError {
+  claim terminates
+  claim succeeds == (rule.copies > 0 and equipment.is_tree(disks))
+  claim if fails error {
+    if error is :no_copies { rule.copies == 0 } else { equipment.has_fault(disks, error) }
+  }
+
+  claim if succeeds {
+    result.race.rule == rule and result.race.disks == disks.filter(disk => disk.takes_copies())
+  }
+
+  claim if succeeds {
+    every id: u32 {
+      result.working_disks.has(id) == disks.any(disk => disk.id == id and not disk.is_failed)
+    }
+  }
+
+  claim if succeeds {
+    every disk in disks { disk.is_failed or result.working_disks.get(disk.id) == disk }
+  }
+
+  claim if succeeds {
+    every id: u32 { result.is_full(id) == full_ids.has(id) }
+  }
+
   if rule.copies == 0 { fail :no_copies }
   equipment.check_tree(disks)
   var working_disks = Map<u32, Disk>()
@@ -91,8 +127,10 @@ export fn Layout.compile(disks: [Disk], rule: Rule) -> Layout fails MapError {
     if not disk.is_failed { working_disks[disk.id] = disk }
   }
 
-  Layout { race: Race.new(disks, rule), working_disks }
+  Layout { race: Race.new(disks, rule), working_disks, full_ids: Set.of(full_ids) }
 }
+
+pub fn Layout.is_full(self, id: u32) -> Bool { @full_ids.has(id) }
 
 // Returns the disks that should hold an object's copies.
 export fn Layout.place(self, object: u64) -> Placement {
@@ -186,12 +224,14 @@ export fn steps_of(before: Layout, after: Layout, object: u64) -> Steps? {
 
 // Returns the steps that take an object from its reported copies to its placement, or none if it
 // isn't short and has just those copies, all working. The report has to name all of its copies. A
-// working one is undamaged, and on a disk that the map lists and doesn't mark as failed.
+// working one is undamaged, and on a disk that the map lists and doesn't mark as failed. A write to
+// a full disk waits, and an old copy is kept if the object would be worse off without it meanwhile.
 export fn repair_of(layout: Layout, report: Report) -> Repair? {
   spec held = report.held()
   spec working = layout.sources_of(report)
   spec now = layout.place(report.object).disks
   spec spare = held.filter(id => not now.has(id))
+  spec lacking = now.filter(id => not working.has(id))
   claim terminates
   claim (result is none)
     == (layout.place(report.object).shortfall == 0
@@ -205,12 +245,14 @@ export fn repair_of(layout: Layout, report: Report) -> Repair? {
   claim if result is some(repair) and working.is_empty() {
     repair.to_read.is_empty()
       and repair.to_write.is_empty()
+      and repair.to_wait.is_empty()
       and repair.to_delete.is_empty()
       and repair.to_keep == held
   }
 
   claim if result is some(repair) and not working.is_empty() {
-    repair.to_write == now.filter(id => not working.has(id))
+    repair.to_write == lacking.filter(id => not layout.is_full(id))
+      and repair.to_wait == lacking.filter(id => layout.is_full(id))
       and (if repair.to_write.is_empty() {
         repair.to_read.is_empty()
       } else {
@@ -220,10 +262,12 @@ export fn repair_of(layout: Layout, report: Report) -> Repair? {
       and repair.to_keep == spare.filter(id => not repair.to_delete.has(id))
   }
 
-  // A spare copy is only kept in a short map, and then so is every one that isn't working.
+  // Unless it stands in for a write that waits, a spare copy is only kept in a short map, and then
+  // so is every one that isn't working.
   claim if result is some(repair) and not working.is_empty() {
-    if repair.shortfall == 0 or spare.size <= repair.to_write.size {
+    if repair.shortfall == 0 or spare.size <= lacking.size {
       repair.to_keep.is_empty()
+        or (not repair.to_wait.is_empty() and repair.to_keep.all(id => working.has(id)))
     } else {
       repair.to_delete.all(id => working.has(id))
     }
@@ -240,10 +284,17 @@ export fn repair_of(layout: Layout, report: Report) -> Repair? {
   if from.is_empty() and to.is_empty() and shortfall == 0 { return none }
 
   prove sources == working and from == spare
-  to_delete = layout.deletions(move)
+  to_write = to.filter(id => not layout.is_full(id))
+  to_wait = to.filter(id => layout.is_full(id))
+  to_delete = if to_wait.is_empty() {
+    layout.deletions(move)
+  } else {
+    layout.early_deletions(move, to_write)
+  }
+
   to_keep = reports.without(from, to_delete)
-  to_read: List<u32> = if to.is_empty() { [] } else { sources }
-  Repair { object, to_read, to_write: to, to_delete, to_keep, spread, shortfall }
+  to_read: List<u32> = if to_write.is_empty() { [] } else { sources }
+  Repair { object, to_read, to_write, to_wait, to_delete, to_keep, spread, shortfall }
 }
 
 // Merges each object's reports, and lists the repairs of those objects that have any. The lowest
@@ -351,6 +402,23 @@ pub fn Layout.deletions(self, move: Move) -> List<u32> {
   move.from.filter(id => {
     move.sources.has(id) and @working_disks.get(id) is some(disk) and not left.has(disk)
   })
+}
+
+// Returns those of a move's deletions that can go ahead when only some of its writes are made.
+pub fn Layout.early_deletions(self, move: Move, written: [u32]) -> List<u32> {
+  planned = @deletions(move)
+  had = @disks_of(move.sources)
+  staying = @disks_of(reports.without(move.sources, planned) + written)
+
+  // A short object that gains no copy gives up none, or each repair could take one more from it.
+  needed = if move.shortfall != 0 and written.is_empty() {
+    had.size
+  } else {
+    min(had.size, Int(@race.rule.copies))
+  }
+
+  left = @race.rule.with_stand_ins(had, staying, needed)
+  reports.without(planned, left.map(disk => disk.id))
 }
 
 // Returns those of the disks that are working.

@@ -24,6 +24,8 @@ fn disk_3_emptied() -> Layout {
   Layout.compile(disks, three_racks)
 }
 
+fn full(ids: [u32]) -> Layout { Layout.compile_with_full(five_disks(), three_racks, ids) }
+
 fn repair(layout: Layout, good: [u32], damaged: [u32] = []) -> Repair? {
   repair_of(layout, Report { object: 3, good, damaged })
 }
@@ -33,6 +35,7 @@ fn steps(
   short: Int = 0,
   read: [u32] = [],
   write: [u32] = [],
+  wait: [u32] = [],
   delete: [u32] = [],
   keep: [u32] = [],
 ) -> Repair {
@@ -40,6 +43,7 @@ fn steps(
     object: 3,
     to_read: read,
     to_write: write,
+    to_wait: wait,
     to_delete: delete,
     to_keep: keep,
     spread,
@@ -131,3 +135,49 @@ test "a copy is damaged if any report says so" {
 }
 
 test "no reports give no repairs, even in a short map" { expect repairs(disk_3_failed(), []) == [] }
+
+test "a copy on a full disk works, and can be read and deleted" {
+  expect repair(full([4]), [3, 5, 4]) is none
+  expect repair_of(full([4]), Report { object: 1, good: [4, 3, 2], damaged: [] })
+    == Repair { ..steps(3, read: [2, 3, 4], write: [1], delete: [4]), object: 1 }
+}
+
+test "a write to a full disk waits, and the rest goes ahead" {
+  layout = full(each([4], [9, 4, 4]))
+  expect repair(layout, [3, 5]) == steps(2, wait: [4])
+  expect repair(layout, [3]) == steps(1, read: [3], write: [5], wait: [4])
+  expect repair(layout, [2, 3]) == steps(2, read: [2, 3], write: [5], wait: [4], delete: [2])
+  expect repair(layout, [3, 5], [4]) == steps(2, wait: [4])
+  expect repair(layout, [3, 5, 9], [1]) == steps(2, wait: [4], delete: [1, 9])
+  expect repair(layout, [], [1]) == steps(0, keep: [1])
+  expect repair(full([3, 4]), [5]) == steps(1, wait: [4, 3])
+}
+
+test "a full disk that has failed is simply failed" {
+  disks = with_failed(five_disks(), disk => disk.id == 3)
+  layout = Layout.compile_with_full(disks, three_racks, [3, 4])
+  expect repair(layout, [5]) == steps(1, short: 1, wait: [4])
+  expect repair(layout, [5], [1]) == steps(1, short: 1, wait: [4], delete: [1])
+}
+
+test "while a write waits, just the copies that the object needs are kept" {
+  expect repair(full([4]), [1, 3, 5]) == steps(3, wait: [4], keep: [1])
+  expect repair(full([3, 4, 5]), [1]) == steps(1, wait: [4, 5, 3], keep: [1])
+  expect repair(full([4]), [1, 2, 3])
+    == steps(3, read: [1, 2, 3], write: [5], wait: [4], delete: [2], keep: [1])
+
+  // Disk 2 adds nothing to the spread, but it's the third copy.
+  expect repair(full([4]), [2, 3, 5]) == steps(2, wait: [4], keep: [2])
+  expect repair(full([5]), [1, 2, 3, 4]) == steps(3, wait: [5], delete: [1], keep: [2])
+}
+
+test "a short object that only waits isn't whittled away" {
+  ids: List<u32> = [1, 2, 3, 4]
+  old_disks = ids.map(id => Disk { id, room: 1, rack: 1, machine: id, weight: 0 })
+  disks = old_disks + [Disk { id: 5, room: 1, rack: 1, machine: 5, weight: 1 }]
+  rule = Rule { copies: 2, max_per_rack: 1 }
+  expect repair(Layout.compile(disks, rule), ids)
+    == steps(1, short: 1, read: ids, write: [5], delete: [4], keep: [1, 2, 3])
+  expect repair(Layout.compile_with_full(disks, rule, [5]), ids)
+    == steps(1, short: 1, wait: [5], keep: ids)
+}
