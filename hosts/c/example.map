@@ -1,7 +1,7 @@
 # The rule comes first. It may have max_per_room, max_per_rack and max_per_machine, in that order.
 copies 3 max_per_room 2 max_per_rack 1
 
-# Then there's a line for each disk, in any order. One that has failed ends with the word "failed".
+# Then there's a line for each disk, in any order. It may end with "failed", "full" or both.
 room 1 rack 11 machine 111 disk 1 weight 4000
 room 1 rack 11 machine 111 disk 2 weight 4000
 room 1 rack 11 machine 112 disk 3 weight 8000

@@ -23,7 +23,7 @@ def where(objects, *arguments):
 # ---- Damaged input is either refused or read in full ----
 
 RULE_LINE = rb"copies \d+( max_per_room \d+)?( max_per_rack \d+)?( max_per_machine \d+)?"
-DISK_LINE = rb"room \d+ rack \d+ machine \d+ disk \d+ weight \d+( failed)?"
+DISK_LINE = rb"room \d+ rack \d+ machine \d+ disk \d+ weight \d+( failed| full| failed full| full failed)?"
 
 
 def damaged_versions(text, rng):

@@ -157,6 +157,38 @@ static void test_empty_slices_may_be_null(void) {
   copies_drop_Layout(&made.ok);
 }
 
+// A program that knows nothing of full disks may set a disk's fields one by one, over any bytes.
+static void test_only_marked_disks_are_full(void) {
+  copies_Disk disks[3];
+  memset(disks, 1, sizeof disks);
+  for (uint32_t id = 0; id < 3; id++) {
+    disks[id].id = disks[id].room = disks[id].rack = disks[id].machine = id;
+    disks[id].weight = 1;
+    disks[id].is_failed = false;
+  }
+
+  copies_DiskSlice map = {disks, 3};
+  uint32_t full_ids[] = {2};
+  copies_LayoutOrMapError made[] = {
+      copies_Layout_compile(map, &three_racks),
+      copies_Layout_compile_with_full(map, &three_racks, (copies_U32Slice){NULL, 0}),
+      copies_Layout_compile_with_full(map, &three_racks, (copies_U32Slice){full_ids, 1}),
+  };
+  full_ids[0] = 1;  // A layout mustn't need the list.
+
+  copies_Report report = {.object = 1, .good = {(uint32_t[]){0}, 1}};
+  for (int i = 0; i < 3; i++) {
+    bool is_marked = i == 2;
+    EXPECT(made[i].kind == copies_LayoutOrMapError_ok);
+    copies_RepairOrNone repair = copies_repair_of(&made[i].ok, &report);
+    EXPECT(repair.is_some && repair.value.to_write.size + repair.value.to_wait.size == 2);
+    EXPECT(has(repair.value.to_write, 1));
+    EXPECT(has(is_marked ? repair.value.to_wait : repair.value.to_write, 2));
+    copies_drop_RepairOrNone(&repair);
+    copies_drop_Layout(&made[i].ok);
+  }
+}
+
 typedef struct {
   copies_Layout before, after;
   uint32_t failed_id;
@@ -269,6 +301,7 @@ int main(void) {
   test_first_copies_follow_the_weights();
   test_a_refusal_names_the_equipment();
   test_empty_slices_may_be_null();
+  test_only_marked_disks_are_full();
   test_threads_share_layouts();
   test_threads_share_reports();
 }

@@ -63,6 +63,43 @@ for reorder in cat tac sort; do
 1: delete 4 (spread 3)'
 done
 
+# A copy that's already on a full disk works as before.
+full='/disk 4 /s/$/ full/'
+change "$full"
+check '3: 3 5 4' 0 ''
+check '1: 4 3 2' 0 '1: read 2 3 4 write 1 delete 4 (spread 3)'
+
+check '3: 3 5' 1 '3: wait 4 (spread 2)'
+check '3: 3' 1 '3: read 3 write 5 wait 4 (spread 1)'
+check '3: 2 3' 1 '3: read 2 3 write 5 wait 4 delete 2 (spread 2)'
+
+check '3: 3 5 damaged 4' 1 '3: wait 4 (spread 2)'
+check '3: 3 5 9 damaged 1' 1 '3: wait 4 delete 1 9 (spread 2)'
+check '3: damaged 1' 1 '3: keep 1 (no working copy)'
+
+check '1: 1 2 3 4\n6: 2 3\n10: 2\n2: 3' 1 '2: read 3 write 1 5 (spread 1)
+10: read 2 write 3 wait 4 (spread 1)
+6: wait 4 (spread 2)
+1: delete 4 (spread 3)'
+
+# A copy that the object needs meanwhile is kept.
+check '3: 1 3 5' 1 '3: wait 4 keep 1 (spread 3)'
+check '3: 1 2 3' 1 '3: read 1 2 3 write 5 wait 4 delete 2 keep 1 (spread 3)'
+
+change "$full; /disk 3 /s/$/ full/"
+check '3: 5' 1 '3: wait 4 3 (spread 1)'
+for marks in 'failed full' 'full failed'; do
+  change "$full; /disk 3 /s/$/ $marks/"
+  check '3: 5' 1 '3: wait 4 (spread 1) (1 short)'
+done
+
+for marks in 'full full' 'full failed full' 'failed full full' 'failed full failed'; do
+  change "/disk 4 /s/$/ $marks/"
+  check '3: 3 5' 2 '' 'where: new.map:5: expected the end of the line'
+done
+
+change ''
+
 # Blanks, comments and the limits on numbers are as in the other commands.
 check '' 0 ''
 check '# Node 1\n\n \t003:\t4  5 # 3\r\n3:#\n3: damaged 4294967295\r\n' 0 \

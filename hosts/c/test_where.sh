@@ -143,6 +143,26 @@ sed -i 's/max_per_rack/max_per_machine/' old.map
 check_short '/disk 3/s/4000/0/' 'room 1 rack 1 machine 1 disk 4 weight 4000' \
   '3: read 1 2 3 write 4 delete 1 keep 3 (1 short)'
 
+# Placements and moves accept a full disk's mark, and take no notice of it.
+cat > old.map << END
+copies 3 max_per_rack 1
+room 1 rack 1 machine 1 disk 1 weight 4000
+room 1 rack 2 machine 2 disk 2 weight 4000
+room 1 rack 3 machine 3 disk 3 weight 4000
+room 1 rack 1 machine 4 disk 4 weight 4000
+room 1 rack 2 machine 5 disk 5 weight 4000
+END
+sed '/disk 4 /s/$/ full/' old.map > full.map
+check 3 0 '3: 4 5 3' place full.map
+check 3 0 '' moves old.map full.map
+sed '/disk 4 /d' old.map > fewer.map
+check 3 0 '3: read 1 5 3 write 4 delete 1' moves fewer.map full.map
+
+sed '/disk 4 /s/$/ full/' full.map > new.map
+for command in 'place new.map' 'moves old.map new.map' 'moves new.map old.map'; do
+  check 3 2 'where: new.map:5: expected the end of the line' $command
+done
+
 # A crash can leave zero bytes in a file. They mustn't pass for a map that has fewer disks.
 change '$s/./\x00/g'
 check 3 2 'where: new.map:13: expected text, and not a zero byte' moves example.map new.map

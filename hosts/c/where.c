@@ -5,8 +5,8 @@
 //     where repair MAP       prints what to do for each object, most urgent first, given reports of
 //                            where its copies are, such as "3: 1 2 damaged 5"
 //
-// It exits with 1 if an object is short of copies or can't be read, and with 2 for bad input.
-// example.map shows the format of a map.
+// It exits with 1 if an object is short of copies, can't be read or waits for a full disk, and with
+// 2 for bad input. example.map shows the format of a map.
 #define _POSIX_C_SOURCE 200809L
 #include <errno.h>
 #include <inttypes.h>
@@ -101,14 +101,16 @@ static copies_Rule read_rule(Reader *in) {
   return rule;
 }
 
-static copies_Disk read_disk(Reader *in) {
+static copies_Disk read_disk(Reader *in, bool *is_full) {
   copies_Disk disk;
   disk.room = read_field(in, "room");
   disk.rack = read_field(in, "rack");
   disk.machine = read_field(in, "machine");
   disk.id = read_field(in, "disk");
   disk.weight = read_field(in, "weight");
+  *is_full = skip_word(in, "full");
   disk.is_failed = skip_word(in, "failed");
+  if (!*is_full) *is_full = skip_word(in, "full");
   end_line(in);
   return disk;
 }
@@ -191,15 +193,24 @@ static copies_Layout load_layout(const char *path) {
   copies_Rule rule = read_rule(&in);
 
   copies_Disk *disks = NULL;
-  size_t count = 0, capacity = 0;
+  uint32_t *full_ids = NULL;
+  size_t count = 0, capacity = 0, full_count = 0, full_capacity = 0;
   while (next_line(&in)) {
+    bool is_full;
+    copies_Disk disk = read_disk(&in, &is_full);
     disks = with_room(disks, sizeof *disks, count, &capacity);
-    disks[count++] = read_disk(&in);
+    disks[count++] = disk;
+    if (is_full) {
+      full_ids = with_room(full_ids, sizeof *full_ids, full_count, &full_capacity);
+      full_ids[full_count++] = disk.id;
+    }
   }
   fclose(in.file);
 
-  copies_LayoutOrMapError made = copies_Layout_compile((copies_DiskSlice){disks, count}, &rule);
+  copies_LayoutOrMapError made = copies_Layout_compile_with_full(
+      (copies_DiskSlice){disks, count}, &rule, (copies_U32Slice){full_ids, full_count});
   free(disks);
+  free(full_ids);
   if (made.kind == copies_LayoutOrMapError_failed) refuse(path, made.failed);
   return made.ok;
 }
@@ -261,6 +272,7 @@ static bool print_repair(const copies_Repair *repair) {
   printf("%" PRIu64 ":", repair->object);
   print_disks(" read", repair->to_read);
   print_disks(" write", repair->to_write);
+  print_disks(" wait", repair->to_wait);
   print_disks(" delete", repair->to_delete);
   print_disks(" keep", repair->to_keep);
   if (repair->spread > 0) {
@@ -270,7 +282,7 @@ static bool print_repair(const copies_Repair *repair) {
   }
   print_shortfall(repair->shortfall);
   print_newline();
-  return repair->shortfall == 0 && repair->spread > 0;
+  return repair->shortfall == 0 && repair->spread > 0 && repair->to_wait.size == 0;
 }
 
 // Every object in a layout has the same shortfall, so any one will do.
