@@ -6,7 +6,8 @@ import itertools
 import re
 
 from fuzz_where import EXAMPLE, Drive, Map, ask, damaged_versions, disks_after, draw_maps
-from fuzz_where import list_after, run, tally, tidy_lines, where, working_among, write_map
+from fuzz_where import list_after, run, tally, tidy_lines, where, with_marks, working_among
+from fuzz_where import write_map
 
 # All that's reported of one object. The two sets of disks don't overlap.
 Copies = collections.namedtuple("Copies", "good damaged")
@@ -47,9 +48,14 @@ def draw_copies(map, placed, rng):
     return Copies(held - damaged, damaged)
 
 
-def draw_survey(rng):
+# Half of the surveys are of maps that have full disks.
+MARKINGS = [False] * 500 + [True] * 500
+
+
+def draw_survey(rng, is_marked):
     """Writes new.map. Returns it, and some objects' placements and copies."""
     map = rng.choice(draw_maps(rng))
+    map = with_marks(map, rng) if is_marked else map
     write_map("new.map", map)
     placements = placements_of(rng.sample(range(120), rng.choice([1, 20, 20])))
     return map, placements, {key: draw_copies(map, ids, rng) for key, ids in placements.items()}
@@ -90,8 +96,30 @@ def plain_repair(copies, placed, map):
             if id not in working or not any(crowds(ids, map.drives[id], at) for at in map.limits):
                 kept.append(id)
 
+    waiting = [id for id in written if map.drives[id].is_full]
+    written = [id for id in written if id not in waiting]
+
+    def left():
+        return written + [id for id in working if id in placed or id in kept]
+
+    def keep_if(is_needed):
+        for id in working:
+            if id not in left() and is_needed(id):
+                if not any(crowds(left() + [id], map.drives[id], at) for at in map.limits):
+                    kept.append(id)
+
+    def adds_spread(id):
+        spread = plain_spread(left(), map)
+        return spread < plain_spread(working, map) and spread < plain_spread(left() + [id], map)
+
+    if waiting:
+        count = len(working) if shortfall and not written else min(len(working), map.copies)
+        keep_if(adds_spread)
+        keep_if(lambda _: len(left()) < count)
+
     deleted = [id for id in spare if id not in kept]
-    parts = {"read": working if written else [], "write": written, "delete": deleted, "keep": kept}
+    parts = {"read": working if written else [], "write": written, "wait": waiting}
+    parts |= {"delete": deleted, "keep": sorted(kept)}
     line = "".join(f" {word}" for label, ids in parts.items() if ids for word in [label, *ids])
     line += f" (spread {plain_spread(working, map)})" if working else " (no working copy)"
     return line + (f" ({shortfall} short)" if shortfall else "")
@@ -111,20 +139,20 @@ def scattered_lines(objects, rng):
 
 
 def test_repairs_match_a_plain_version(rng):
-    mixed_lines = whole_runs = 0
-    for _ in range(500):
-        map, placements, objects = draw_survey(rng)
+    mixed_lines, whole_runs = [0, 0], [0, 0]
+    for is_marked in MARKINGS:
+        map, placements, objects = draw_survey(rng, is_marked)
         order = sorted(objects, key=lambda it: (plain_spread(objects[it].good, map), it))
         steps = {object: plain_repair(objects[object], placements[object], map) for object in order}
         lines = [f"{object}:{line}" for object, line in steps.items() if line]
-        wanted = (int(any("short" in line or "no working" in line for line in lines)), lines)
+        wanted = (int(any(re.search("short|no working|wait", line) for line in lines)), lines)
         for reports in [whole_lines(objects), scattered_lines(objects, rng)]:
             got = repair(reports)
             assert got == wanted, f"{map}\n{reports}\nwanted {wanted}, got {got}"
-        mixed_lines += sum("delete" in line and "keep" in line for line in lines)
-        whole_runs += wanted[0] == 0
-    assert mixed_lines > 200, f"only {mixed_lines} lines both delete and keep"
-    assert whole_runs > 10, f"only {whole_runs} runs exit with 0"
+        mixed_lines[is_marked] += sum("delete" in line and "keep" in line for line in lines)
+        whole_runs[is_marked] += wanted[0] == 0
+    assert min(mixed_lines) > 200, f"only {mixed_lines} lines both delete and keep"
+    assert whole_runs[False] > 10, f"only {whole_runs} runs exit with 0"
 
 
 # ---- Following the steps ----
@@ -137,6 +165,7 @@ def followed(copies, steps):
 
 def check_repair_does_no_harm(map, copies, steps, rng):
     context = f"{map}\n{copies}\n{steps}"
+    assert not any(map.drives[id].is_full for id in disks_after("write", steps)), context
     left = followed(copies, steps).good
     had, has = len(working_among(copies.good, map)), len(working_among(left, map))
     assert has >= min(had, map.copies), f"{context}: leaves {has} of {had} copies"
@@ -155,16 +184,53 @@ def check_repair_does_no_harm(map, copies, steps, rng):
 
 
 def test_one_repair_is_enough_and_does_no_harm(rng):
-    for _ in range(500):
-        map, placements, objects = draw_survey(rng)
+    for is_marked in MARKINGS:
+        map, placements, objects = draw_survey(rng, is_marked)
         steps = steps_by_object(repair(whole_lines(objects))[1])
         later = {object: followed(copies, steps[object]) for object, copies in objects.items()}
         _, again = repair(whole_lines(later))
         assert not re.search("write|delete", " ".join(again)), f"{map}\n{objects}\n{again}"
         for object, copies in objects.items():
             check_repair_does_no_harm(map, copies, steps[object], rng)
+
+        # One that waits needs just one more, once the marks are gone.
+        waiting = {object: later[object] for object in objects if "wait" in steps[object]}
+        write_map("new.map", without_marks(map))
+        last_steps = steps_by_object(repair(whole_lines(waiting))[1])
+        for object, copies in objects.items():
             if working_among(copies.good, map) and len(placements[object]) == map.copies:
-                assert later[object] == (set(placements[object]), set()), f"{map}\n{copies}"
+                last = followed(later[object], last_steps[object])
+                assert last == (set(placements[object]), set()), f"{map}\n{copies}"
+
+
+def without_marks(map):
+    return map._replace(drives={id: it._replace(is_full=False) for id, it in map.drives.items()})
+
+
+def test_no_more_copies_are_kept_than_are_needed(rng):
+    """Compares each repair that waits with the one that the unmarked map gives."""
+    stand_ins = unchanged = 0
+    for _ in range(500):
+        map, placements, objects = draw_survey(rng, is_marked=True)
+        marked = steps_by_object(repair(whole_lines(objects))[1])
+        write_map("new.map", without_marks(map))
+        unmarked = steps_by_object(repair(whole_lines(objects))[1])
+        for object, copies in objects.items():
+            steps, context = marked[object], f"{map}\n{copies}\n{marked[object]}"
+            deleted, planned = disks_after("delete", steps), disks_after("delete", unmarked[object])
+            had = working_among(copies.good, map)
+            assert deleted <= planned and planned - deleted <= set(had), context
+            if "short" in steps and "write" not in steps:
+                assert not deleted & set(had), context
+                continue
+
+            left = set(working_among(followed(copies, steps).good, map))
+            for id in planned - deleted:
+                is_spread = plain_spread(left - {id}, map) >= plain_spread(had, map)
+                assert not is_spread or len(left) <= min(len(had), map.copies), context
+            stand_ins += planned != deleted
+            unchanged += "wait" in steps and len(deleted & set(had)) > 0 and planned == deleted
+    assert min(stand_ins, unchanged) > 100, f"only {stand_ins} keep more, and {unchanged} don't"
 
 
 # ---- Damaged input is either refused or read in full ----
@@ -194,10 +260,10 @@ def test_damaged_reports(rng):
 # ---- Real sizes ----
 
 
-def write_racks(count, failed=None):
+def write_racks(count, failed=None, full=()):
     """Writes new.map, in which rack K has the 20 disks that are numbered from 100 * K."""
     ids = [100 * rack + at for rack in range(1, count + 1) for at in range(20)]
-    drives = {id: Drive(1, id // 100, id, 4000, id == failed) for id in ids}
+    drives = {id: Drive(1, id // 100, id, 4000, id == failed, id in full) for id in ids}
     write_map("new.map", Map(3, {"rack": 1}, drives))
 
 
@@ -217,6 +283,23 @@ def test_a_disk_fails_half_way_through_an_expansion(_rng):
     steps = steps_by_object(lines)
     later = {object: followed(copies, steps[object]) for object, copies in objects.items()}
     assert repair(whole_lines(later)) == (0, [])
+
+
+def test_a_disk_fails_while_another_is_full(_rng):
+    write_racks(8)
+    objects = {key: Copies(set(ids), set()) for key, ids in placements_of(range(100_000)).items()}
+
+    write_racks(8, failed=105, full=[106])
+    status, lines = repair(whole_lines(objects))
+    waiting = [line for line in lines if "wait" in line]
+    assert (status, len(lines), len(waiting)) == (1, 1856, 23)
+    assert waiting[0] == "4640: wait 106 delete 105 (spread 2)"
+
+    steps = steps_by_object(lines)
+    later = {object: followed(copies, steps[object]) for object, copies in objects.items()}
+    write_racks(8, failed=105)
+    status, lines = repair(whole_lines(later))
+    assert (status, len(lines), lines[0]) == (0, 23, "4640: read 412 518 write 106 (spread 2)")
 
 
 def test_a_million_objects_on_a_thousand_disks(_rng):
@@ -240,12 +323,21 @@ def test_a_million_copies_of_one_object(_rng):
     assert status == 0 and line.endswith("(spread 3)")
     assert list_after("delete", line) == [id for id in range(1_000_000) if id not in placed]
 
+    # With its whole placement waiting, it keeps the first copy in each of the first three racks.
+    write_racks(50, full=placed)
+    status, [line] = repair([report_line(3, range(1_000_000), placed)])
+    assert status == 1 and list_after("wait", line) == placed
+    assert list_after("keep", line) == [100, 200, 300]
+    assert len(list_after("delete", line)) == 1_000_000 - 6
+
 
 TESTS = [
     test_repairs_match_a_plain_version,
     test_one_repair_is_enough_and_does_no_harm,
+    test_no_more_copies_are_kept_than_are_needed,
     test_damaged_reports,
     test_a_disk_fails_half_way_through_an_expansion,
+    test_a_disk_fails_while_another_is_full,
     test_a_million_objects_on_a_thousand_disks,
     test_a_million_copies_of_one_object,
 ]

@@ -23,7 +23,8 @@ def where(objects, *arguments):
 # ---- Damaged input is either refused or read in full ----
 
 RULE_LINE = rb"copies \d+( max_per_room \d+)?( max_per_rack \d+)?( max_per_machine \d+)?"
-DISK_LINE = rb"room \d+ rack \d+ machine \d+ disk \d+ weight \d+( failed| full| failed full| full failed)?"
+MARKS = rb"( failed| full| failed full| full failed)?"
+DISK_LINE = rb"room \d+ rack \d+ machine \d+ disk \d+ weight \d+" + MARKS
 
 
 def damaged_versions(text, rng):
@@ -152,7 +153,9 @@ def test_following_the_steps_does_no_harm(rng):
 # ---- Changes of every kind, to the tree and to the rule's limits too ----
 
 LEVELS = ["room", "rack", "machine"]
-Drive = collections.namedtuple("Drive", "room rack machine weight is_failed")
+Drive = collections.namedtuple(
+    "Drive", "room rack machine weight is_failed is_full", defaults=[False]
+)
 # `limits` has just the levels that have one, and `drives` is by id.
 Map = collections.namedtuple("Map", "copies limits drives")
 
@@ -185,7 +188,14 @@ def write_map(path, map):
         print("copies", map.copies, *limits, file=file)
         for id, drive in map.drives.items():
             line = "room {} rack {} machine {} disk {id} weight {}".format(*drive, id=id)
-            print(line, "failed" if drive.is_failed else "", file=file)
+            print(line, *["failed"] * drive.is_failed, *["full"] * drive.is_full, file=file)
+
+
+def with_marks(map, rng):
+    """Returns the map with a few or many of its disks marked as full."""
+    share = rng.choice([0.2, 0.6])
+    drives = {id: drive._replace(is_full=rng.random() < share) for id, drive in map.drives.items()}
+    return map._replace(drives=drives)
 
 
 def working_among(ids, map):
@@ -272,6 +282,18 @@ def test_steps_match_a_plain_version(rng):
     assert mixed_lines > 50, f"only {mixed_lines} lines both delete and keep"
 
 
+def test_marks_change_no_placement_or_steps(rng):
+    def answers(old, new):
+        write_map("old.map", old)
+        write_map("new.map", new)
+        return ask("place", "new.map"), ask("moves", "old.map", "new.map")
+
+    for _ in range(100):
+        old, new = draw_maps(rng)
+        marked = with_marks(old, rng), with_marks(new, rng)
+        assert answers(*marked) == answers(old, new), marked
+
+
 # ---- Output that fails ----
 
 
@@ -304,6 +326,7 @@ TESTS = [
     test_no_change_crowds_or_loses_copies,
     test_a_rack_fails_while_the_others_grow,
     test_steps_match_a_plain_version,
+    test_marks_change_no_placement_or_steps,
     test_it_stops_when_output_fails,
 ]
 
