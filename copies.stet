@@ -12,6 +12,7 @@ import ./scoring
 // One version of the map, compiled with one rule. It never changes, so any number of threads may
 // use it at once.
 pub type Layout { pub readonly race: Race, working_disks: Map<u32, Disk>, full_ids: Set<u32> }
+  claim every id, disk in @working_disks { disk.id == id }
 
 // Where an object's copies belong.
 pub data Placement {
@@ -87,7 +88,19 @@ export fn Layout.compile(disks: [Disk], rule: Rule) -> Layout fails MapError {
     every disk in disks { disk.is_failed or result.working_disks.get(disk.id) == disk }
   }
 
-  Layout.compile_with_full(disks, rule, [])
+  claim if succeeds {
+    result.is_for(disks, rule) and every id: u32 { not result.is_full(id) }
+  }
+
+  if rule.copies == 0 { fail :no_copies }
+  equipment.check_tree(disks)
+  var working_disks = Map<u32, Disk>()
+  working_disks.reserve(disks.size)
+  for disk in disks {
+    if not disk.is_failed { working_disks[disk.id] = disk }
+  }
+
+  Layout { race: Race.new(disks, rule), working_disks, full_ids: Set() }
 }
 
 // Compiles a map in which some disks are marked as full, so that repairs wait for them and don't
@@ -101,33 +114,24 @@ export fn Layout.compile_with_full(disks: [Disk], rule: Rule, full_ids: [u32]) -
     if error is :no_copies { rule.copies == 0 } else { equipment.has_fault(disks, error) }
   }
 
-  claim if succeeds {
-    result.race.rule == rule and result.race.disks == disks.filter(disk => disk.takes_copies())
-  }
-
-  claim if succeeds {
-    every id: u32 {
-      result.working_disks.has(id) == disks.any(disk => disk.id == id and not disk.is_failed)
-    }
-  }
-
-  claim if succeeds {
-    every disk in disks { disk.is_failed or result.working_disks.get(disk.id) == disk }
-  }
-
+  claim if succeeds { result.is_for(disks, rule) }
   claim if succeeds {
     every id: u32 { result.is_full(id) == full_ids.has(id) }
   }
 
-  if rule.copies == 0 { fail :no_copies }
-  equipment.check_tree(disks)
-  var working_disks = Map<u32, Disk>()
-  working_disks.reserve(disks.size)
-  for disk in disks {
-    if not disk.is_failed { working_disks[disk.id] = disk }
-  }
+  Layout { ..Layout.compile(disks, rule), full_ids: Set.of(full_ids) }
+}
 
-  Layout { race: Race.new(disks, rule), working_disks, full_ids: Set.of(full_ids) }
+// The layout was compiled from this map and rule, with any disks marked as full.
+pub spec fn Layout.is_for(self, disks: [Disk], rule: Rule) -> Bool {
+  rule.copies > 0
+    and equipment.is_tree(disks)
+    and @race.rule == rule
+    and @race.disks == disks.filter(disk => disk.takes_copies())
+    and (every id: u32 {
+      @working_disks.has(id) == disks.any(disk => disk.id == id and not disk.is_failed)
+    })
+    and every disk in disks { disk.is_failed or @working_disks.get(disk.id) == disk }
 }
 
 pub fn Layout.is_full(self, id: u32) -> Bool { @full_ids.has(id) }
@@ -253,11 +257,10 @@ export fn repair_of(layout: Layout, report: Report) -> Repair? {
   claim if result is some(repair) and not working.is_empty() {
     repair.to_write == lacking.filter(id => not layout.is_full(id))
       and repair.to_wait == lacking.filter(id => layout.is_full(id))
-      and (if repair.to_write.is_empty() {
-        repair.to_read.is_empty()
-      } else {
-        repair.to_read == working
-      })
+  }
+
+  claim if result is some(repair) and not working.is_empty() {
+    (if repair.to_write.is_empty() { repair.to_read.is_empty() } else { repair.to_read == working })
       and repair.to_delete == spare.filter(id => repair.to_delete.has(id))
       and repair.to_keep == spare.filter(id => not repair.to_delete.has(id))
   }
@@ -283,13 +286,22 @@ export fn repair_of(layout: Layout, report: Report) -> Repair? {
 
   if from.is_empty() and to.is_empty() and shortfall == 0 { return none }
 
-  prove sources == working and from == spare
+  prove sources == working and from == spare and to == lacking
   to_write = to.filter(id => not layout.is_full(id))
   to_wait = to.filter(id => layout.is_full(id))
+  prove to_write == lacking.filter(id => not layout.is_full(id))
+  prove to_wait == lacking.filter(id => layout.is_full(id))
   to_delete = if to_wait.is_empty() {
     layout.deletions(move)
   } else {
     layout.early_deletions(move, to_write)
+  }
+
+  prove every id in to_write { not from.has(id) }
+  prove if shortfall == 0 or from.size <= to.size {
+    every id in from {
+      to_delete.has(id) or (not to_wait.is_empty() and sources.has(id))
+    }
   }
 
   to_keep = reports.without(from, to_delete)
@@ -406,6 +418,10 @@ pub fn Layout.deletions(self, move: Move) -> List<u32> {
 
 // Returns those of a move's deletions that can go ahead when only some of its writes are made.
 pub fn Layout.early_deletions(self, move: Move, written: [u32]) -> List<u32> {
+  claim result == move.from.filter(id => result.has(id))
+  claim every id in result { @deletions(move).has(id) }
+  claim every id in @deletions(move) { result.has(id) or move.sources.has(id) or written.has(id) }
+
   planned = @deletions(move)
   had = @disks_of(move.sources)
   staying = @disks_of(reports.without(move.sources, planned) + written)
@@ -418,10 +434,16 @@ pub fn Layout.early_deletions(self, move: Move, written: [u32]) -> List<u32> {
   }
 
   left = @race.rule.with_stand_ins(had, staying, needed)
-  reports.without(planned, left.map(disk => disk.id))
+  kept = left.map(disk => disk.id)
+  prove every id in kept { move.sources.has(id) or written.has(id) }
+  deleted = reports.without(planned, kept)
+  proof reports.order_is_kept(move.from, planned, kept, deleted)
+  deleted
 }
 
 // Returns those of the disks that are working.
 pub fn Layout.disks_of(self, ids: [u32]) -> List<Disk> {
+  claim every disk in result { ids.has(disk.id) }
+
   ids.filter_map(id => @working_disks.get(id))
 }

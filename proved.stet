@@ -1,6 +1,6 @@
 // The rules of NOTES.md, stated of the exported functions for every map, rule and object.
 
-part proofs/proved, proofs/repairs
+part proofs/proved, proofs/repairs, proofs/waiting
 
 import ./copies { Layout, Move, Repair, Steps, move_of, repair_of, repairs, steps_of }
 import ./equipment { Disk }
@@ -290,7 +290,7 @@ pub spec fn repaired(report: Report, repair: Repair) -> [u32] {
 
 // **A repair never crowds an object's copies, or costs it one that it needs,** wherever they are.
 pub proof fn repair_does_no_harm(map: [Disk], rule: Rule, layout: Layout, report: Report) {
-  require Layout.compile(map, rule) returns compiled and identical(compiled, layout)
+  require layout.is_for(map, rule)
   claim if repair_of(layout, report) returns some(repair) {
     is_harmless(map, rule, undamaged(report), repaired(report, repair))
   }
@@ -325,7 +325,7 @@ pub proof fn spread_is_the_most(
 ) {
   spec working = working_copies(map, undamaged(report))
 
-  require Layout.compile(map, rule) returns compiled and identical(compiled, layout)
+  require layout.is_for(map, rule)
 
   claim if repair_of(layout, report) returns some(repair) {
     (any chosen: List<Disk> {
@@ -368,7 +368,7 @@ pub proof fn stopping_never_lowers_the_spread(
   deleted: [u32],
   later: Report,
 ) {
-  require Layout.compile(map, rule) returns compiled and identical(compiled, layout)
+  require layout.is_for(map, rule)
   require is_later_report(report, written, deleted, later)
   claim if repair_of(layout, report) returns some(repair)
       and repair_of(layout, later) returns some(next) {
@@ -402,7 +402,7 @@ pub proof fn one_repair_is_enough(
   repair: Repair,
   later: Report,
 ) {
-  require Layout.compile(map, rule) returns compiled and identical(compiled, layout)
+  require layout.is_for(map, rule)
   require repair_of(layout, report) returns _, repair_of(layout, report) == repair
   require is_later_report(report, repair.to_write, repair.to_delete, later)
 
@@ -411,9 +411,11 @@ pub proof fn one_repair_is_enough(
     next.to_write.is_empty() and next.to_delete.is_empty()
   }
 
-  // An object that had a working copy and isn't short has just its placement, and no repair at all.
+  // An object that had a working copy, isn't short and doesn't wait has just its placement, and no
+  // repair at all.
   claim if repair.spread > 0
       and repair.shortfall == 0
+      and repair.to_wait.is_empty()
       and layout.place(report.object) returns wanted
       and repair_of(layout, later) returns next {
     next is none
@@ -428,6 +430,8 @@ pub proof fn one_repair_is_enough(
       prove repair.spread == 0
       prove every id: u32 { later_sources.has(id) == sources.has(id) }
       prove later_sources.is_empty()
+    } else if not repair.to_wait.is_empty() {
+      waiting_needs_no_more_steps(map, rule, layout, report, repair, later)
     } else {
       placement_is_left(layout, report, repair)
       found_sources(map, rule, layout, later)
@@ -441,6 +445,94 @@ pub proof fn one_repair_is_enough(
       }
     }
   }
+}
+
+// **A repair never writes to a full disk,** and only waits for one that's full.
+pub proof fn full_disk_gets_no_write(
+  map: [Disk],
+  rule: Rule,
+  full_ids: [u32],
+  layout: Layout,
+  report: Report,
+) {
+  require Layout.compile_with_full(map, rule, full_ids) returns compiled
+    and identical(compiled, layout)
+  claim if repair_of(layout, report) returns some(repair) {
+    (every id in repair.to_write { not full_ids.has(id) })
+      and every id in repair.to_wait { full_ids.has(id) }
+  }
+}
+
+// **Marks only hold a repair back.** It has the same spread and shortfall, and writes to or waits
+// for the same disks. It deletes no more, keeps no more apart from working copies, and is just the
+// same if it waits for none.
+pub proof fn marks_only_hold_a_repair_back(
+  map: [Disk],
+  rule: Rule,
+  full_ids: [u32],
+  plain: Layout,
+  marked: Layout,
+  report: Report,
+) {
+  require Layout.compile(map, rule) returns compiled and identical(compiled, plain)
+  require Layout.compile_with_full(map, rule, full_ids) returns compiled
+    and identical(compiled, marked)
+  claim (repair_of(marked, report) is none) == (repair_of(plain, report) is none)
+  claim if repair_of(marked, report) returns some(repair)
+      and repair_of(plain, report) returns some(whole) {
+    repair.spread == whole.spread and repair.shortfall == whole.shortfall and every id: u32 {
+      whole.to_write.has(id) == (repair.to_write.has(id) or repair.to_wait.has(id))
+    }
+  }
+
+  claim if repair_of(marked, report) returns some(repair)
+      and repair_of(plain, report) returns some(whole) {
+    (every id in repair.to_delete { whole.to_delete.has(id) })
+      and (every id in whole.to_delete {
+        repair.to_delete.has(id) or plain.sources_of(report).has(id)
+      })
+      and (not repair.to_wait.is_empty() or repair == whole)
+  }
+
+  if repair_of(marked, report) returns some(repair)
+      and repair_of(plain, report) returns some(whole)
+      and plain.move_from(report) returns move
+      and not move.sources.is_empty() {
+    prove marked.move_from(report) == move
+    splits_the_move(plain, report, whole)
+    splits_the_move(marked, report, repair)
+    prove whole.to_wait.is_empty()
+    deletes_as_a_move(plain, report, whole)
+    if repair.to_wait.is_empty() {
+      deletes_as_a_move(marked, report, repair)
+    } else {
+      deletes_early(marked, report, repair)
+      prove marked.deletions(move) == whole.to_delete
+      prove every id in whole.to_delete { not repair.to_write.has(id) }
+      prove every id in whole.to_delete { repair.to_delete.has(id) or move.sources.has(id) }
+    }
+  }
+}
+
+// **Marking disks as full never changes a placement, a move or a move's steps,** whether the marks
+// are in the old map or the new one. Use it twice if they're in both.
+pub proof fn marks_change_no_placement_or_move(
+  map: [Disk],
+  rule: Rule,
+  full_ids: [u32],
+  plain: Layout,
+  marked: Layout,
+  other: Layout,
+  object: u64,
+) {
+  require Layout.compile(map, rule) returns compiled and identical(compiled, plain)
+  require Layout.compile_with_full(map, rule, full_ids) returns compiled
+    and identical(compiled, marked)
+  claim marked.place(object) == plain.place(object)
+  claim move_of(marked, other, object) == move_of(plain, other, object)
+  claim move_of(other, marked, object) == move_of(other, plain, object)
+  claim steps_of(marked, other, object) == steps_of(plain, other, object)
+  claim steps_of(other, marked, object) == steps_of(other, plain, object)
 }
 
 // **An object gets the same repair in a list as it would alone,** from one report that says it all.

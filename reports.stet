@@ -30,6 +30,16 @@ pub fn without(ids: [u32], others: [u32]) -> List<u32> {
   ids.filter(id => not excluded.has(id))
 }
 
+// Taking some of the ids, and then leaving out others, keeps their order.
+pub proof fn order_is_kept(ids: [u32], taken: [u32], others: [u32], rest: [u32]) {
+  require every id in ids { rest.has(id) == (taken.has(id) and not others.has(id)) }
+  claim ids.filter(id => taken.has(id)).filter(id => not others.has(id))
+    == ids.filter(id => rest.has(id))
+  decreases ids.size
+
+  if ids.size > 0 { order_is_kept(ids[..ids.size - 1], taken, others, rest) }
+}
+
 pub spec fn about(reported: [Report], object: u64) -> [Report] {
   reported.filter(report => report.object == object)
 }

@@ -105,21 +105,59 @@ pub fn Rule.survivors(self, had: [Disk], placed: [Disk]) -> List<Disk> {
 // Returns the disks that are staying, and then the fewest others that had a copy and have to keep
 // it, so that the copies are as well spread as they were and there are at least `count` of them.
 pub fn Rule.with_stand_ins(self, had: [Disk], staying: [Disk], count: Int) -> List<Disk> {
+  claim every disk in staying { result.has(disk) }
+  claim every disk in result { staying.has(disk) or had.has(disk) }
+  claim if @allows(staying) { result.size <= max(count, Int(@copies)) }
+  claim if @may_follow(had, staying) {
+    @may_follow(had, result) and result.size >= min(count, had.size)
+  }
+
+  claim if @may_follow(had, staying) { @has_spread(result, @most_of(had).size) }
+
   spread = @most_of(had).size
   var left = copy staying, apart = @most_of(staying)
+  prove if @allows(staying) { staying.size <= apart.size } by {
+    no_rival_is_larger(self, apart, staying)
+  }
 
   // The spread comes first, since a copy that adds to it adds to the count too.
-  for disk in had {
+  for at, disk in had {
+    invariant @allows(apart) and every other in apart { left.has(other) }
+    invariant every other in left { not @admits(apart, other) }
+    invariant if @allows(staying) { left.size <= apart.size }
+    invariant if @may_follow(had, staying) { @may_follow(had, left) }
+    invariant apart.size >= spread
+      or every seen in had[..at] { @is_no_help(had, left, apart, seen) }
+
     if apart.size < spread and @has_room(apart, disk) and not @would_crowd(had, left, disk) {
+      proof adding_stays_allowed(self, apart, disk)
+      proof adding_makes_no_room(self, apart, disk)
+      proof one_more_may_follow(self, had, left, disk)
       apart.push(disk)
       left.push(disk)
     }
   }
 
-  for disk in had {
+  prove if @may_follow(had, staying) { apart.size >= spread } by {
+    if apart.size < spread { no_help_is_as_spread(self, had, left, @most_of(had), apart) }
+  }
+
+  prove apart.size <= @copies by { allowed_is_few(self, apart) }
+  for at, disk in had {
+    invariant every other in apart { left.has(other) }
+    invariant if @allows(staying) { left.size <= max(count, Int(@copies)) }
+    invariant if @may_follow(had, staying) { @may_follow(had, left) }
+    invariant left.size >= count
+      or every seen in had[..at] { left.has(seen) or is_made_up(had, left, seen) }
+
     if left.size < count and not left.has(disk) and not @would_crowd(had, left, disk) {
+      proof one_more_may_follow(self, had, left, disk)
       left.push(disk)
     }
+  }
+
+  prove if @may_follow(had, staying) and left.size < count { left.size >= had.size } by {
+    none_is_lost(had, left)
   }
 
   left
@@ -166,6 +204,21 @@ pub spec fn Rule.adds_no_crowding(self, had: [Disk], placed: [Disk], left: [Disk
       or inside(left, disk, level).size <= @stated_limit(level)
       or inside(left, disk, level).size <= inside(had, disk, level).size
       or inside(left, disk, level).size <= inside(placed, disk, level).size
+  }
+}
+
+// Each list has a disk only once, they agree on where it is, and `left` is no more crowded.
+pub spec fn Rule.may_follow(self, had: [Disk], left: [Disk]) -> Bool {
+  had.all_distinct(disk => disk.id)
+    and left.all_distinct(disk => disk.id)
+    and (every a in had, b in left { a.id != b.id or a == b })
+    and @adds_no_crowding(had, [], left)
+}
+
+// The rule allows at least this many of the disks together.
+pub spec fn Rule.has_spread(self, disks: [Disk], spread: Int) -> Bool {
+  any apart: List<Disk> {
+    @allows(apart) and apart.size >= spread and every disk in apart { disks.has(disk) }
   }
 }
 

@@ -173,7 +173,7 @@ proof fn placements_start_alike(
 
 // A disk whose id is in a placement takes copies.
 proof fn placed_disks(map: [Disk], rule: Rule, layout: Layout, object: u64) {
-  require Layout.compile(map, rule) returns compiled and identical(compiled, layout)
+  require layout.is_for(map, rule)
   claim if layout.place(object) returns placement {
     every disk in map {
       if placement.disks.has(disk.id) { layout.race.disks.has(disk) }
@@ -187,7 +187,7 @@ proof fn placed_disks(map: [Disk], rule: Rule, layout: Layout, object: u64) {
 
 // A placement names only disks of the map, and each just once.
 proof fn placed_ids(map: [Disk], rule: Rule, layout: Layout, object: u64) {
-  require Layout.compile(map, rule) returns compiled and identical(compiled, layout)
+  require layout.is_for(map, rule)
   claim if layout.place(object) returns placement {
     placement.disks.all_distinct(id => id) and every id in placement.disks {
       any disk in map { disk.id == id }
@@ -268,7 +268,7 @@ proof fn replaced_is_no_smaller(was: [u32], now: [u32]) {
 }
 
 proof fn found_disks(map: [Disk], rule: Rule, layout: Layout, ids: [u32]) {
-  require Layout.compile(map, rule) returns compiled and identical(compiled, layout)
+  require layout.is_for(map, rule)
   require ids.all_distinct(id => id)
   claim if layout.disks_of(ids) returns disks {
     are_copies(map, ids, disks) and disks.all_distinct(disk => disk.id)
@@ -347,7 +347,7 @@ proof fn move_is_harmless(
   spec move = steps.move
   spec ids = finished(was, steps)
 
-  require Layout.compile(map, rule) returns compiled and identical(compiled, layout)
+  require layout.is_for(map, rule)
   require was.all_distinct(id => id), now.all_distinct(id => id), is_move(map, was, now, move)
   require rule.allows(winners), are_copies(map, now, winners), winners.size == now.size
   require move.shortfall == rule.copies - now.size
@@ -388,7 +388,7 @@ proof fn deletes_all_but_survivors(
 ) {
   spec wanted = move.sources.filter(id => not move.from.has(id)) + move.to
 
-  require Layout.compile(map, rule) returns compiled and identical(compiled, layout)
+  require layout.is_for(map, rule)
   require not move.sources.is_empty(), move.shortfall != 0, move.to.size < move.from.size
   require left == layout.race.rule.survivors(layout.disks_of(move.sources), layout.disks_of(wanted))
 

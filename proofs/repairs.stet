@@ -12,7 +12,7 @@ spec fn are_sources(map: [Disk], report: Report, ids: [u32]) -> Bool {
 }
 
 proof fn found_sources(map: [Disk], rule: Rule, layout: Layout, report: Report) {
-  require Layout.compile(map, rule) returns compiled and identical(compiled, layout)
+  require layout.is_for(map, rule)
   claim if layout.sources_of(report) returns sources {
     are_sources(map, report, sources)
       and sources.all_distinct(id => id)
@@ -26,7 +26,7 @@ proof fn same_working_copies(map: [Disk], a: [u32], b: [u32]) {
 }
 
 proof fn reported_move(map: [Disk], rule: Rule, layout: Layout, report: Report) {
-  require Layout.compile(map, rule) returns compiled and identical(compiled, layout)
+  require layout.is_for(map, rule)
   claim if layout.move_from(report) returns move and layout.place(report.object) returns wanted {
     is_move(map, move.sources, wanted.disks, move)
   }
@@ -42,10 +42,16 @@ proof fn reported_move(map: [Disk], rule: Rule, layout: Layout, report: Report) 
 
 proof fn deletes_as_a_move(layout: Layout, report: Report, repair: Repair) {
   require repair_of(layout, report) returns _, repair_of(layout, report) == repair
-  require not layout.sources_of(report).is_empty()
+  require not layout.sources_of(report).is_empty(), repair.to_wait.is_empty()
   claim layout.deletions(layout.move_from(report)) returns _
   claim layout.deletions(layout.move_from(report)) == repair.to_delete
   claim layout.move_from(report).to == repair.to_write
+
+  if layout.move_from(report) returns move {
+    prove move.to.filter(id => layout.is_full(id)) == repair.to_wait
+    prove move.to.filter(id => not layout.is_full(id)) == repair.to_write
+    prove every id in move.to { not layout.is_full(id) }
+  }
 }
 
 proof fn repair_is_harmless(
@@ -58,10 +64,11 @@ proof fn repair_is_harmless(
   spec was = undamaged(report)
   spec ids = repaired(report, repair)
 
-  require Layout.compile(map, rule) returns compiled and identical(compiled, layout)
+  require layout.is_for(map, rule)
   require repair_of(layout, report) returns _, repair_of(layout, report) == repair
 
-  claim is_harmless(map, rule, was, ids), repair.shortfall == 0 or loses_none(map, was, ids)
+  claim is_harmless(map, rule, was, ids)
+  claim if repair.shortfall != 0 and repair.to_wait.is_empty() { loses_none(map, was, ids) }
 
   found_sources(map, rule, layout, report)
   placed_ids(map, rule, layout, report.object)
@@ -71,6 +78,8 @@ proof fn repair_is_harmless(
       and layout.race.winners(scoring.seed_of(report.object)) returns winners {
     if sources.is_empty() {
       same_working_copies(map, was, ids)
+    } else if not repair.to_wait.is_empty() {
+      waiting_repair_is_safe(map, rule, layout, report, repair)
     } else {
       steps = Steps { move, to_delete: repair.to_delete, to_keep: repair.to_keep }
       winners_are_copies(map, wanted.disks, winners)
@@ -99,7 +108,7 @@ proof fn one_copy_is_spread(map: [Disk], rule: Rule, ids: [u32], chosen: [Disk])
 }
 
 proof fn found_spread(map: [Disk], rule: Rule, layout: Layout, report: Report, chosen: [Disk]) {
-  require Layout.compile(map, rule) returns compiled and identical(compiled, layout)
+  require layout.is_for(map, rule)
   require rule.most_of(layout.disks_of(layout.sources_of(report))) returns _
   require chosen == rule.most_of(layout.disks_of(layout.sources_of(report)))
   claim are_most(map, rule, undamaged(report), chosen)
@@ -118,11 +127,14 @@ proof fn placement_is_left(layout: Layout, report: Report, repair: Repair) {
   require repair_of(layout, report) returns _, repair_of(layout, report) == repair
   require not layout.sources_of(report).is_empty()
   claim if layout.place(report.object) returns wanted {
-    every id in wanted.disks { repaired(report, repair).has(id) }
+    every id in wanted.disks { repaired(report, repair).has(id) or repair.to_wait.has(id) }
   }
 
   if layout.place(report.object) returns wanted and layout.sources_of(report) returns sources {
-    prove every id in wanted.disks { sources.has(id) or repair.to_write.has(id) }
+    prove every id in wanted.disks {
+      sources.has(id) or repair.to_write.has(id) or repair.to_wait.has(id)
+    }
+
     prove every id in sources { undamaged(report).has(id) }
     prove every id in repair.to_delete { not wanted.disks.has(id) }
   }
@@ -151,14 +163,21 @@ proof fn repair_is_no_less_spread(
 ) {
   spec left = working_copies(map, repaired(report, repair))
 
-  require Layout.compile(map, rule) returns compiled and identical(compiled, layout)
+  require layout.is_for(map, rule)
   require repair_of(layout, report) returns _, repair_of(layout, report) == repair
   require are_most(map, rule, undamaged(report), before)
   require every disk in left { not rule.admits(after, disk) }
 
   claim after.size >= before.size
 
-  if repair.shortfall != 0 {
+  if not repair.to_wait.is_empty() {
+    waiting_repair_is_safe(map, rule, layout, report, repair)
+    if rule.most_of(layout.disks_of(layout.sources_of(report))) returns most {
+      found_spread(map, rule, layout, report, most)
+      rules.no_rival_is_larger(rule, most, before)
+      rules.spread_is_no_larger(rule, left, repair.spread, after)
+    }
+  } else if repair.shortfall != 0 {
     repair_is_harmless(map, rule, layout, report, repair)
     harmless_is_no_less_spread(
       map,
@@ -217,7 +236,7 @@ proof fn harmless_is_no_less_spread(
 }
 
 proof fn placed_ids_work(map: [Disk], rule: Rule, layout: Layout, object: u64) {
-  require Layout.compile(map, rule) returns compiled and identical(compiled, layout)
+  require layout.is_for(map, rule)
   claim if layout.place(object) returns wanted {
     every id in wanted.disks { map.any(disk => disk.id == id and not disk.is_failed) }
   }
@@ -229,7 +248,7 @@ proof fn placed_ids_work(map: [Disk], rule: Rule, layout: Layout, object: u64) {
 
 proof fn only_placement_is_left(layout: Layout, report: Report, repair: Repair, later: Report) {
   require repair_of(layout, report) returns _, repair_of(layout, report) == repair
-  require not layout.sources_of(report).is_empty(), repair.shortfall == 0
+  require not layout.sources_of(report).is_empty(), repair.shortfall == 0, repair.to_wait.is_empty()
   require is_later_report(report, repair.to_write, repair.to_delete, later)
   claim later.damaged.is_empty()
   claim if layout.place(report.object) returns wanted {
@@ -249,7 +268,7 @@ proof fn only_placement_is_left(layout: Layout, report: Report, repair: Repair, 
 }
 
 proof fn placement_needs_no_repair(map: [Disk], rule: Rule, layout: Layout, report: Report) {
-  require Layout.compile(map, rule) returns compiled and identical(compiled, layout)
+  require layout.is_for(map, rule)
   require report.damaged.is_empty()
   claim if layout.sources_of(report) returns sources
       and layout.place(report.object) returns placement
@@ -263,7 +282,7 @@ proof fn placement_needs_no_repair(map: [Disk], rule: Rule, layout: Layout, repo
 }
 
 proof fn short_placement_needs_no_steps(map: [Disk], rule: Rule, layout: Layout, report: Report) {
-  require Layout.compile(map, rule) returns compiled and identical(compiled, layout)
+  require layout.is_for(map, rule)
   require layout.place(report.object).shortfall != 0
   require every id in layout.place(report.object).disks { layout.sources_of(report).has(id) }
   claim if repair_of(layout, report) returns some(repair) {
@@ -280,7 +299,7 @@ proof fn short_placement_needs_no_steps(map: [Disk], rule: Rule, layout: Layout,
 }
 
 proof fn no_write_no_deletion(map: [Disk], rule: Rule, layout: Layout, move: Move) {
-  require Layout.compile(map, rule) returns compiled and identical(compiled, layout)
+  require layout.is_for(map, rule)
   require move.to.is_empty(), move.shortfall != 0, move.sources.all_distinct(id => id)
   claim if layout.deletions(move) returns deleted { deleted.is_empty() }
 

@@ -267,3 +267,99 @@ pub proof fn uncrowded_is_no_less_spread(
     made_up_is_no_smaller(left + before, had + after)
   }
 }
+
+pub proof fn allowed_is_few(rule: Rule, chosen: [Disk]) {
+  require rule.allows(chosen)
+  claim chosen.size <= rule.copies
+
+  if chosen.size > 0 { prove inside(chosen, chosen[0], :map).size <= rule.copies }
+}
+
+spec fn Rule.crowds(self, had: [Disk], left: [Disk], disk: Disk) -> Bool {
+  any level: Level { @is_crowded(had, left, disk, level) }
+}
+
+// A copy on this disk would add nothing to the spread, or would crowd the others.
+spec fn Rule.is_no_help(self, had: [Disk], left: [Disk], apart: [Disk], disk: Disk) -> Bool {
+  not @admits(apart, disk) or @crowds(had, left, disk)
+}
+
+proof fn one_more_may_follow(rule: Rule, had: [Disk], left: [Disk], kept: Disk) {
+  require had.has(kept), not left.has(kept), not rule.crowds(had, left, kept)
+  claim if rule.may_follow(had, left) { rule.may_follow(had, left + [kept]) }
+  claim every disk: Disk {
+    if rule.crowds(had, left, disk) { rule.crowds(had, left + [kept], disk) }
+  }
+
+  if rule.may_follow(had, left) { keeping_adds_no_crowding(rule, had, [], left, kept) }
+}
+
+// If no old copy could add to the spread without crowding, then the spread is as it was. To see
+// that, keep all that crowd nothing. They add nothing to the spread, and make up the count.
+proof fn no_help_is_as_spread(
+  rule: Rule,
+  had: [Disk],
+  left: [Disk],
+  before: [Disk],
+  apart: [Disk],
+) {
+  require rule.may_follow(had, left), rule.allows(before), every disk in before { had.has(disk) }
+  require every disk in left { not rule.admits(apart, disk) }
+  require every disk in had { rule.is_no_help(had, left, apart, disk) }
+  claim apart.size >= before.size
+  decreases max(0, had.size - left.size)
+
+  if left.size >= had.size {
+    follower_is_as_spread(rule, had, left, before, apart)
+  } else if had.first_where(disk => not left.has(disk) and not rule.crowds(had, left, disk))
+      is some(kept) {
+    one_more_may_follow(rule, had, left, kept)
+    no_help_is_as_spread(rule, had, left + [kept], before, apart)
+  } else {
+    none_is_lost(had, left)
+  }
+}
+
+proof fn follower_is_as_spread(
+  rule: Rule,
+  had: [Disk],
+  left: [Disk],
+  before: [Disk],
+  apart: [Disk],
+) {
+  require rule.may_follow(had, left), rule.allows(before), every disk in before { had.has(disk) }
+  require left.size >= had.size, every disk in left { not rule.admits(apart, disk) }
+  claim apart.size >= before.size
+
+  prove every disk in before { inside(before, disk, :disk).size <= 1 }
+  prove before.all_distinct(disk => disk)
+  prove every disk: Disk, level: Level { has_as_many(before, had, disk, level) } by {
+    pigeonhole(inside(before, disk, level), other => other, inside(had, disk, level))
+  }
+
+  prove every disk in left { rule.is_no_fuller(had, left, disk) } by {
+    pigeonhole(inside(left, disk, :disk), other => other.id, [disk.id])
+  }
+
+  uncrowded_is_no_less_spread(rule, had, left, before, apart)
+}
+
+pub proof fn spread_is_no_larger(rule: Rule, disks: [Disk], spread: Int, chosen: [Disk]) {
+  require rule.has_spread(disks, spread), every disk in disks { not rule.admits(chosen, disk) }
+  claim spread <= chosen.size
+
+  prove every apart: List<Disk> {
+    if rule.allows(apart) and every disk in apart { disks.has(disk) } { apart.size <= chosen.size }
+  } by {
+    no_rival_is_larger(rule, chosen, apart)
+  }
+}
+
+pub proof fn part_has_no_more(disks: [Disk], part: [Disk]) {
+  require part.all_distinct(disk => disk), every disk in part { disks.has(disk) }
+  claim every disk: Disk, level: Level {
+    inside(part, disk, level).size <= inside(disks, disk, level).size
+  } by {
+    pigeonhole(inside(part, disk, level), other => other, inside(disks, disk, level))
+  }
+}
