@@ -144,14 +144,10 @@ pub fn Rule.with_stand_ins(self, had: [Disk], staying: [Disk], count: Int) -> Li
 
   prove apart.size <= @copies by { allowed_is_few(self, apart) }
   for at, disk in had {
-    invariant every other in apart { left.has(other) }
-    invariant if @allows(staying) { left.size <= max(count, Int(@copies)) }
-    invariant if @may_follow(had, staying) { @may_follow(had, left) }
     invariant left.size >= count
       or every seen in had[..at] { left.has(seen) or is_made_up(had, left, seen) }
 
     if left.size < count and not left.has(disk) and not @would_crowd(had, left, disk) {
-      proof one_more_may_follow(self, had, left, disk)
       left.push(disk)
     }
   }

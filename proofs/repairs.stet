@@ -279,6 +279,11 @@ proof fn placement_needs_no_repair(map: [Disk], rule: Rule, layout: Layout, repo
       next is none
     }
   }
+
+  if layout.place(report.object) returns placement and report.held() returns held {
+    prove every id in held { report.good.has(id) }
+    prove placement.shortfall != 0 or placement.disks.has(placement.disks[0])
+  }
 }
 
 proof fn short_placement_needs_no_steps(map: [Disk], rule: Rule, layout: Layout, report: Report) {

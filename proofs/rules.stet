@@ -271,8 +271,6 @@ pub proof fn uncrowded_is_no_less_spread(
 pub proof fn allowed_is_few(rule: Rule, chosen: [Disk]) {
   require rule.allows(chosen)
   claim chosen.size <= rule.copies
-
-  if chosen.size > 0 { prove inside(chosen, chosen[0], :map).size <= rule.copies }
 }
 
 spec fn Rule.crowds(self, had: [Disk], left: [Disk], disk: Disk) -> Bool {
@@ -331,7 +329,6 @@ proof fn follower_is_as_spread(
   require left.size >= had.size, every disk in left { not rule.admits(apart, disk) }
   claim apart.size >= before.size
 
-  prove every disk in before { inside(before, disk, :disk).size <= 1 }
   prove before.all_distinct(disk => disk)
   prove every disk: Disk, level: Level { has_as_many(before, had, disk, level) } by {
     pigeonhole(inside(before, disk, level), other => other, inside(had, disk, level))

@@ -190,7 +190,6 @@ proof fn early_deletions_are_safe(
       and layout.disks_of(move.sources) returns had
       and layout.disks_of(reports.without(move.sources, planned) + written) returns staying {
     prove after_steps(move.sources, written, planned).all_distinct(id => id)
-    found_disks(map, rule, layout, after_steps(move.sources, written, planned))
     staying_may_follow(map, rule, layout, now, winners, move, written, planned, had, staying)
     needed = if move.shortfall != 0 and written.is_empty() {
       had.size
@@ -389,15 +388,6 @@ proof fn later_members(
   require every id in repair.to_write { move.to.has(id) }
   require every id in repair.to_delete { move.from.has(id) }
   claim is_next_move(move, repair, next)
-
-  prove every id: u32 {
-    next.sources.has(id)
-      == ((move.sources.has(id) or repair.to_write.has(id)) and not repair.to_delete.has(id))
-  }
-
-  prove every id: u32 {
-    next.from.has(id) == (move.from.has(id) and not repair.to_delete.has(id))
-  }
 }
 
 // A repair deletes all of the broken copies or none, according to whether it judges the spare ones.
