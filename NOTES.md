@@ -3,7 +3,7 @@
 ## Open questions
 This was decided without the owner.
 
-- **May a repair delete a copy whose replacement waits?** Taken as no, where that would break rule 10, 11 or 12, though the ticket says that the rest of a repair goes ahead as before. In its map, `3: 1 3 5` would get `wait 4 delete 1`, which leaves two copies of three. It gets `wait 4 keep 1`. "Other rules for full disks" says which copies are kept.
+- **May a repair delete a copy whose replacement waits?** Taken as no, where that would break rule 10, 11 or 12, though the ticket says that the rest of a repair goes ahead as before. In its map, `3: 1 3 5` would get `wait 4 delete 1`, which leaves two copies of three. It gets `wait 4 keep 1`. "Other rules for full disks" says which copies are kept. For rule 11 it errs toward keeping: a short object that has more copies than the rule asks for, and only waits, keeps them all, even where one more deletion would have been the last.
 
 ## Rules that must always hold
 1. **Two copies never share a rack when the rule forbids it.** The same goes for a room or a machine, and two copies never share a disk. That's of a placement, and rule 9 covers old copies that are kept beside it.

@@ -37,10 +37,11 @@ Save that as first.c and build it with `cc -iquote out first.c out/libcopies.a -
 | Call | What it does |
 |-|-|
 | `copies_Layout_compile` | Checks a map, and compiles it with a rule: a number of copies, and optionally the most in one room, one rack and one machine. For several rules, compile a layout for each. |
+| `copies_Layout_compile_with_full` | Does the same, and takes the ids of the disks that are full. Only repairs take notice of them. |
 | `copies_Layout_place` | Gives an object's disks, best first, and its shortfall. |
 | `copies_move_of`, `copies_moves` | Compare two layouts, for one object or a list. A move has the disks to read from, to write to and to delete from. Delete last, and if it has a shortfall or no source, only what `copies_steps_of` says to. An object with no move may still be short, so place any one to find out. |
 | `copies_steps_of` | Gives an object's move, with its old copies split into those to delete and those to keep. |
-| `copies_repair_of` | Takes a report of all of one object's good and damaged copies, and gives the disks to read from, write to, delete from and keep, with its spread and shortfall. It gives nothing if the object is whole and in place. |
+| `copies_repair_of` | Takes a report of all of one object's good and damaged copies, and gives the disks to read from, write to, wait for, delete from and keep, with its spread and shortfall. It gives nothing if the object is whole and in place. |
 | `copies_repairs` | Takes any number of reports, merges each object's, and lists the repairs, most urgent first. All of an object's reports have to be in one call. |
 
 Free each result with its `copies_drop_…` function. Threads may share a layout. If memory runs out the process aborts, unless the call is inside `copies_TRY` (see out/copies_rt.h).
@@ -82,11 +83,25 @@ Moves assume that every copy is where the old map put it, so later ones don't kn
     3: read 6 9 write 4 (spread 2)
     1: delete 2 (spread 3)
 
-Object 2 is whole and in place, so it's left out. An object's spread is the most of its working copies that the rule allows together, so under `max_per_rack 1` two in one rack count as one. The lowest spread comes first. `write` is best first, and the other lists are in rising order. Finish an object's writes before its deletes. The exit status is 1 if an object is short or has no working copy, and 2 for bad input, which gets no steps at all. NOTES.md has the rules.
+Object 2 is whole and in place, so it's left out. An object's spread is the most of its working copies that the rule allows together, so under `max_per_rack 1` two in one rack count as one. The lowest spread comes first. `write` and `wait` are best first, and the other lists are in rising order. Finish an object's writes before its deletes. The exit status is 1 if an object is short, waits or has no working copy, and 2 for bad input, which gets no steps at all. NOTES.md has the rules.
 
 **The steps trust the reports.** If a copy is reported as good but is bad or gone, the steps may delete the last real one. A copy that isn't reported is never read or deleted, and an object that no line names gets no line, even if it's lost. Reports have no end mark either, so ones that are cut short can pass for complete, or name the wrong disk. Use fresh reports from every node, and don't mix them with ones from before a repair.
 
-A million objects on a thousand disks take 3.5 s and 270 MB if each has one line and few need repair, or 7 s and 550 MB if each copy has its own line and every object needs repair. In a short map, an object's time grows with the square of its working copies: 1,000 take 40 ms, 10,000 take 0.8 s, and 100,000 take 100 s.
+A million objects on a thousand disks take 3.5 s and 270 MB if each has one line and few need repair, or 7 s and 570 MB if each copy has its own line and every object needs repair. In a short map, an object's time grows with the square of its working copies: 1,000 take 40 ms, 10,000 take 0.8 s, and 100,000 take 100 s.
+
+## Full disks
+
+To stop repairs from writing to a disk that has filled up, put `full` after its weight, before or after any `failed`. It stays in its placements, and its copies can still be read and deleted. A write to it is listed under `wait`, and the object needs another repair once the mark is gone.
+
+    $ sed '/disk 4 /s/$/ full/' hosts/c/example.map > out/full.map
+    $ echo '3: 9' | out/where repair out/full.map
+    3: read 9 write 6 wait 4 (spread 1)
+    $ echo '3: 9 5 6' | out/where repair out/full.map
+    3: wait 4 keep 5 (spread 3)
+
+The second repair keeps the copy on disk 5, since the one that replaces it isn't written yet. While an object waits, it keeps the old copies that it needs for its count and its spread, and a repair judges them again once the mark is gone. NOTES.md has the rule.
+
+**`where place` and `where moves` accept the mark and take no notice of it,** so a move may still say to write to a full disk.
 
 ## How it picks
 
@@ -120,9 +135,10 @@ These are proved for every map, rule, object and report. proved.stet states the 
 - A list of moves is in the order that the objects were given, and has an object's move as often as it was given.
 - Once a move's or a repair's steps are finished, no room, rack or machine holds more of its working copies than the new rule allows, unless it held at least that many before. The object has as many working copies as it had, or else all that the new rule asks for.
 - A move's steps either delete or keep each copy that it gives up, and list them best first. An object with no working copy keeps them all, and any other keeps none unless it's short.
-- A repair writes to just the disks of the placement that lack a working copy, and if there are any, offers every working copy to read. It deletes or keeps each copy outside the placement, and keeps none unless the map is short and they outnumber the writes. With no working copy, it writes nothing and keeps them all. An object has no repair just when it isn't short and its copies are its placement, all working.
+- A repair writes to just the disks of the placement that lack a working copy and aren't full, and if there are any, offers every working copy to read. It waits for just those that lack one and are full. It deletes or keeps each copy outside the placement. Unless the map is short and they outnumber the writes and waits, it keeps only working ones, and only if it waits. With no working copy, it writes nothing, waits for nothing and keeps them all. An object has no repair just when it isn't short and its copies are its placement, all working.
 - A repair's spread is the most working copies that can be taken together without breaking the rule. If its writes are done before its deletes, stopping it at any point never leaves a lower spread than was reported.
-- Once a repair is finished, asking again gives nothing to write or delete. If the object had a working copy and isn't short, its copies are then exactly its placement, all working.
+- Once a repair is finished, asking again gives nothing to write or delete. If the object had a working copy, isn't short and doesn't wait, its copies are then exactly its placement, all working.
+- Marking disks as full never changes a placement, a move or a move's steps. Nor does it change a repair's spread or shortfall, or a repair that doesn't wait. One that waits deletes only copies that it would without the marks, and any more that it keeps are working.
 - A list of repairs has the lowest spread first, and ties by rising object number. It gives each reported object the repair that it would get alone, and no others. The order of the reports, and how they're repeated or split, never changes it.
 - A map is refused just when it lists a disk twice, has a machine in two racks or a rack in two rooms, or comes with a rule of no copies. The fault that a refusal names is really there.
 - Every call ends, and none panics unless memory runs out.
@@ -138,7 +154,7 @@ These are only tested:
 
 - First copies follow the weights, on maps of 4 and of 1,000 disks, and four pairs of disks have independent scores. Some rare pairs don't, as described above.
 - A disk that's carried elsewhere moves at most two copies of an object, and so does swapping two disks' weights. Asking for more copies moves none of the old ones.
-- Just which of a short object's working copies are kept, in a move or a repair. The small caller's lines match a plain version's, on generated changes and reports.
+- Just which working copies are kept, in a short object's move or repair, or in a repair that waits. Waiting keeps no more of them than the count and the spread need, unless the object is short and has nothing to write. The small caller's lines match a plain version's, on generated changes and reports.
 - On a map of equal disks, a lookup scores only a few.
 - The definition itself hasn't changed: 100,000 scores and 8,000 placements match a separate program's, and two real ties are pinned.
 - Builds with and without AVX-512 both give those placements. No other kind of processor has been tried, but the scores use only integers.
