@@ -122,33 +122,58 @@ Time also grows with the square of the number of copies: among 10,000 disks, 14 
 
 ## What's proved, and what's tested
 
-These are proved for every map, rule, object and report. proved.stet states the laws about placements, steps and repairs, and copies.stet the rest.
+These are proved for every map, rule, object and report. proved.stet and copies.stet state them exactly. A *working* copy is an undamaged one on a disk that the map lists and doesn't mark as failed. For a move, that's the new map. If a map has no room for all the copies that the rule asks for, the map and its objects are *short*.
+
+Placements:
 
 - A placement never has more copies in a room, rack or machine than the rule allows, or two on a disk, or one on a disk that has failed or has no weight.
 - Its disks and its shortfall add up to the rule's copies, and no other choice of disks would have a smaller shortfall.
-- When disks are marked as failed, given no weight or removed, every copy on another disk stays there. An object that had none on them keeps its exact placement.
-- When disks are added, repaired or made heavier, copies move only to those disks, and no object ends up with fewer. When disks are made lighter, copies move only from them.
-- Adding, repairing or raising the weight of one disk moves at most one copy of an object, to that disk. Removing it, failing it or lowering its weight moves at most one, from it.
 - The order of the disks never changes a placement, or whether the map is accepted.
 - A placement is the one answer that a fixed definition allows, including its order and its ties. That definition is formula.stet, with `is_the_placement` and `obeys` in proved.stet. It shares no code with what places the copies, so a version that placed any object differently would fail the proof.
+
+Moves:
+
+- When disks are marked as failed, given no weight or removed, every copy on another disk stays there. An object that had none on them keeps its exact placement.
+- When disks are added, no longer marked as failed, or made heavier, copies move only to those disks, and no object ends up with fewer. When disks are made lighter, copies move only from them.
+- If just one disk changes in one of those ways, an object moves at most one copy, and only to or from that disk.
 - A move names exactly the disks that lose a copy, those that gain one, and the old ones that still work, each once and best first. An object has a move just when its set of disks changes.
 - A list of moves is in the order that the objects were given, and has an object's move as often as it was given.
-- Once a move's or a repair's steps are finished, no room, rack or machine holds more of its working copies than the new rule allows, unless it held at least that many before. The object has as many working copies as it had, or else all that the new rule asks for.
-- A move's steps either delete or keep each copy that it gives up, and list them best first. An object with no working copy keeps them all, and any other keeps none unless it's short.
-- A repair writes to just the disks of the placement that lack a working copy and aren't full, and if there are any, offers every working copy to read. It waits for just those that lack one and are full. It deletes or keeps each copy outside the placement. Unless the map is short and they outnumber the writes and waits, it keeps only working ones, and only if it waits. With no working copy, it writes nothing, waits for nothing and keeps them all. An object has no repair just when it isn't short and its copies are its placement, all working.
+- A move's steps either delete or keep each copy that it gives up, and list them best first. An object with no working copy keeps them all, and any other keeps none unless the map is short.
+
+Repairs:
+
+- An object has no repair just when the map isn't short and its copies are its placement, all working.
+- With no working copy, a repair writes nothing, waits for nothing and keeps every copy.
+- Otherwise it writes to just the disks of the placement that lack a working copy, but waits for any of those that are full. If it writes, it offers every working copy to read.
+- It deletes only copies outside the placement, and lists the rest of those as kept. It may keep working ones while it waits. Apart from that, it keeps none unless the map is short and they outnumber the writes and waits.
 - A repair's spread is the most working copies that can be taken together without breaking the rule. If its writes are done before its deletes, stopping it at any point never leaves a lower spread than was reported.
 - Once a repair is finished, asking again gives nothing to write or delete. If the object had a working copy, isn't short and doesn't wait, its copies are then exactly its placement, all working.
-- Marking disks as full never changes a placement, a move or a move's steps. Nor does it change a repair's spread or shortfall, or a repair that doesn't wait. One that waits deletes only copies that it would without the marks, and any more that it keeps are working.
-- A list of repairs has the lowest spread first, and ties by rising object number. It gives each reported object the repair that it would get alone, and no others. The order of the reports, and how they're repeated or split, never changes it.
-- A map is refused just when it lists a disk twice, has a machine in two racks or a rack in two rooms, or comes with a rule of no copies. The fault that a refusal names is really there.
+- A list of repairs has the lowest spread first, and ties by rising object number. It has just the repairs that the reported objects would get one at a time, with each one's reports merged. The order of the reports, and how they're repeated or split, never changes it.
+
+Once a move's steps or a repair are finished:
+
+- The object has at least as many working copies as it had, or else all that the rule asks for.
+- No room, rack or machine holds more of them than the rule allows, unless it held at least that many before.
+
+Full disks:
+
+- Marking disks as full never changes a placement, a move or a move's steps. Nor does it change a repair's spread or shortfall, or a repair that doesn't wait.
+- A repair that waits deletes only copies that it would without the marks. Any extra ones that it keeps are working.
+
+Calls:
+
+- The library refuses a map just when it lists a disk twice, has a machine in two racks or a rack in two rooms, or comes with a rule of no copies. The fault that a refusal names is really there.
 - Every call ends, and none panics unless memory runs out.
 
 The proofs stop here:
 
-- The limits on what moves compare two maps under the same rule, with each disk staying in its machine, rack and room. They don't cover a disk that's carried elsewhere, or one change that makes some disks heavier and others lighter. The listed moves are still exact for those.
-- The laws about a move's steps take an object's copies to be just where the old map puts them, so they don't count one that earlier steps kept. Those about repairs take the reports to be true and complete, and each step to succeed, even a delete on a failed disk.
-- They can't notice an edit that's made to both the code and the definition. Never change what the definition computes.
-- They're about the Stet source, and not the compiler's output or any C code. They say nothing about time or memory.
+- **Only working copies are protected.** Steps may delete a copy that's damaged, or on a disk that has failed or isn't in the map, even when they write nothing to replace it.
+- **A move's steps are those from `copies_steps_of`.** Deleting everything in a move's `from` can lose copies, if it has a shortfall or no source.
+- Every write and delete is taken to succeed, even a delete on a failed disk or a move's write to a full one.
+- Repairs take the reports to be true and complete. Moves take the copies to be just where the old map puts them, so they don't count one that earlier steps kept.
+- The first three rules under Moves compare two maps under the same rule, with each disk staying in its machine, rack and room. They don't cover a change that both adds weight and takes some away, such as replacing a disk with one of another id. The listed moves are still exact for any change.
+- The proofs can't notice an edit that's made to both the code and the definition of a placement. Never change what the definition computes.
+- They're about the Stet source, and not the compiler's output or any C code. So how `where` reads maps and reports, prints steps and sets its exit status is only tested. They say nothing about time or memory.
 
 These are only tested:
 
