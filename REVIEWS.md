@@ -20,3 +20,23 @@ These aren't bugs, since README.md, NOTES.md or a ticket allows each one. They'r
 6. **A million repairs on a thousand disks can take minutes.** Under `copies 3 max_per_rack 1`, put 999 disks of weight 4000 in two racks, and one disk in a third. It takes 41 s if that disk weighs 4000, and 195 s if it weighs 1, against 5 s for three even racks. You accepted slow lookups on such maps before you asked for repairs in seconds.
 
 Two other named gaps behave as README.md says, and you've settled both: a move may write to a full disk, and disks 81226 and 85608 have related scores.
+
+## 2027-01-07, at 1aab4af: no bug found
+
+This looked where the review above didn't. It didn't go over what README.md calls proved again.
+
+### What was tried
+- 1,000 histories of 25 changes each: disks that fail, come back, fill, move or leave, damaged copies, and new rules. About half of their 744,000 repairs were cut off at a random step. No step cost a working copy that the rule asks for, and on a healthy map one last repair put every readable object in place. Each change's moves agreed with a repair from the old placement.
+- Running out of memory at each allocation of all eight calls, inside `copies_TRY`, with and without a heap. Later calls gave the same answers, and valgrind found no error or leak in the runs with a heap.
+- The smallest thread stack, results freed on another thread, `fork` while threads were calling, and no `getentropy`. README.md's example linked statically and in a shared object, and the header compiled as C++.
+- The shares of first copies, and of pairs of first and second copies, on 120 maps of 2 to 1,000 disks with patterned ids, such as network addresses and multiples of 65,536. None was four standard deviations off. A million patterned ids compile in 0.5 s.
+- Steps or a map given as reports, which are refused, and a map through a link or a pipe. README.md's time and memory for a million repairs, and NOTES.md's 6%, are about right.
+
+### For the owner to decide
+These aren't bugs, since each follows from a rule or a limit in README.md or NOTES.md. They're worst first, and numbered on from those above.
+
+7. **Two nodes with different versions of the map can delete every copy between them.** Let the old map be the ticket's disks 1 to 3. The new one has all five, unmarked, and `room 1 rack 3 machine 6 disk 6 weight 4000`. Once object 3's move has done its writes, the true report is `3: 1 2 3 4 5 6`. The old map gives `3: delete 4 5 6 (spread 3)`, the new one gives `3: delete 1 2 3 (spread 3)`, and both exit with 0. The move's own deletes are also 1 2 3, so one repair on the old map is enough. README.md warns of stale reports, but not of a stale map or of overlapping steps. Should it say to follow only one list of steps at a time?
+8. **A move can delete the only copy of an object that waits.** In the ticket's map, mark disk 5 as full too. `3: 3` gives `3: wait 4 5 (spread 1)`. Now lower the rule to two copies. `where moves` gives `3: delete 3` and exits with 0, where a repair gives `3: wait 4 5 keep 3 (spread 1)`. Moves assume that every copy is in place, but an object may wait for a long time. Should README.md say to use only repairs while any object waits?
+9. **Joining the nodes' reports can hide a line.** If one file has `3: 9 4 6 1` and ends with a comment and no newline, and the next has `3: damaged 9 4 6`, `cat` makes that part of the comment. In hosts/c/example.map it gives `3: delete 1 (spread 3)` and exits with 0. That's the harm of item 1, from files that are complete.
+10. **A repair that waits may keep the copy on a disk that's being emptied, and delete a better one.** In the ticket's map, give disk 1 `weight 0 full`, and add `room 1 rack 1 machine 6 disk 6 weight 1`. `3: 1 3 5 6` gives `3: wait 4 delete 6 keep 1 (spread 3)`, since the lower number is kept. Keeping 6 would give the same count and spread, and make room on disk 1.
+11. **Item 6's slow repairs also come on ordinary maps.** These are times for a million objects on a thousand disks, scaled up from 100,000 that all need repair, under `max_per_rack 1`. Three copies on three equal-sized racks take 69 s while one is being brought in at weight 1 against 4000. Fourteen copies on 14 racks take 28 s, and 50 on 50 take 210 s. Three copies on 50 racks take 5 s.
