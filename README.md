@@ -1,6 +1,6 @@
 # Where the Copies Go
 
-A library for C that computes which disks should hold an object's copies, from a weighted map of rooms, racks and machines. Every node that has the same map and rule gets the same answer, with no table of objects. Given two versions of the map, it lists the copies that must move, and the caller moves them. Given reports of where the copies really are, it lists the steps that repair them, most urgent first.
+A library for C that computes which disks should hold an object's copies, from a weighted map of rooms, racks and machines. Every node that has the same map and rule gets the same answer, with no table of objects. Given two versions of the map, it lists the copies that must move, and the caller moves them. Given reports of where the copies really are, it lists the steps that repair them, most urgent first. Before you follow any steps, read [One list of steps at a time](#one-list-of-steps-at-a-time).
 
 ## Build and call it
 
@@ -89,6 +89,22 @@ Object 2 is whole and in place, so it's left out. An object's spread is the most
 
 A million objects on a thousand disks take 3.5 s and 270 MB if each has one line and few need repair, or 7 s and 570 MB if each copy has its own line and every object needs repair. In a short map, an object's time grows with the square of its working copies: 1,000 take 40 ms, 10,000 take 0.8 s, and 100,000 take 100 s.
 
+## One list of steps at a time
+
+**Steps that were made for different maps can delete every copy between them,** even from true reports and with exit status 0. No run can know of another, so nothing warns you. Take this map:
+
+    copies 3 max_per_rack 1
+    room 1 rack 1 machine 1 disk 1 weight 4000
+    room 1 rack 2 machine 2 disk 2 weight 4000
+    room 1 rack 3 machine 3 disk 3 weight 4000
+    room 1 rack 1 machine 4 disk 4 weight 4000
+    room 1 rack 2 machine 5 disk 5 weight 4000
+    room 1 rack 3 machine 6 disk 6 weight 4000
+
+From the report `3: 1 2 3 4 5 6`, a node that has it says `3: delete 1 2 3 (spread 3)`. A node that still has the old map, with only disks 1 to 3, says `3: delete 4 5 6 (spread 3)`. Following both leaves no copy.
+
+**Follow one list of steps at a time, whether moves or repairs, made for the newest map. Finish or abandon it before gathering reports for the next.**
+
 ## Full disks
 
 To stop repairs from writing to a disk that has filled up, put `full` after its weight, before or after any `failed`. It stays in its placements, and its copies can still be read and deleted. A write to it is listed under `wait`, and the object needs another repair once the mark is gone.
@@ -170,6 +186,7 @@ The proofs stop here:
 - **Only working copies are protected.** Steps may delete a copy that's damaged, or on a disk that has failed or isn't in the map, even when they write nothing to replace it.
 - **A move's steps are those from `copies_steps_of`.** Deleting everything in a move's `from` can lose copies, if it has a shortfall or no source.
 - Every write and delete is taken to succeed, even a delete on a failed disk or a move's write to a full one.
+- Each rule is about one list of steps, with no other being followed meanwhile.
 - Repairs take the reports to be true and complete. Moves take the copies to be just where the old map puts them, so they don't count one that earlier steps kept.
 - The first three rules under Moves compare two maps under the same rule, with each disk staying in its machine, rack and room. They don't cover a change that both adds weight and takes some away, such as replacing a disk with one of another id. The listed moves are still exact for any change.
 - The proofs can't notice an edit that's made to both the code and the definition of a placement. Never change what the definition computes.

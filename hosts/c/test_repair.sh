@@ -63,6 +63,12 @@ for reorder in cat tac sort; do
 1: delete 4 (spread 3)'
 done
 
+# No run knows of another map, so these two delete every copy between them. README.md warns of it.
+change '/disk [45] /d'
+check '3: 1 2 3 4 5 6\n' 0 '3: delete 4 5 6 (spread 3)'
+change '$a room 1 rack 3 machine 6 disk 6 weight 4000'
+check '3: 1 2 3 4 5 6\n' 0 '3: delete 1 2 3 (spread 3)'
+
 # A copy that's already on a full disk works as before.
 full='/disk 4 /s/$/ full/'
 change "$full"
