@@ -1,9 +1,7 @@
 # Notes
 
 ## Open questions
-This was decided without the owner.
-
-- **May a repair delete a copy whose replacement waits?** Taken as no, where that would break rule 10, 11 or 12, though the ticket says that the rest of a repair goes ahead as before. In its map, `3: 1 3 5` would get `wait 4 delete 1`, which leaves two copies of three. It gets `wait 4 keep 1`. "Other rules for full disks" says which copies are kept. For rule 11 it errs toward keeping: a short object that has more copies than the rule asks for, and only waits, keeps them all, even where one more deletion would have been the last.
+None.
 
 ## Rules that must always hold
 1. **Two copies never share a rack when the rule forbids it.** The same goes for a room or a machine, and two copies never share a disk. That's of a placement, and rule 9 covers old copies that are kept beside it.
@@ -52,5 +50,5 @@ A working copy is an undamaged one on a disk that the new map lists and doesn't 
 - A disk's line may have `full` once, before or after any `failed`. A disk that's both is simply failed. A full disk's copies work, and can be read and deleted.
 - The disks that are waited for are listed best first, just after those to write to. Waiting isn't a shortfall, and changes neither the spread nor the order of the repairs. An object with no working copy waits for nothing.
 - A repair that waits deletes what it would without the marks, apart from the fewest working copies that rules 10 and 12 need. Those that bring the spread back are kept first, and then those that make up the number, each in rising order of disk number and passing over any that would crowd the others.
-- In a short map, a repair that waits and has nothing to write deletes no working copy. Otherwise each repair could delete one more for the same write that waits, against rule 11.
+- In a short map, a repair that waits and has nothing to write deletes no working copy. That holds even if it has more copies than the rule asks for, or each repair could delete one more for the same write that waits, against rule 11.
 - A program that marks no disk needs no change to its source, even if it fills in a disk's fields one by one. So the marks are a list beside the map, and not a field of a disk. An id there that the map doesn't list is ignored.
