@@ -19,14 +19,17 @@ END
 # Writes the map that's checked against, which is that one after a sed command.
 change() { sed "$1" whole.map > new.map; }
 
-# check REPORTS STATUS OUTPUT [ERROR], where the reports may have printf's escapes.
-check() {
+# check_input TEXT STATUS OUTPUT [ERROR], where the text may have printf's escapes.
+check_input() {
   status=0
   output=$(printf '%b' "$1" | "$where" repair new.map 2> error) || status=$?
   if [ "$status" = "$2" ] && [ "$output" = "$3" ] && [ "$(cat error)" = "${4-}" ]; then return; fi
   printf '%s\nwanted %s: %s\ngot %s: %s\n' "$1" "$2" "$3${4-}" "$status" "$output$(cat error)"
   exit 1
 }
+
+# Does the same, and ends the last line.
+check() { check_input "$1\n" "$2" "$3" "${4-}"; }
 
 change ''
 check '3: 3 5 4' 0 ''
@@ -44,7 +47,7 @@ check '3: 1 2 3' 1 '3: read 1 2 write 4 5 delete 1 2 keep 3 (spread 2) (1 short)
 check '3: 1 2 4' 1 '3: read 1 2 4 write 5 delete 2 keep 1 (spread 2) (1 short)'
 check '3: 1 3' 1 '3: read 1 write 4 5 delete 1 3 (spread 1) (1 short)'
 check '3:' 1 '3: (no working copy) (1 short)'
-check '' 0 ''
+check_input '' 0 ''
 
 change '/disk 3 /s/4000/0/'
 check '3: 1 2 3' 1 '3: read 1 2 3 write 4 5 delete 1 2 keep 3 (spread 3) (1 short)'
@@ -65,9 +68,9 @@ done
 
 # No run knows of another map, so these two delete every copy between them. README.md warns of it.
 change '/disk [45] /d'
-check '3: 1 2 3 4 5 6\n' 0 '3: delete 4 5 6 (spread 3)'
+check '3: 1 2 3 4 5 6' 0 '3: delete 4 5 6 (spread 3)'
 change '$a room 1 rack 3 machine 6 disk 6 weight 4000'
-check '3: 1 2 3 4 5 6\n' 0 '3: delete 1 2 3 (spread 3)'
+check '3: 1 2 3 4 5 6' 0 '3: delete 1 2 3 (spread 3)'
 
 # A copy that's already on a full disk works as before.
 full='/disk 4 /s/$/ full/'
@@ -107,14 +110,14 @@ done
 change ''
 
 # Blanks, comments and the limits on numbers are as in the other commands.
-check '' 0 ''
-check '# Node 1\n\n \t003:\t4  5 # 3\r\n3:#\n3: damaged 4294967295\r\n' 0 \
+check_input '' 0 ''
+check '# Node 1\n\n \t003:\t4  5 # 3\r\n3:#\n3: damaged 4294967295\r' 0 \
   '3: read 4 5 write 3 delete 4294967295 (spread 2)'
 check '18446744073709551615:\n0: 0' 1 '0: keep 0 (no working copy)
 18446744073709551615: (no working copy)'
 
 # refused LINE EXPECTED. The good line before it gets no steps either.
-refused() { check "3: 1 2\n$1\n" 2 '' "where: standard input:2: expected $2"; }
+refused() { check "3: 1 2\n$1" 2 '' "where: standard input:2: expected $2"; }
 
 for line in '3 1 2' '3' '3 : 1' '3:1' '3:: 1' ': 1' 'damaged 1'; do
   refused "$line" "an object's number and a colon"
@@ -127,6 +130,17 @@ refused '3: 4294967296' 'a smaller number'
 refused '3: damaged 4294967296' 'a smaller number'
 refused '18446744073709551616: 1' 'a smaller number'
 refused '3: 1\0 2' 'text, and not a zero byte'
+
+# Without the rest of this line, the only good copy would be deleted.
+line='3: damaged 4 5 3'
+check "3: 4 5 3 1\n$line" 0 '3: read 1 write 4 5 3 delete 1 (spread 1)'
+missing="where: standard input:2: the line's newline is missing"
+for size in $(seq ${#line}); do
+  check_input "3: 4 5 3 1\n$(echo "$line" | head -c "$size")" 2 '' "$missing"
+done
+for line in ' ' '\r' '# end of node 1'; do
+  check_input "3: 4 5 3 1\n$line" 2 '' "$missing"
+done
 
 # A list of repairs that couldn't be written mustn't pass for a finished one.
 status=0

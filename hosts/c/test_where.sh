@@ -163,6 +163,23 @@ for command in 'place new.map' 'moves old.map new.map' 'moves new.map old.map'; 
   check 3 2 'where: new.map:5: expected the end of the line' $command
 done
 
+# A map that's cut in its last line is refused, or a weight of 4000 could pass as 40.
+for lost in 1 3; do
+  head -c -$lost old.map > new.map
+  for command in 'place new.map' 'moves old.map new.map' 'moves new.map old.map'; do
+    check 3 2 "where: new.map:6: the line's newline is missing" $command
+  done
+  check 3: 2 "where: new.map:6: the line's newline is missing" repair new.map
+done
+
+# The objects' numbers need no last newline.
+output=$(printf 3 | "$where" place old.map; printf 3 | "$where" moves fewer.map old.map)
+if [ "$output" != '3: 4 5 3
+3: read 1 5 3 write 4 delete 1' ]; then
+  echo "with no newline after the object, got $output"
+  exit 1
+fi
+
 # A crash can leave zero bytes in a file. They mustn't pass for a map that has fewer disks.
 change '$s/./\x00/g'
 check 3 2 'where: new.map:13: expected text, and not a zero byte' moves example.map new.map
