@@ -5,9 +5,9 @@ import collections
 import itertools
 import re
 
-from fuzz_where import EXAMPLE, Drive, Map, ask, damaged_versions, disks_after, draw_maps
-from fuzz_where import list_after, run, tally, tidy_lines, where, with_marks, working_among
-from fuzz_where import write_map
+from fuzz_where import EXAMPLE, Drive, Map, ask, call, check_cut, damaged_versions, disks_after
+from fuzz_where import draw_maps, list_after, run, tally, text_of, tidy_lines, where, with_marks
+from fuzz_where import with_padding, working_among, write_map
 
 # All that's reported of one object. The two sets of disks don't overlap.
 Copies = collections.namedtuple("Copies", "good damaged")
@@ -23,7 +23,7 @@ def whole_lines(objects):
 
 def repair(lines):
     """Returns the exit status and the printed lines, for these reports against new.map."""
-    return where("\n".join(lines).encode(), "repair", "new.map")
+    return where(text_of(map(str.encode, lines)), "repair", "new.map")
 
 
 def steps_by_object(lines):
@@ -251,10 +251,18 @@ def test_damaged_reports(rng):
 
         lines = tidy_lines(text)
         wanted = (2, [])
-        if all(map(is_report, lines)) and b"\0" not in text:
-            wanted = where(b"\n".join(lines), "repair", EXAMPLE)
+        if all(map(is_report, lines)) and b"\0" not in text and text.endswith(b"\n"):
+            wanted = where(text_of(lines), "repair", EXAMPLE)
             assert wanted[0] != 2, f"{text}: is refused"
         assert got == wanted, f"{text}: wanted {wanted}, got {got}"
+
+
+def test_cut_reports(rng):
+    for _ in range(20):
+        _, _, objects = draw_survey(rng, is_marked=True)
+        text = with_padding(map(str.encode, scattered_lines(objects, rng)[:8]), rng)
+        for size in range(1, len(text) + 1):
+            check_cut(text[:size], "standard input", call(text[:size], "repair", "new.map"))
 
 
 # ---- Real sizes ----
@@ -336,6 +344,7 @@ TESTS = [
     test_one_repair_is_enough_and_does_no_harm,
     test_no_more_copies_are_kept_than_are_needed,
     test_damaged_reports,
+    test_cut_reports,
     test_a_disk_fails_half_way_through_an_expansion,
     test_a_disk_fails_while_another_is_full,
     test_a_million_objects_on_a_thousand_disks,

@@ -14,10 +14,18 @@ WHERE = Path(sys.argv[1]).resolve()
 EXAMPLE = Path(__file__).resolve().with_name("example.map")
 
 
-def where(objects, *arguments):
+def call(text, *arguments):
+    return subprocess.run([WHERE, *arguments], input=text, capture_output=True)
+
+
+def where(text, *arguments):
     """Returns the caller's exit status, and the lines that it printed."""
-    done = subprocess.run([WHERE, *arguments], input=objects, capture_output=True)
+    done = call(text, *arguments)
     return done.returncode, done.stdout.decode().splitlines()
+
+
+def text_of(lines):
+    return b"".join(line + b"\n" for line in lines)
 
 
 # ---- Damaged input is either refused or read in full ----
@@ -50,8 +58,8 @@ def test_damaged_maps(rng):
         is_map = re.fullmatch(RULE_LINE, rule) and all(re.fullmatch(DISK_LINE, d) for d in disks)
         wanted = (2, [])
         # Zeros that begin in a comment may have wiped out the lines after it.
-        if is_map and b"\0" not in text:
-            Path("tidy.map").write_bytes(b"\n".join([rule, *disks]))
+        if is_map and b"\0" not in text and text.endswith(b"\n"):
+            Path("tidy.map").write_bytes(text_of([rule, *disks]))
             wanted = where(objects, "place", "tidy.map")
         assert got == wanted, f"{text}\nwanted {wanted}, got {got}"
 
@@ -294,6 +302,40 @@ def test_marks_change_no_placement_or_steps(rng):
         assert answers(*marked) == answers(old, new), marked
 
 
+# ---- Input that's cut is refused, unless the cut is just after a newline ----
+
+
+def with_padding(lines, rng):
+    """Returns a file of these lines, with some blanks, comments and CRs among them."""
+    endings = [b"", b"", b" ", b"\r", b" # note", b"#", b"\n", b"\n\t ", b"\n# at 12:30"]
+    return text_of(line + rng.choice(endings) for line in lines)
+
+
+def check_cut(text, name, done):
+    """Checks a run that read this much of a good file."""
+    if text.endswith(b"\n"):
+        assert done.returncode != 2, f"{text}: {done}"
+    else:
+        line = text.count(b"\n") + 1
+        error = f"where: {name}:{line}: the line's newline is missing\n".encode()
+        assert (done.returncode, done.stdout, done.stderr) == (2, b"", error), f"{text}: {done}"
+
+
+def test_cut_maps(rng):
+    commands = [
+        (b"3\n", "place", "cut.map"),
+        (b"3\n", "moves", "cut.map", EXAMPLE),
+        (b"3\n", "moves", EXAMPLE, "cut.map"),
+        (b"3: 1\n", "repair", "cut.map"),
+    ]
+    for _ in range(8):
+        write_map("new.map", with_marks(draw_maps(rng)[1], rng))
+        text = with_padding(Path("new.map").read_bytes().splitlines(), rng)
+        for size in range(1, len(text) + 1):
+            Path("cut.map").write_bytes(text[:size])
+            check_cut(text[:size], "cut.map", call(*rng.choice(commands)))
+
+
 # ---- Output that fails ----
 
 
@@ -327,6 +369,7 @@ TESTS = [
     test_a_rack_fails_while_the_others_grow,
     test_steps_match_a_plain_version,
     test_marks_change_no_placement_or_steps,
+    test_cut_maps,
     test_it_stops_when_output_fails,
 ]
 
