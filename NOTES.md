@@ -19,6 +19,7 @@ None.
 13. **The order of the reports never changes a repair or the order of the repairs,** and nor does how they're repeated or split among lines.
 14. **A repair never writes to a full disk.**
 15. **Marking a disk as full never changes a placement, a move or a move's steps.**
+16. **A map or reports that stop in the middle of a line are refused.**
 
 A working copy is an undamaged one on a disk that the new map lists and doesn't mark as failed, whatever its weight. Its room, rack and machine are those that the new map gives. An object's spread is the most of its working copies that could be taken together without breaking the rule.
 
@@ -36,6 +37,7 @@ A working copy is an undamaged one on a disk that the new map lists and doesn't 
 - If an object is short and would lose more copies than it gains, the ones that it would lose are judged in turn, best first, starting from its new placement. A working one is deleted if keeping it too would give its room, rack or machine both more working copies than the new rule allows and more than it held before. Otherwise it's kept, and counts when the next is judged. One that isn't working is kept, and isn't counted.
 - In any other move, every old copy that isn't in the new placement is deleted.
 - The number of copies doesn't limit a room, rack or machine that has no limit of its own. Under `copies 3 max_per_rack 1`, kept copies may bring a room to four.
+- A last line's missing newline is named before any other fault in that line. The objects' numbers for `where place` and `where moves` need no last newline.
 
 ## Other rules for repairs
 - All of an object's reports are merged. A disk that's named twice counts once, and as damaged if either mention says so.

@@ -65,7 +65,7 @@ A line's parts come in the order `read`, `write`, `delete`, `keep`, and then any
 
 Moves assume that every copy is where the old map put it, so later ones don't know of a copy that was kept. A repair deletes it once the map has room for the whole object.
 
-**A map file has no end mark, so one that's cut short can pass for a smaller map,** and `where moves` or `where repair` would say to move the copies off the disks that are missing. Check that a file is complete before you use it.
+A map whose last line has no newline is refused, even if that line has only blanks or a comment. **But a map has no end mark, so one that's cut just after a newline passes for a smaller map,** and `where moves` or `where repair` would say to move the copies off the disks that are missing. Check that a file is complete before you use it.
 
 ## Repairs
 
@@ -85,7 +85,9 @@ Moves assume that every copy is where the old map put it, so later ones don't kn
 
 Object 2 is whole and in place, so it's left out. An object's spread is the most of its working copies that the rule allows together, so under `max_per_rack 1` two in one rack count as one. The lowest spread comes first. `write` and `wait` are best first, and the other lists are in rising order. Finish an object's writes before its deletes. The exit status is 1 if an object is short, waits or has no working copy, and 2 for bad input, which gets no steps at all. NOTES.md has the rules.
 
-**The steps trust the reports.** If a copy is reported as good but is bad or gone, the steps may delete the last real one. A copy that isn't reported is never read or deleted, and an object that no line names gets no line, even if it's lost. Reports have no end mark either, so ones that are cut short can pass for complete, or name the wrong disk. Use fresh reports from every node, and don't mix them with ones from before a repair.
+**The steps trust the reports.** If a copy is reported as good but is bad or gone, the steps may delete the last real one. A copy that isn't reported is never read or deleted, and an object that no line names gets no line, even if it's lost. Use fresh reports from every node, and don't mix them with ones from before a repair.
+
+Like a map, reports are refused if their last line has no newline, though an empty input is fine. **Reports that are cut just after a newline pass for complete,** and a lost line that called a copy damaged can get the last good one deleted.
 
 A million objects on a thousand disks take 3.5 s and 270 MB if each has one line and few need repair, or 7 s and 570 MB if each copy has its own line and every object needs repair. In a short map, an object's time grows with the square of its working copies: 1,000 take 40 ms, 10,000 take 0.8 s, and 100,000 take 100 s.
 

@@ -37,10 +37,13 @@ static void *with_room(void *items, size_t item_size, size_t count, size_t *capa
 
 // ---- Reading ----
 
+typedef enum { MAP, OBJECTS, REPORTS } Contents;
+
 // A file that's read a line at a time, and each line a word at a time.
 typedef struct {
   FILE *file;
   const char *name;
+  Contents contents;
   long line_number;
   char *line, *rest;
   size_t capacity;
@@ -58,6 +61,10 @@ static bool next_line(Reader *in) {
   ssize_t size;
   while ((size = getline(&in->line, &in->capacity, in->file)) >= 0) {
     in->line_number++;
+
+    // What's left of a line that was cut short may look whole, and mean something else.
+    if (in->contents != OBJECTS && in->line[size - 1] != '\n')
+      quit("%s:%ld: the line's newline is missing", in->name, in->line_number);
     if (memchr(in->line, 0, (size_t)size)) expected(in, "text, and not a zero byte");
     in->line[strcspn(in->line, "#")] = '\0';
     if ((in->word = strtok_r(in->line, blanks, &in->rest))) return true;
@@ -187,7 +194,7 @@ static _Noreturn void refuse(const char *path, copies_MapError error) {
 }
 
 static copies_Layout load_layout(const char *path) {
-  Reader in = {.file = fopen(path, "r"), .name = path};
+  Reader in = {.file = fopen(path, "r"), .name = path, .contents = MAP};
   if (!in.file) quit("%s: %s", path, strerror(errno));
   if (!next_line(&in)) quit("%s: the map is empty", path);
   copies_Rule rule = read_rule(&in);
@@ -332,14 +339,15 @@ static bool run_repair(Reader *in, const char *path) {
 }
 
 int main(int argc, char **argv) {
-  Reader objects = {.file = stdin, .name = "standard input"};
+  Reader objects = {.file = stdin, .name = "standard input", .contents = OBJECTS};
+  Reader reports = {.file = stdin, .name = "standard input", .contents = REPORTS};
   bool are_whole;
   if (argc == 3 && strcmp(argv[1], "place") == 0) {
     are_whole = run_place(&objects, argv[2]);
   } else if (argc == 4 && strcmp(argv[1], "moves") == 0) {
     are_whole = run_moves(&objects, argv[2], argv[3]);
   } else if (argc == 3 && strcmp(argv[1], "repair") == 0) {
-    are_whole = run_repair(&objects, argv[2]);
+    are_whole = run_repair(&reports, argv[2]);
   } else {
     quit("usage: where place MAP < OBJECTS, where moves OLD NEW < OBJECTS, "
          "or where repair MAP < REPORTS");
