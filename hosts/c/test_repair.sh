@@ -142,6 +142,14 @@ for line in ' ' '\r' '# end of node 1'; do
   check_input "3: 4 5 3 1\n$line" 2 '' "$missing"
 done
 
+# A file that ends in a comment with no newline mustn't swallow the next file's first report.
+for line in '# end of node 13: damaged 4 5 3' '4: 1 # done7:' '# 3: 1 2'; do
+  refused "$line" 'a comment, and not a report inside one'
+done
+check '3: 4 5 3 1\n# scanned at 12:30, rack: 1' 0 '3: delete 1 (spread 3)'
+change '1i # rack 1: by the door'
+check '3: 4 5 3 1' 0 '3: delete 1 (spread 3)'
+
 # A list of repairs that couldn't be written mustn't pass for a finished one.
 status=0
 echo '3: 1' | "$where" repair new.map > /dev/full 2> error || status=$?

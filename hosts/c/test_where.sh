@@ -180,6 +180,11 @@ if [ "$output" != '3: 4 5 3
   exit 1
 fi
 
+# Only reports have comments that are refused.
+sed '1i # rack 1: by the door' old.map > new.map
+check '3#7:' 0 '3: 4 5 3' place new.map
+check '3#7:' 0 '' moves new.map new.map
+
 # A crash can leave zero bytes in a file. They mustn't pass for a map that has fewer disks.
 change '$s/./\x00/g'
 check 3 2 'where: new.map:13: expected text, and not a zero byte' moves example.map new.map
