@@ -245,13 +245,18 @@ def is_report(line):
     return object < 2**64 and all(id < 2**32 for id in ids)
 
 
+def has_bad_comment(text):
+    return re.search(rb"#.*\d:(?!\d)", text) is not None
+
+
 def test_damaged_reports(rng):
     for text in damaged_versions(b"12: 1 9 8\n3:\n12: 4 damaged 9 7\n456: damaged 2\n", rng):
         got = where(text, "repair", EXAMPLE)
 
         lines = tidy_lines(text)
         wanted = (2, [])
-        if all(map(is_report, lines)) and b"\0" not in text and text.endswith(b"\n"):
+        is_whole = b"\0" not in text and text.endswith(b"\n") and not has_bad_comment(text)
+        if is_whole and all(map(is_report, lines)):
             wanted = where(text_of(lines), "repair", EXAMPLE)
             assert wanted[0] != 2, f"{text}: is refused"
         assert got == wanted, f"{text}: wanted {wanted}, got {got}"
@@ -263,6 +268,39 @@ def test_cut_reports(rng):
         text = with_padding(map(str.encode, scattered_lines(objects, rng)[:8]), rng)
         for size in range(1, len(text) + 1):
             check_cut(text[:size], "standard input", call(text[:size], "repair", "new.map"))
+
+
+def test_every_short_comment(_rng):
+    """Just those that the rule names are refused, and the others change nothing."""
+    wanted = where(b"3: 1\n", "repair", EXAMPLE)
+    for size in range(5):
+        for comment in itertools.product(b"09: #x", repeat=size):
+            text = b"3: 1#" + bytes(comment) + b"\n"
+            got = where(text, "repair", EXAMPLE)
+            assert got == ((2, []) if has_bad_comment(text) else wanted), f"{text}: got {got}"
+
+
+def draw_file(object, rng):
+    """Returns a node's file, which may lack its last newline. Its report always needs a repair."""
+    start = rng.choice(["", "", "", " ", "\n", "# node 1\n"])
+    report = rng.choice(["", f"{object}:", f"{object}:\t25", f"{object}: 1 damaged 24"])
+    end = rng.choice(["", " ", "\r", "#", " # at 12:30", "\n# end of node 1", "\n# rack:"])
+    return (start + report + end + rng.choice(["", "\n"])).encode()
+
+
+def test_joining_files_hides_no_report(rng):
+    """Joined files are refused, or else say all that they would with a newline after each."""
+    refused = spliced = 0
+    for _ in range(2000):
+        files = [draw_file(object, rng) for object in rng.sample(range(30), rng.randint(2, 4))]
+        wanted = where(text_of(files), "repair", EXAMPLE)
+        got = where(b"".join(files) + b"\n", "repair", EXAMPLE)
+        is_spliced = not all(file.endswith(b"\n") for file in files[:-1])
+        assert wanted[0] != 2, f"{files}: are refused"
+        assert got == wanted or (is_spliced and got == (2, [])), f"{files}: got {got}"
+        refused += got != wanted
+        spliced += is_spliced and got == wanted
+    assert min(refused, spliced) > 200, f"only {refused} are refused, and {spliced} are read"
 
 
 # ---- Real sizes ----
@@ -345,6 +383,8 @@ TESTS = [
     test_no_more_copies_are_kept_than_are_needed,
     test_damaged_reports,
     test_cut_reports,
+    test_every_short_comment,
+    test_joining_files_hides_no_report,
     test_a_disk_fails_half_way_through_an_expansion,
     test_a_disk_fails_while_another_is_full,
     test_a_million_objects_on_a_thousand_disks,
