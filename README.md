@@ -89,6 +89,8 @@ Object 2 is whole and in place, so it's left out. An object's spread is the most
 
 Like a map, reports are refused if their last line has no newline, though an empty input is fine. **Reports that are cut just after a newline pass for complete,** and a lost line that called a copy damaged can get the last good one deleted.
 
+You can join the nodes' files with `cat`. If one has no last newline, the next one's first report joins its last line, which is then refused. So that a comment can't hide that report, **a comment in reports is bad input if it has a colon with a digit just before it and no digit just after it.** `# 3: 1 2` is refused, and `# scanned at 12:30, rack: 1` is fine. Check that each file is complete before you join them, since the next file can cover up a cut.
+
 A million objects on a thousand disks take 3.5 s and 270 MB if each has one line and few need repair, or 7 s and 570 MB if each copy has its own line and every object needs repair. In a short map, an object's time grows with the square of its working copies: 1,000 take 40 ms, 10,000 take 0.8 s, and 100,000 take 100 s.
 
 ## One list of steps at a time

@@ -8,6 +8,7 @@
 // It exits with 1 if an object is short of copies, can't be read or waits for a full disk, and with
 // 2 for bad input. example.map shows the format of a map.
 #define _POSIX_C_SOURCE 200809L
+#include <ctype.h>
 #include <errno.h>
 #include <inttypes.h>
 #include <stdarg.h>
@@ -56,6 +57,14 @@ static _Noreturn void expected(const Reader *in, const char *what) {
   quit("%s:%ld: expected %s", in->name, in->line_number, what);
 }
 
+// Returns whether the text has the start of a report, which is a digit and a colon with no digit
+// next. A comment gets one if it ends a file with no newline, and another file is joined to that.
+static bool has_report(const char *text) {
+  for (const unsigned char *at = (const unsigned char *)text; *at; at++)
+    if (isdigit(at[0]) && at[1] == ':' && !isdigit(at[2])) return true;
+  return false;
+}
+
 // Moves to the next line that has more than a comment. Returns false at the end of the file.
 static bool next_line(Reader *in) {
   ssize_t size;
@@ -66,7 +75,10 @@ static bool next_line(Reader *in) {
     if (in->contents != OBJECTS && in->line[size - 1] != '\n')
       quit("%s:%ld: the line's newline is missing", in->name, in->line_number);
     if (memchr(in->line, 0, (size_t)size)) expected(in, "text, and not a zero byte");
-    in->line[strcspn(in->line, "#")] = '\0';
+    char *comment = in->line + strcspn(in->line, "#");
+    if (in->contents == REPORTS && has_report(comment))
+      expected(in, "a comment, and not a report inside one");
+    *comment = '\0';
     if ((in->word = strtok_r(in->line, blanks, &in->rest))) return true;
   }
 
