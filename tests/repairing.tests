@@ -158,6 +158,7 @@ test "a full disk that has failed is simply failed" {
   layout = Layout.compile_with_full(disks, three_racks, [3, 4])
   expect repair(layout, [5]) == steps(1, short: 1, wait: [4])
   expect repair(layout, [5], [1]) == steps(1, short: 1, wait: [4], delete: [1])
+  expect repair(layout, [3, 5]) == steps(1, short: 1, wait: [4], keep: [3])
 }
 
 test "while a write waits, just the copies that the object needs are kept" {
@@ -169,6 +170,21 @@ test "while a write waits, just the copies that the object needs are kept" {
   // Disk 2 adds nothing to the spread, but it's the third copy.
   expect repair(full([4]), [2, 3, 5]) == steps(2, wait: [4], keep: [2])
   expect repair(full([5]), [1, 2, 3, 4]) == steps(3, wait: [5], delete: [1], keep: [2])
+}
+
+test "a repair that waits keeps the undamaged copies on failed disks" {
+  disks = with_failed(five_disks(), disk => disk.id <= 2)
+  expect repair(Layout.compile_with_full(disks, three_racks, [4, 5]), [1, 2, 3])
+    == steps(1, wait: [4, 5], keep: [1, 2])
+
+  layout = Layout.compile_with_full(disks, three_racks, [4])
+  expect repair(layout, [1, 2, 3]) == steps(1, read: [3], write: [5], wait: [4], keep: [1, 2])
+  expect repair(layout, each([1, 3, 9, 9], [1, 2, 3, 9]), [2])
+    == steps(1, read: [3], write: [5], wait: [4], delete: [2, 9], keep: [1])
+
+  // One that doesn't wait deletes them, even if another disk is full.
+  expect repair(Layout.compile_with_full(disks, three_racks, [3]), [1, 2, 3])
+    == steps(1, read: [3], write: [4, 5], delete: [1, 2])
 }
 
 test "a short object that only waits isn't whittled away" {

@@ -339,13 +339,14 @@ def test_a_disk_fails_while_another_is_full(_rng):
     status, lines = repair(whole_lines(objects))
     waiting = [line for line in lines if "wait" in line]
     assert (status, len(lines), len(waiting)) == (1, 1856, 23)
-    assert waiting[0] == "4640: wait 106 delete 105 (spread 2)"
+    assert waiting[0] == "4640: wait 106 keep 105 (spread 2)"
 
     steps = steps_by_object(lines)
     later = {object: followed(copies, steps[object]) for object, copies in objects.items()}
     write_racks(8, failed=105)
     status, lines = repair(whole_lines(later))
-    assert (status, len(lines), lines[0]) == (0, 23, "4640: read 412 518 write 106 (spread 2)")
+    assert (status, len(lines)) == (0, 23)
+    assert lines[0] == "4640: read 412 518 write 106 delete 105 (spread 2)"
 
 
 def test_a_million_objects_on_a_thousand_disks(_rng):

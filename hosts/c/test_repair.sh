@@ -95,6 +95,18 @@ check '1: 1 2 3 4\n6: 2 3\n10: 2\n2: 3' 1 '2: read 3 write 1 5 (spread 1)
 check '3: 1 3 5' 1 '3: wait 4 keep 1 (spread 3)'
 check '3: 1 2 3' 1 '3: read 1 2 3 write 5 wait 4 delete 2 keep 1 (spread 3)'
 
+# So is an undamaged copy on a failed disk, since the disk may come back.
+failed='/disk [12] /s/$/ failed/'
+change "$failed; /disk [45] /s/$/ full/"
+check '3: 1 2 3' 1 '3: wait 4 5 keep 1 2 (spread 1)'
+change "$failed; $full"
+check '3: 1 2 3' 1 '3: read 3 write 5 wait 4 keep 1 2 (spread 1)'
+check '3: 1 3 9 damaged 2' 1 '3: read 3 write 5 wait 4 delete 2 9 keep 1 (spread 1)'
+change "$failed"
+check '3: 1 2 3' 0 '3: read 3 write 4 5 delete 1 2 (spread 1)'
+change "$full; /disk 3 /s/$/ failed/"
+check '3: 3 5' 1 '3: wait 4 keep 3 (spread 1) (1 short)'
+
 change "$full; /disk 3 /s/$/ full/"
 check '3: 5' 1 '3: wait 4 3 (spread 1)'
 for marks in 'failed full' 'full failed'; do
