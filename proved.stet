@@ -463,6 +463,25 @@ pub proof fn full_disk_gets_no_write(
   }
 }
 
+// **A repair that waits never deletes an undamaged copy on a failed disk,** and lists it as kept.
+pub proof fn waiting_keeps_copies_on_failed_disks(
+  map: [Disk],
+  rule: Rule,
+  layout: Layout,
+  report: Report,
+) {
+  require layout.is_for(map, rule)
+  claim if repair_of(layout, report) returns some(repair) and not repair.to_wait.is_empty() {
+    every disk in map {
+      if disk.is_failed and undamaged(report).has(disk.id) {
+        repair.to_keep.has(disk.id) and not repair.to_delete.has(disk.id)
+      }
+    }
+  }
+
+  placed_ids_work(map, rule, layout, report.object)
+}
+
 // **Marks only hold a repair back.** It has the same spread and shortfall, and writes to or waits
 // for the same disks. It deletes no more, keeps no more apart from working copies, and is just the
 // same if it waits for none.

@@ -74,6 +74,10 @@ def plain_spread(good, map):
     return 0
 
 
+def failed_among(ids, map):
+    return {id for id in ids if id in map.drives and map.drives[id].is_failed}
+
+
 def plain_repair(copies, placed, map):
     """Returns what should be printed after an object's number, or "" if it's left out."""
     held = sorted(copies.good | copies.damaged)
@@ -116,10 +120,11 @@ def plain_repair(copies, placed, map):
         count = len(working) if shortfall and not written else min(len(working), map.copies)
         keep_if(adds_spread)
         keep_if(lambda _: len(left()) < count)
+        kept += failed_among(copies.good, map)
 
     deleted = [id for id in spare if id not in kept]
     parts = {"read": working if written else [], "write": written, "wait": waiting}
-    parts |= {"delete": deleted, "keep": sorted(kept)}
+    parts |= {"delete": deleted, "keep": sorted(set(kept))}
     line = "".join(f" {word}" for label, ids in parts.items() if ids for word in [label, *ids])
     line += f" (spread {plain_spread(working, map)})" if working else " (no working copy)"
     return line + (f" ({shortfall} short)" if shortfall else "")
@@ -175,6 +180,11 @@ def check_repair_does_no_harm(map, copies, steps, rng):
         for number, count in tally(left, map, level).items():
             assert count <= max(limit, before[number]), f"{context}: crowds {level} {number}"
 
+    # An object that's left waiting is no worse off once its failed disks are back.
+    if "wait" in steps:
+        had, has = len(copies.good & map.drives.keys()), len(left & map.drives.keys())
+        assert has >= min(had, map.copies), f"{context}: {has} of {had} copies would come back"
+
     # A write can't lower the spread, so this stops after each delete.
     spread, good = plain_spread(copies.good, map), copies.good | disks_after("write", steps)
     deleted = list_after("delete", steps)
@@ -219,6 +229,8 @@ def test_no_more_copies_are_kept_than_are_needed(rng):
             steps, context = marked[object], f"{map}\n{copies}\n{marked[object]}"
             deleted, planned = disks_after("delete", steps), disks_after("delete", unmarked[object])
             had = working_among(copies.good, map)
+            if "wait" in steps:
+                planned -= failed_among(copies.good, map)
             assert deleted <= planned and planned - deleted <= set(had), context
             if "short" in steps and "write" not in steps:
                 assert not deleted & set(had), context
