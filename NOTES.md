@@ -21,6 +21,7 @@
 15. **Marking a disk as full never changes a placement, a move or a move's steps.**
 16. **A map or reports that stop in the middle of a line are refused.**
 17. **Joining files of reports never silently hides a report.**
+18. **A repair that waits never deletes an undamaged copy on a failed disk,** whether or not it also writes.
 
 A working copy is an undamaged one on a disk that the new map lists and doesn't mark as failed, whatever its weight. Its room, rack and machine are those that the new map gives. An object's spread is the most of its working copies that could be taken together without breaking the rule.
 
@@ -52,6 +53,6 @@ A working copy is an undamaged one on a disk that the new map lists and doesn't 
 ## Other rules for full disks
 - A disk's line may have `full` once, before or after any `failed`. A disk that's both is simply failed. A full disk's copies work, and can be read and deleted.
 - The disks that are waited for are listed best first, just after those to write to. Waiting isn't a shortfall, and changes neither the spread nor the order of the repairs. An object with no working copy waits for nothing.
-- A repair that waits deletes what it would without the marks, apart from the fewest working copies that rules 10 and 12 need. Those that bring the spread back are kept first, and then those that make up the number, each in rising order of disk number and passing over any that would crowd the others.
+- A repair that waits deletes what it would without the marks, apart from rule 18's copies, which count toward nothing, and the fewest working copies that rules 10 and 12 need. Those that bring the spread back are kept first, and then those that make up the number, each in rising order of disk number and passing over any that would crowd the others.
 - In a short map, a repair that waits and has nothing to write deletes no working copy. That holds even if it has more copies than the rule asks for, or each repair could delete one more for the same write that waits, against rule 11.
 - A program that marks no disk needs no change to its source, even if it fills in a disk's fields one by one. So the marks are a list beside the map, and not a field of a disk. An id there that the map doesn't list is ignored.

@@ -121,6 +121,12 @@ To stop repairs from writing to a disk that has filled up, put `full` after its 
 
 The second repair keeps the copy on disk 5, since the one that replaces it isn't written yet. While an object waits, it keeps the old copies that it needs for its count and its spread, and a repair judges them again once the mark is gone. NOTES.md has the rule.
 
+A repair that waits also keeps every undamaged copy on a disk that's marked as failed, since the disk may come back. Those copies aren't read, and count toward nothing.
+
+    $ sed '/disk 6 /s/$/ failed/' out/full.map > out/down.map
+    $ echo '3: 9 6' | out/where repair out/down.map
+    3: read 9 write 7 wait 4 keep 6 (spread 1)
+
 **`where place` and `where moves` accept the mark and take no notice of it,** so a move may still say to write to a full disk.
 
 ## How it picks
@@ -165,7 +171,7 @@ Repairs:
 - An object has no repair just when the map isn't short and its copies are its placement, all working.
 - With no working copy, a repair writes nothing, waits for nothing and keeps every copy.
 - Otherwise it writes to just the disks of the placement that lack a working copy, but waits for any of those that are full. If it writes, it offers every working copy to read.
-- It deletes only copies outside the placement, and lists the rest of those as kept. It may keep working ones while it waits. Apart from that, it keeps none unless the map is short and they outnumber the writes and waits.
+- It deletes only copies outside the placement, and lists the rest of those as kept. While it waits, it may keep undamaged ones on the map's disks. Apart from that, it keeps none unless the map is short and they outnumber the writes and waits.
 - A repair's spread is the most working copies that can be taken together without breaking the rule. If its writes are done before its deletes, stopping it at any point never leaves a lower spread than was reported.
 - Once a repair is finished, asking again gives nothing to write or delete. If the object had a working copy, isn't short and doesn't wait, its copies are then exactly its placement, all working.
 - A list of repairs has the lowest spread first, and ties by rising object number. It has just the repairs that the reported objects would get one at a time, with each one's reports merged. The order of the reports, and how they're repeated or split, never changes it.
@@ -178,7 +184,8 @@ Once a move's steps or a repair are finished:
 Full disks:
 
 - Marking disks as full never changes a placement, a move or a move's steps. Nor does it change a repair's spread or shortfall, or a repair that doesn't wait.
-- A repair that waits deletes only copies that it would without the marks. Any extra ones that it keeps are working.
+- A repair that waits keeps every undamaged copy on a disk that's marked as failed.
+- It deletes only copies that it would without the marks. Any extra ones that it keeps are undamaged, and on disks that the map lists.
 
 Calls:
 
@@ -187,7 +194,7 @@ Calls:
 
 The proofs stop here:
 
-- **Only working copies are protected.** Steps may delete a copy that's damaged, or on a disk that has failed or isn't in the map, even when they write nothing to replace it.
+- **Copies that aren't working have little protection.** Steps may delete one that's damaged or on a disk that isn't in the map, even when they write nothing to replace it. A move, or a repair that doesn't wait, may do the same to one on a failed disk.
 - **A move's steps are those from `copies_steps_of`.** Deleting everything in a move's `from` can lose copies, if it has a shortfall or no source.
 - Every write and delete is taken to succeed, even a delete on a failed disk or a move's write to a full one.
 - Each rule is about one list of steps, with no other being followed meanwhile.

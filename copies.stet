@@ -11,7 +11,12 @@ import ./scoring
 
 // One version of the map, compiled with one rule. It never changes, so any number of threads may
 // use it at once.
-pub type Layout { pub readonly race: Race, working_disks: Map<u32, Disk>, full_ids: Set<u32> }
+pub type Layout {
+  pub readonly race: Race,
+  working_disks: Map<u32, Disk>,
+  failed_ids: Set<u32>,
+  full_ids: Set<u32>,
+}
   claim every id, disk in @working_disks { disk.id == id }
 
 // Where an object's copies belong.
@@ -94,13 +99,15 @@ export fn Layout.compile(disks: [Disk], rule: Rule) -> Layout fails MapError {
 
   if rule.copies == 0 { fail :no_copies }
   equipment.check_tree(disks)
-  var working_disks = Map<u32, Disk>()
+  var working_disks = Map<u32, Disk>(), failed_ids = Set<u32>()
   working_disks.reserve(disks.size)
-  for disk in disks {
-    if not disk.is_failed { working_disks[disk.id] = disk }
+  for at, disk in disks {
+    invariant every seen in disks[..at] { not seen.is_failed or failed_ids.has(seen.id) }
+
+    if disk.is_failed { failed_ids.add(disk.id) } else { working_disks[disk.id] = disk }
   }
 
-  Layout { race: Race.new(disks, rule), working_disks, full_ids: Set() }
+  Layout { race: Race.new(disks, rule), working_disks, failed_ids, full_ids: Set() }
 }
 
 // Compiles a map in which some disks are marked as full, so that repairs wait for them and don't
@@ -131,8 +138,13 @@ pub spec fn Layout.is_for(self, disks: [Disk], rule: Rule) -> Bool {
     and (every id: u32 {
       @working_disks.has(id) == disks.any(disk => disk.id == id and not disk.is_failed)
     })
+    and (every id: u32 {
+      @has_failed(id) == disks.any(disk => disk.id == id and disk.is_failed)
+    })
     and every disk in disks { disk.is_failed or @working_disks.get(disk.id) == disk }
 }
+
+pub fn Layout.has_failed(self, id: u32) -> Bool { @failed_ids.has(id) }
 
 pub fn Layout.is_full(self, id: u32) -> Bool { @full_ids.has(id) }
 
@@ -230,6 +242,7 @@ export fn steps_of(before: Layout, after: Layout, object: u64) -> Steps? {
 // isn't short and has just those copies, all working. The report has to name all of its copies. A
 // working one is undamaged, and on a disk that the map lists and doesn't mark as failed. A write to
 // a full disk waits, and an old copy is kept if the object would be worse off without it meanwhile.
+// A repair that waits also keeps every undamaged copy on a failed disk, which may yet come back.
 export fn repair_of(layout: Layout, report: Report) -> Repair? {
   spec held = report.held()
   spec working = layout.sources_of(report)
@@ -265,12 +278,13 @@ export fn repair_of(layout: Layout, report: Report) -> Repair? {
       and repair.to_keep == spare.filter(id => not repair.to_delete.has(id))
   }
 
-  // Unless it stands in for a write that waits, a spare copy is only kept in a short map, and then
-  // so is every one that isn't working.
+  // A write that waits may keep working and stranded copies. Apart from that, a spare copy is only
+  // kept in a short map, and then so is every one that isn't working.
   claim if result is some(repair) and not working.is_empty() {
     if repair.shortfall == 0 or spare.size <= lacking.size {
       repair.to_keep.is_empty()
-        or (not repair.to_wait.is_empty() and repair.to_keep.all(id => working.has(id)))
+        or (not repair.to_wait.is_empty()
+          and repair.to_keep.all(id => working.has(id) or layout.is_stranded(report, id)))
     } else {
       repair.to_delete.all(id => working.has(id))
     }
@@ -294,13 +308,14 @@ export fn repair_of(layout: Layout, report: Report) -> Repair? {
   to_delete = if to_wait.is_empty() {
     layout.deletions(move)
   } else {
-    layout.early_deletions(move, to_write)
+    layout.waiting_deletions(report, move, to_write)
   }
 
   prove every id in to_write { not from.has(id) }
   prove if shortfall == 0 or from.size <= to.size {
     every id in from {
-      to_delete.has(id) or (not to_wait.is_empty() and sources.has(id))
+      to_delete.has(id)
+        or (not to_wait.is_empty() and (sources.has(id) or layout.is_stranded(report, id)))
     }
   }
 
@@ -395,6 +410,11 @@ pub fn Layout.sources_of(self, report: Report) -> List<u32> {
   report.undamaged().filter(id => @working_disks.has(id))
 }
 
+// The report has an undamaged copy on this disk, and the disk is marked as failed.
+pub spec fn Layout.is_stranded(self, report: Report, id: u32) -> Bool {
+  report.good.has(id) and not report.damaged.has(id) and @has_failed(id)
+}
+
 // Returns the old copies to delete in a move to this layout. A damaged copy isn't among the move's
 // sources, though its disk may be working.
 pub fn Layout.deletions(self, move: Move) -> List<u32> {
@@ -414,6 +434,20 @@ pub fn Layout.deletions(self, move: Move) -> List<u32> {
   move.from.filter(id => {
     move.sources.has(id) and @working_disks.get(id) is some(disk) and not left.has(disk)
   })
+}
+
+// Returns the copies that a repair deletes although it waits. A stranded one is never among them.
+pub fn Layout.waiting_deletions(self, report: Report, move: Move, written: [u32]) -> List<u32> {
+  claim result == move.from.filter(id => result.has(id))
+  claim every id: u32 {
+    result.has(id) == (@early_deletions(move, written).has(id) and not @is_stranded(report, id))
+  }
+
+  early = @early_deletions(move, written)
+  stranded = report.undamaged().filter(id => @has_failed(id))
+  deleted = reports.without(early, stranded)
+  proof reports.order_is_kept(move.from, early, stranded, deleted)
+  deleted
 }
 
 // Returns those of a move's deletions that can go ahead when only some of its writes are made.

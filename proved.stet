@@ -483,8 +483,8 @@ pub proof fn waiting_keeps_copies_on_failed_disks(
 }
 
 // **Marks only hold a repair back.** It has the same spread and shortfall, and writes to or waits
-// for the same disks. It deletes no more, keeps no more apart from working copies, and is just the
-// same if it waits for none.
+// for the same disks. It deletes no more, keeps no more apart from undamaged copies on the map's
+// disks, and is just the same if it waits for none.
 pub proof fn marks_only_hold_a_repair_back(
   map: [Disk],
   rule: Rule,
@@ -508,7 +508,7 @@ pub proof fn marks_only_hold_a_repair_back(
       and repair_of(plain, report) returns some(whole) {
     (every id in repair.to_delete { whole.to_delete.has(id) })
       and (every id in whole.to_delete {
-        repair.to_delete.has(id) or plain.sources_of(report).has(id)
+        repair.to_delete.has(id) or (undamaged(report).has(id) and map.any(disk => disk.id == id))
       })
       and (not repair.to_wait.is_empty() or repair == whole)
   }
@@ -528,7 +528,9 @@ pub proof fn marks_only_hold_a_repair_back(
       deletes_early(marked, report, repair)
       prove marked.deletions(move) == whole.to_delete
       prove every id in whole.to_delete { not repair.to_write.has(id) }
-      prove every id in whole.to_delete { repair.to_delete.has(id) or move.sources.has(id) }
+      prove every id in whole.to_delete {
+        repair.to_delete.has(id) or move.sources.has(id) or marked.is_stranded(report, id)
+      }
     }
   }
 }

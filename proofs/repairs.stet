@@ -337,6 +337,10 @@ proof fn same_repair(layout: Layout, one: Report, other: Report) {
   }
 
   if one.held() returns first and other.held() returns second { same_rising(first, second) }
+  if one.undamaged() returns first and other.undamaged() returns second {
+    same_rising(first, second)
+  }
+
   if layout.sources_of(one) returns first and layout.sources_of(other) returns second {
     same_rising(first, second)
   }

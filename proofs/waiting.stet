@@ -25,7 +25,12 @@ proof fn deletes_early(layout: Layout, report: Report, repair: Repair) {
   require not repair.to_wait.is_empty()
   claim not layout.sources_of(report).is_empty()
   claim layout.early_deletions(layout.move_from(report), repair.to_write) returns _
-  claim layout.early_deletions(layout.move_from(report), repair.to_write) == repair.to_delete
+  claim every id: u32 {
+    repair.to_delete.has(id)
+      == (layout.early_deletions(layout.move_from(report), repair.to_write).has(id)
+        and not layout.is_stranded(report, id))
+  }
+
   claim layout.move_from(report).to.filter(id => not layout.is_full(id)) == repair.to_write
 }
 
@@ -233,17 +238,20 @@ proof fn waiting_repair_is_safe(
   splits_the_move(layout, report, repair)
   if layout.move_from(report) returns move
       and layout.place(report.object) returns wanted
-      and layout.race.winners(scoring.seed_of(report.object)) returns winners {
+      and layout.race.winners(scoring.seed_of(report.object)) returns winners
+      and layout.early_deletions(move, repair.to_write) returns early {
     winners_are_copies(map, wanted.disks, winners)
     early_deletions_are_safe(
-      map, rule, layout, wanted.disks, winners, move, repair.to_write, repair.to_delete,
-      repair.spread,
+      map, rule, layout, wanted.disks, winners, move, repair.to_write, early, repair.spread,
     )
     same_working_copies(map, move.sources, undamaged(report))
     prove every id in repair.to_write { not repair.to_delete.has(id) }
+
+    // The stranded copies that are kept as well aren't working, so they change nothing.
+    prove every disk in map { disk.is_failed or not layout.has_failed(disk.id) }
     same_working_copies(
       map,
-      after_steps(move.sources, repair.to_write, repair.to_delete),
+      after_steps(move.sources, repair.to_write, early),
       repaired(report, repair),
     )
   }
@@ -390,16 +398,22 @@ proof fn later_members(
   claim is_next_move(move, repair, next)
 }
 
-// A repair deletes all of the broken copies or none, according to whether it judges the spare ones.
+// Apart from the stranded ones, a repair that waits deletes all of the broken copies or none,
+// according to whether it judges the spare ones.
 proof fn broken_go_together(layout: Layout, report: Report, repair: Repair) {
   require repair_of(layout, report) returns _, repair_of(layout, report) == repair
-  require not layout.sources_of(report).is_empty()
+  require not repair.to_wait.is_empty()
 
   claim if layout.move_from(report) returns move {
     every id in broken(move) {
-      repair.to_delete.has(id) == (repair.shortfall == 0 or move.from.size <= move.to.size)
+      repair.to_delete.has(id)
+        == (not layout.is_stranded(report, id)
+          and (repair.shortfall == 0 or move.from.size <= move.to.size))
     }
   }
+
+  deletes_early(layout, report, repair)
+  splits_the_move(layout, report, repair)
 }
 
 proof fn waiting_needs_no_more_steps(
@@ -436,7 +450,8 @@ proof fn waiting_needs_no_more_steps(
     found_sources(map, rule, layout, later)
     prove every id in next.to_delete { not later_steps.sources.has(id) }
 
-    // If a broken one is left, it was judged, and there are still enough spare ones to be judged.
+    // If a broken one is left, it's still stranded, or else it was judged and there are still
+    // enough spare ones to be judged.
     broken_go_together(layout, report, repair)
     broken_go_together(layout, later, next)
     if next.to_delete.first() is some(id) {
