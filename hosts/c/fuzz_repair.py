@@ -2,8 +2,10 @@
 the same."""
 
 import collections
+import hashlib
 import itertools
 import re
+import resource
 
 from fuzz_where import EXAMPLE, Drive, Map, ask, call, check_cut, damaged_versions, disks_after
 from fuzz_where import draw_maps, list_after, run, tally, text_of, tidy_lines, where, with_marks
@@ -390,6 +392,50 @@ def test_a_million_copies_of_one_object(_rng):
     assert len(list_after("delete", line)) == 1_000_000 - 6
 
 
+# ---- Light equipment doesn't slow repairs much ----
+
+
+def processor_seconds():
+    usage = resource.getrusage(resource.RUSAGE_CHILDREN)
+    return usage.ru_utime + usage.ru_stime
+
+
+def timed_repairs(maps, count):
+    """Repairs objects that are all on disks 1 and 334. Returns each map's best time and its output.
+    The maps take turns, so that a busy machine slows them alike."""
+    reports = text_of(b"%d: 1 334" % object for object in range(count))
+    runs = [[] for _ in maps]
+    for _, (at, map) in itertools.product(range(3), enumerate(maps)):
+        write_map("new.map", map)
+        start = processor_seconds()
+        done = call(reports, "repair", "new.map")
+        assert done.returncode == 0, done.stderr
+        runs[at].append((processor_seconds() - start, done.stdout))
+    return zip(*(min(tries) for tries in runs))
+
+
+def test_a_rack_is_brought_in_at_a_low_weight(_rng):
+    def with_third_rack(ids, weight):
+        drives = {id: Drive(1, 1 + id // 334, id, 4000, False) for id in range(1, 667)}
+        return Map(3, {"rack": 1}, drives | {id: Drive(1, 3, id, weight, False) for id in ids})
+
+    rack = range(667, 1000)
+    maps = [with_third_rack(rack, 4000), with_third_rack(rack, 1), with_third_rack([667], 1)]
+    times, outputs = timed_repairs(maps, 100_000)
+    assert [output.partition(b"\n")[0] for output in outputs] == [
+        b"0: read 1 334 write 836 200 524 delete 1 334 (spread 2)",
+        b"0: read 1 334 write 200 524 836 delete 1 334 (spread 2)",
+        b"0: read 1 334 write 200 524 667 delete 1 334 (spread 2)",
+    ]
+    assert [output.count(b"\n") for output in outputs] == [100_000] * 3
+    assert [hashlib.sha256(output).hexdigest()[:16] for output in outputs] == [
+        "3ad5badf06b3608a",
+        "e879996dedf69aaa",
+        "a75b8df37ff68461",
+    ]
+    assert max(times) <= 4 * times[0], f"the maps take {times} seconds"
+
+
 TESTS = [
     test_repairs_match_a_plain_version,
     test_one_repair_is_enough_and_does_no_harm,
@@ -402,6 +448,7 @@ TESTS = [
     test_a_disk_fails_while_another_is_full,
     test_a_million_objects_on_a_thousand_disks,
     test_a_million_copies_of_one_object,
+    test_a_rack_is_brought_in_at_a_low_weight,
 ]
 
 run(TESTS)
