@@ -7,9 +7,9 @@ import itertools
 import re
 import resource
 
-from fuzz_where import EXAMPLE, Drive, Map, ask, call, check_cut, damaged_versions, disks_after
-from fuzz_where import draw_maps, list_after, run, tally, text_of, tidy_lines, where, with_marks
-from fuzz_where import with_padding, working_among, write_map
+from fuzz_where import EXAMPLE, LEVELS, Drive, Map, ask, call, check_cut, damaged_versions
+from fuzz_where import disks_after, draw_maps, list_after, run, tally, text_of, tidy_lines, where
+from fuzz_where import with_marks, with_padding, working_among, write_map
 
 # All that's reported of one object. The two sets of disks don't overlap.
 Copies = collections.namedtuple("Copies", "good damaged")
@@ -436,6 +436,34 @@ def test_a_rack_is_brought_in_at_a_low_weight(_rng):
     assert max(times) <= 4 * times[0], f"the maps take {times} seconds"
 
 
+def draw_lopsided_maps(level, rng):
+    """Returns an even map, and one whose heavy rooms, racks or machines can't hold every copy."""
+    limit, heavy_count, light_count = rng.choice([(1, 2, 1), (1, 1, 2), (1, 3, 1), (2, 1, 1)])
+    rule = (limit * heavy_count + light_count, {level: limit})
+
+    def map_of(sizes_and_weights):
+        disks = [(at, it[1]) for at, it in enumerate(sizes_and_weights) for _ in range(it[0])]
+        drives = []
+        for id, (branch, weight) in enumerate(disks):
+            places = {"room": (branch, id, id), "rack": (0, branch, id), "machine": (0, 0, branch)}
+            drives.append((id, Drive(*places[level], weight, False)))
+        return Map(*rule, dict(rng.choice([drives, rng.sample(drives, len(drives))])))
+
+    size = 1000 // (heavy_count + light_count)
+    heavy = [(size, 4000)] * heavy_count
+    kinds = [(size, 1), (size, 40), (10, 1), (1, 4000), (1, 1)]
+    light = rng.sample(kinds, light_count)
+    return map_of(heavy + [(size, 4000)] * light_count), map_of(heavy + light)
+
+
+def test_no_light_branch_makes_repairs_crawl(rng):
+    for level in LEVELS * 6:
+        even, lopsided = draw_lopsided_maps(level, rng)
+        (usual, time), _ = timed_repairs([even, lopsided], 10_000)
+        kinds = collections.Counter(drive.weight for drive in lopsided.drives.values())
+        assert time <= 4 * usual, f"{lopsided.limits}, {kinds}: {time / usual:.1f} times as slow"
+
+
 TESTS = [
     test_repairs_match_a_plain_version,
     test_one_repair_is_enough_and_does_no_harm,
@@ -449,6 +477,7 @@ TESTS = [
     test_a_million_objects_on_a_thousand_disks,
     test_a_million_copies_of_one_object,
     test_a_rack_is_brought_in_at_a_low_weight,
+    test_no_light_branch_makes_repairs_crawl,
 ]
 
 run(TESTS)
