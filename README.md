@@ -93,6 +93,17 @@ You can join the nodes' files with `cat`. If one has no last newline, the next o
 
 A million objects on a thousand disks take 3.5 s and 270 MB if each has one line and few need repair, or 7 s and 570 MB if each copy has its own line and every object needs repair. In a short map, an object's time grows with the square of its working copies: 1,000 take 40 ms, 10,000 take 0.8 s, and 100,000 take 100 s.
 
+Light equipment that the rule needs slows repairs a little, and many copies slow them more. These are times for a million objects that each have one line and need repair, under `max_per_rack 1`, on up to a thousand disks:
+
+| Copies | Racks | Time |
+|-:|-|-:|
+| 3 | Three of 333 disks, all of weight 4000 | 3.2 s |
+| 3 | The same, with the third rack's disks at weight 1 | 5.4 s |
+| 3 | The same, with just one disk in the third rack, at weight 1 | 7.5 s |
+| 3 | Three of 333 disks, two at the largest weight and one at weight 1 | 25 s |
+| 14 | 14 even ones | 10 s |
+| 50 | 50 even ones | 50 s |
+
 ## One list of steps at a time
 
 **Steps that were made for different maps can delete every copy between them,** even from true reports and with exit status 0. No run can know of another, so nothing warns you. Take this map:
@@ -144,7 +155,7 @@ The price of this method is that a lookup hashes every disk, though in vectors, 
 | 100,000 | 13 ms | 23 µs |
 | 1,000,000 | 190 ms | 340 µs |
 
-Time also grows with the square of the number of copies: among 10,000 disks, 14 copies take 9 µs, 1,000 take 80 ms, and 10,000 take 2 s. Compiling grows with the disks times the copies, so 10,000 copies among 100,000 disks take 3 s. A rule that depends on a tiny part of the map is slower too: 17 µs if it needs a room with 1% of the weight, and 4 ms if it needs a disk with almost none, which among a million disks is up to 0.6 s.
+Time also grows with the square of the number of copies: among 10,000 disks, 14 copies take 9 µs, 1,000 take 17 ms, and 10,000 take 0.6 s. Compiling grows with the disks times the copies, so 10,000 copies among 100,000 disks take 3 s. A rule that depends on a tiny part of the map is slower too: 12 µs if it needs a room with 1% of the weight, and up to 70 µs if it needs a disk with almost none, which among a million disks is 10 ms.
 
 ## What's proved, and what's tested
 
@@ -208,7 +219,8 @@ These are only tested:
 - First copies follow the weights, on maps of 4 and of 1,000 disks, and four pairs of disks have independent scores. Some rare pairs don't, as described above.
 - A disk that's carried elsewhere moves at most two copies of an object, and so does swapping two disks' weights. Asking for more copies moves none of the old ones.
 - Just which working copies are kept, in a short object's move or repair, or in a repair that waits. Waiting keeps no more of them than the count and the spread need, unless the object is short and has nothing to write. The small caller's lines match a plain version's, on generated changes and reports.
-- On a map of equal disks, a lookup scores only a few.
+- On a map of equal disks, a lookup scores only a few. On up to a thousand disks, repairs that need a room, rack or machine with weights as low as 1 against 4000 take at most four times as long as on an even map.
+- Maps and reports that stop in the middle of a line are refused, and joining files of reports hides none.
 - The definition itself hasn't changed: 100,000 scores and 8,000 placements match a separate program's, and two real ties are pinned.
 - Builds with and without AVX-512 both give those placements. No other kind of processor has been tried, but the scores use only integers.
 - The C interface, its use from several threads, and the small caller, on maps of up to a million disks and reports of a million objects. test/hosts.sh and test/repair.sh run those tests, and need Python 3.

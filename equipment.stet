@@ -23,6 +23,14 @@ pub type MapError =
   | rack_in_two_rooms(u32)
   | no_copies
 
+// Some rooms, racks and machines, by their numbers.
+pub data Branches { rooms: List<u32> = [], racks: List<u32> = [], machines: List<u32> = [] }
+
+// Returns whether the disk is in one of them.
+pub fn Branches.has(self, disk: Disk) -> Bool {
+  @rooms.has(disk.room) or @racks.has(disk.rack) or @machines.has(disk.machine)
+}
+
 pub fn Disk.takes_copies(self) -> Bool { not @is_failed and @weight > 0 }
 
 // No disk is listed twice, each machine is in one rack, and each rack is in one room.
@@ -34,6 +42,11 @@ pub spec fn is_tree(disks: [Disk]) -> Bool {
         and (a.rack != b.rack or a.room == b.room)
     }
   }
+}
+
+// If two disks share a machine they share a rack, and if they share a rack they share a room.
+pub spec fn nest(a: Disk, b: Disk) -> Bool {
+  (a.machine != b.machine or a.rack == b.rack) and (a.rack != b.rack or a.room == b.room)
 }
 
 // The equipment that this error names really has that fault.

@@ -2,11 +2,12 @@
 // over any that the rule has no room for.
 //
 // Only the first few finishers matter, so a lookup scores just the disks that make a deadline. If
-// those leave a copy without a disk, it puts the deadline back. The deadlines only affect speed.
+// those leave a copy without a disk, it puts the deadline back, and sifts out the rooms, racks and
+// machines that are closed by then. The deadlines and the sifting only affect speed.
 
 part proofs/race
 
-import ./equipment { Disk }
+import ./equipment { Branches, Disk }
 import ./formula
 import ./rules { Rule }
 import ./scoring { Score, Seed }
@@ -23,6 +24,7 @@ pub type Race {
 }
   claim @sieve.is_for(@disks, @first_deadline)
   claim holds_at_most(@disks, @rule, @capacity)
+  claim every a in @disks, b in @disks { equipment.nest(a, b) }
 
 type Finisher { score: Score, disk: Disk }
 
@@ -60,6 +62,7 @@ spec fn holds_at_most(disks: [Disk], rule: Rule, count: Int) -> Bool {
 }
 
 pub fn Race.new(listed: [Disk], rule: Rule) -> Race {
+  proved require equipment.is_tree(listed)
   claim result.disks == listed.filter(disk => disk.takes_copies()), result.rule == rule
 
   disks = listed.filter(disk => disk.takes_copies())
@@ -90,7 +93,10 @@ pub fn Race.winners(self, seed: Seed) -> List<Disk> {
   }
 
   // The rule needs a disk that has about a billionth of the map's weight.
-  @choose(edit chosen, @disks.map(disk => finisher_of(seed, disk)), seed)
+  closed = @rule.closed_by(chosen)
+  proof @closed_are_out(seed, chosen, closed)
+  open = @disks.filter(disk => not closed.has(disk))
+  @choose(edit chosen, open.map(disk => finisher_of(seed, disk)), seed)
   chosen
 }
 
@@ -103,10 +109,13 @@ fn finisher_of(seed: Seed, disk: Disk) -> Finisher {
 
 // Returns the disks that make a deadline, apart from those that the rule already has no room for.
 fn Race.finishers(self, seed: Seed, doublings: Doublings, chosen: [Disk]) -> List<Finisher> {
+  proved require are_leaders(@disks, @rule, seed, chosen)
   claim @are_first(seed, chosen, result)
 
-  shortlist = @sieve.shortlist(seed, doublings)
-  proof @sieve.misses_none(@disks, @first_deadline, seed, doublings, shortlist)
+  closed = @rule.closed_by(chosen)
+  proof @closed_are_out(seed, chosen, closed)
+  shortlist = @sieve.shortlist(seed, doublings, closed)
+  proof @sieve.misses_none(@disks, @first_deadline, seed, doublings, closed, shortlist)
   var finishers = List<Finisher>()
   for done, at in shortlist {
     invariant every finisher in finishers {
@@ -120,7 +129,7 @@ fn Race.finishers(self, seed: Seed, doublings: Doublings, chosen: [Disk]) -> Lis
       }
     }
 
-    if not @rule.has_room(chosen, @disks[at]) { continue }
+    if closed.has(@disks[at]) or chosen.has(@disks[at]) { continue }
 
     // A disk that's late has to wait, since one that's not on the shortlist could be ahead of it.
     finisher = finisher_of(seed, @disks[at])
@@ -128,7 +137,7 @@ fn Race.finishers(self, seed: Seed, doublings: Doublings, chosen: [Disk]) -> Lis
   }
 
   prove every at, disk in @disks {
-    if time_of(seed, disk) >> doublings < @first_deadline { shortlist.has(at) }
+    if time_of(seed, disk) >> doublings < @first_deadline { closed.has(disk) or shortlist.has(at) }
   }
 
   prove every disk in @disks {
@@ -145,6 +154,9 @@ fn Race.choose(self, edit chosen: List<Disk>, take finishers: List<Finisher>, se
   proved require are_leaders(@disks, @rule, seed, chosen), @are_first(seed, chosen, finishers)
   claim are_leaders(@disks, @rule, seed, chosen)
   claim every finisher in old finishers { not @rule.admits(chosen, finisher.disk) }
+  claim every disk in @disks {
+    @rule.admits(old chosen, disk) or not @rule.admits(chosen, disk)
+  }
 
   // A tie goes to the lower id, and never to the disk that's listed first.
   finishers.sort_by(finisher => (finisher.score, finisher.disk.id))

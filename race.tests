@@ -10,7 +10,7 @@ test "a lookup scores a few disks, and seldom passes over the map twice" {
   var scored = 0, second_passes = 0
   for object in 0..100 {
     seed = scoring.seed_of(u64(object))
-    scored += race.sieve.shortlist(seed, 0).size
+    scored += race.sieve.shortlist(seed, 0, Branches {}).size
 
     var chosen = List<Disk>()
     race.choose(edit chosen, race.finishers(seed, 0, []), seed)

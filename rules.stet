@@ -2,7 +2,7 @@
 
 part proofs/rules
 
-import ./equipment { Disk }
+import ./equipment { Branches, Disk }
 
 export const no_limit: u32 = 0
 
@@ -52,6 +52,33 @@ pub fn Rule.has_room(self, chosen: [Disk], disk: Disk) -> Bool {
   claim result == @admits(chosen, disk)
 
   Level.all.all(level => chosen.count(other => are_together(other, disk, level)) < @limit(level))
+}
+
+// Returns the rooms, racks and machines that are closed, since they have all the copies they may.
+pub fn Rule.closed_by(self, chosen: [Disk]) -> Branches {
+  claim @has_no_room_in(chosen, result)
+
+  var closed = Branches {}
+  for disk in chosen {
+    invariant @has_no_room_in(chosen, closed)
+
+    if @is_closed(chosen, disk, :room) {
+      closed.rooms.push_unique(disk.room)
+    } else if @is_closed(chosen, disk, :rack) {
+      closed.racks.push_unique(disk.rack)
+    } else if @is_closed(chosen, disk, :machine) {
+      closed.machines.push_unique(disk.machine)
+    }
+  }
+
+  closed
+}
+
+fn Rule.is_closed(self, chosen: [Disk], disk: Disk, level: Level) -> Bool {
+  claim if result { @is_full(chosen, disk, level) }
+
+  limit = @stated_limit(level)
+  limit != no_limit and chosen.count(other => are_together(other, disk, level)) >= limit
 }
 
 // Returns as many of the disks as the rule allows together. Taking them in any order gives the same
@@ -176,6 +203,19 @@ fn Rule.would_crowd(self, had: [Disk], left: [Disk], disk: Disk) -> Bool {
 // None of this disk's branches is full.
 pub spec fn Rule.admits(self, chosen: [Disk], disk: Disk) -> Bool {
   every level: Level { inside(chosen, disk, level).size < @limit(level) }
+}
+
+// Each of these branches has one of the chosen disks, and is full.
+pub spec fn Rule.has_no_room_in(self, chosen: [Disk], closed: Branches) -> Bool {
+  (every room in closed.rooms {
+    any disk in chosen { disk.room == room and @is_full(chosen, disk, :room) }
+  })
+    and (every rack in closed.racks {
+      any disk in chosen { disk.rack == rack and @is_full(chosen, disk, :rack) }
+    })
+    and every machine in closed.machines {
+      any disk in chosen { disk.machine == machine and @is_full(chosen, disk, :machine) }
+    }
 }
 
 // No branch holds more of these disks than its limit.

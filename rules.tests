@@ -20,6 +20,13 @@ test "each limit keeps copies apart at its own level, and no further" {
   expect rule.has_room([disk(1111)], disk(far_enough))
 }
 
+test "a branch is closed at its limit, and only the widest is named" {
+  rule = Rule { copies: 9, max_per_room: 4, max_per_rack: 2, max_per_machine: 1 }
+  chosen = [u32(1111), 1121, 1211, 1311, 2111, 2121, 2211].map(disk)
+  expect rule.closed_by(chosen) == Branches { rooms: [1], racks: [21], machines: [221] }
+  expect Rule { copies: 9 }.closed_by(chosen) == Branches {}
+}
+
 test "limits at several levels all apply" {
   rule = Rule { copies: 4, max_per_room: 2, max_per_rack: 1 }
   chosen = [disk(1111), disk(1211), disk(2111)]

@@ -2,14 +2,20 @@
 // is the only work that a lookup does for every disk, so it's done in vectors.
 
 import masks
-import ./equipment { Disk }
+import ./equipment { Branches, Disk }
 import ./scoring { Score, Seed }
 
 // How many times the first deadline has been doubled.
 pub type Doublings = Int where 0 <= it < 32
 
-// Each disk's key, and the highest draw with which it might make the first deadline.
-pub type Sieve { keys: List<u32>, cutoffs: List<u32> } where keys.size == cutoffs.size
+// Each disk's key, the highest draw with which it might make the first deadline, and where it is.
+pub type Sieve {
+  keys: List<u32>,
+  cutoffs: List<u32>,
+  rooms: List<u32>,
+  racks: List<u32>,
+  machines: List<u32>,
+} where keys.size == cutoffs.size == rooms.size == racks.size == machines.size
 
 pub fn Sieve.new(disks: [Disk], deadline: Score) -> Sieve {
   proved require every disk in disks { disk.weight > 0 }
@@ -18,6 +24,9 @@ pub fn Sieve.new(disks: [Disk], deadline: Score) -> Sieve {
   Sieve {
     keys: disks.map(disk => scoring.key_of(disk.id)),
     cutoffs: disks.map(disk => scoring.cutoff_of(disk.weight, deadline)),
+    rooms: disks.map(disk => disk.room),
+    racks: disks.map(disk => disk.rack),
+    machines: disks.map(disk => disk.machine),
   }
 }
 
@@ -26,30 +35,51 @@ pub spec fn Sieve.is_for(self, disks: [Disk], deadline: Score) -> Bool {
     disk.weight > 0
       and @keys[at] == scoring.key_of(disk.id)
       and @cutoffs[at] == scoring.cutoff_of(disk.weight, deadline)
+      and @rooms[at] == disk.room
+      and @racks[at] == disk.rack
+      and @machines[at] == disk.machine
   }
 }
 
-// The shortlist has positions of these disks, and has each one that makes the deadline.
+// The shortlist has positions of these disks, and has each open one that makes the deadline.
 pub proof fn Sieve.misses_none(
   self,
   disks: [Disk],
   deadline: Score,
   seed: Seed,
   doublings: Doublings,
+  closed: Branches,
   found: [Size],
 ) {
-  require @is_for(disks, deadline), @lets_through(seed, doublings, found)
+  require @is_for(disks, deadline), @lets_through(seed, doublings, closed, found)
   claim every at in found { at < disks.size }
   claim every at, disk in disks {
-    if scoring.score_of(seed, disk.id, disk.weight) >> doublings < deadline { found.has(at) }
+    if scoring.score_of(seed, disk.id, disk.weight) >> doublings < deadline {
+      closed.has(disk) or found.has(at)
+    }
   } by {
     scoring.cutoff_is_safe(seed, disk.id, disk.weight, deadline, doublings)
   }
 }
 
-pub spec fn Sieve.lets_through(self, seed: Seed, doublings: Doublings, found: [Size]) -> Bool {
+pub spec fn Sieve.lets_through(
+  self,
+  seed: Seed,
+  doublings: Doublings,
+  closed: Branches,
+  found: [Size],
+) -> Bool {
   (every at in found { at < @keys.size })
-    and every at in 0..@keys.size { not @passes(at, seed, doublings) or found.has(at) }
+    and every at in 0..@keys.size { not @is_due(at, seed, doublings, closed) or found.has(at) }
+}
+
+// This disk passes, and isn't in a closed branch.
+spec fn Sieve.is_due(self, at: Size, seed: Seed, doublings: Doublings, closed: Branches) -> Bool {
+  at < @keys.size
+    and @passes(at, seed, doublings)
+    and not closed.rooms.has(@rooms[at])
+    and not closed.racks.has(@racks[at])
+    and not closed.machines.has(@machines[at])
 }
 
 inline fn Sieve.passes(self, at: Size, seed: Seed, doublings: Doublings) -> Bool {
@@ -58,19 +88,31 @@ inline fn Sieve.passes(self, at: Size, seed: Seed, doublings: Doublings) -> Bool
   scoring.draw_of(seed, @keys[at]) >> doublings <= @cutoffs[at]
 }
 
-// Returns the positions of all the disks that make the deadline, and perhaps of some others.
-pub simd fn Sieve.shortlist(self, seed: Seed, doublings: Doublings) -> List<Size> {
-  claim @lets_through(seed, doublings, result)
+// Returns the positions of all the disks that make the deadline and aren't in a closed branch, and
+// perhaps of some others. At a late deadline, nearly every disk that passes may be in a closed one.
+pub simd fn Sieve.shortlist(
+  self,
+  seed: Seed,
+  doublings: Doublings,
+  closed: Branches,
+) -> List<Size> {
+  claim @lets_through(seed, doublings, closed, result)
 
   var found = List<Size>(), start: Size = 0
   while start + 64 <= @keys.size {
     invariant start <= @keys.size and every at in found { at < @keys.size }
-    invariant every at in 0..start { not @passes(at, seed, doublings) or found.has(at) }
+    invariant every at in 0..start { not @is_due(at, seed, doublings, closed) or found.has(at) }
 
     var mask = masks.bitmask_x64(lane => @passes(start + lane, seed, doublings))
+    if mask != 0 {
+      mask = without(mask, @rooms, start, closed.rooms)
+      mask = without(mask, @racks, start, closed.racks)
+      mask = without(mask, @machines, start, closed.machines)
+    }
+
     while mask != 0 {
       invariant every at in 0..start + 64 {
-        not @passes(at, seed, doublings)
+        not @is_due(at, seed, doublings, closed)
           or found.has(at)
           or (at >= start and has_bit(mask, at - start))
       }
@@ -83,10 +125,31 @@ pub simd fn Sieve.shortlist(self, seed: Seed, doublings: Doublings) -> List<Size
   }
 
   for at in start..@keys.size {
-    invariant every other in 0..at { not @passes(other, seed, doublings) or found.has(other) }
+    invariant every other in 0..at {
+      not @is_due(other, seed, doublings, closed) or found.has(other)
+    }
 
     if @passes(at, seed, doublings) { found.push(at) }
   }
 
   found
+}
+
+// The mask has a bit for each of 64 numbers from `start` on. Clears those of the closed ones.
+inline fn without(mask: u64, numbers: [u32], start: Size, closed: [u32]) -> u64 {
+  require start + 64 <= numbers.size
+  claim every lane in 0..64 {
+    has_bit(result, lane) == (has_bit(mask, lane) and not closed.has(numbers[start + lane]))
+  }
+
+  var open = mask
+  for done, number in closed {
+    invariant every lane in 0..64 {
+      has_bit(open, lane) == (has_bit(mask, lane) and not closed[..done].has(numbers[start + lane]))
+    }
+
+    open &= masks.bitmask_x64(lane => numbers[start + lane] != number)
+  }
+
+  open
 }

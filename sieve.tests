@@ -12,7 +12,7 @@ test "no disk that makes the deadline is left off the shortlist" (
 
   // One disk only just makes it.
   deadline = scores[Int(object % u64(disks.size))] + 1
-  shortlist = Sieve.new(disks, deadline).shortlist(seed, doublings)
+  shortlist = Sieve.new(disks, deadline).shortlist(seed, doublings, Branches {})
   expect every at, score in scores { score >= deadline or shortlist.has(at) }
 }
 
@@ -21,8 +21,18 @@ test "a shortlist is about as long as was asked for" {
   sieve = Sieve.new(disks, scoring.deadline_for(8, disks.sum(disk => Int(disk.weight))))
   var total = 0
   for object in 0..100 {
-    total += sieve.shortlist(scoring.seed_of(u64(object)), 0).size
+    total += sieve.shortlist(scoring.seed_of(u64(object)), 0, Branches {}).size
   }
 
   expect 700 < total < 900
+}
+
+test "a shortlist leaves out just the disks in closed branches" (object: u64) {
+  disks = even_map(4, 4, 4, 2)
+  closed = Branches { rooms: [1], racks: [0, 9], machines: [5, 40, 63] }
+
+  // Every disk passes at this deadline.
+  shortlist = Sieve.new(disks, 1 << 100).shortlist(scoring.seed_of(object), 0, closed)
+  expect shortlist.map(at => disks[at]) == disks.filter(disk => not closed.has(disk))
+  expect shortlist.size == 128 - 32 - 2 * 8 - 3 * 2
 }

@@ -15,6 +15,16 @@ spec fn Race.are_first(self, seed: Seed, chosen: [Disk], finishers: [Finisher]) 
   }
 }
 
+proof fn Race.closed_are_out(self, seed: Seed, chosen: [Disk], closed: Branches) {
+  require are_leaders(@disks, @rule, seed, chosen), @rule.has_no_room_in(chosen, closed)
+  claim every disk in @disks {
+    if closed.has(disk) or chosen.has(disk) { not @rule.admits(chosen, disk) }
+  } by {
+    prove every other in chosen { @disks.has(other) }
+    rules.closed_has_no_room(@rule, chosen, closed, disk)
+  }
+}
+
 spec fn is_ranked(finishers: [Finisher]) -> Bool {
   every j, later in finishers {
     every i in 0..j {

@@ -69,6 +69,22 @@ pub proof fn same_branch(disks: [Disk], a: Disk, b: Disk, level: Level) {
   claim inside(disks, a, level).size == inside(disks, b, level).size
 }
 
+// In a tree, a number is enough to tell which branch a disk is in.
+pub proof fn closed_has_no_room(rule: Rule, chosen: [Disk], closed: Branches, disk: Disk) {
+  require rule.has_no_room_in(chosen, closed), every other in chosen { equipment.nest(other, disk) }
+  claim if closed.has(disk) or chosen.has(disk) { not rule.admits(chosen, disk) }
+
+  prove every other in chosen, level: Level {
+    if are_together(other, disk, level) and rule.is_full(chosen, other, level) {
+      rule.is_full(chosen, disk, level)
+    }
+  } by {
+    if are_together(other, disk, level) { same_branch(chosen, other, disk, level) }
+  }
+
+  prove if chosen.has(disk) { rule.is_full(chosen, disk, :disk) }
+}
+
 // A rule sees only where a disk stands, and not its weight.
 pub proof fn same_room(rule: Rule, chosen: [Disk], a: Disk, b: Disk) {
   require are_together(a, b, :disk)
