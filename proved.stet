@@ -479,7 +479,21 @@ pub proof fn waiting_keeps_copies_on_failed_disks(
     }
   }
 
-  placed_ids_work(map, rule, layout, report.object)
+  if repair_of(layout, report) returns some(repair)
+      and layout.move_from(report) returns move
+      and not repair.to_wait.is_empty() {
+    // A stranded copy is outside the placement, so it's kept unless it's deleted.
+    placed_ids_work(map, rule, layout, report.object)
+    reported_members(layout, report)
+    deletes_early(layout, report, repair)
+    prove every disk in map {
+      if disk.is_failed and undamaged(report).has(disk.id) {
+        layout.is_stranded(report, disk.id) and move.from.has(disk.id)
+      }
+    }
+
+    prove every id in move.from { repair.to_keep.has(id) or repair.to_delete.has(id) }
+  }
 }
 
 // **Marks only hold a repair back.** It has the same spread and shortfall, and writes to or waits

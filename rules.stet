@@ -60,8 +60,6 @@ pub fn Rule.closed_by(self, chosen: [Disk]) -> Branches {
 
   var closed = Branches {}
   for disk in chosen {
-    invariant @has_no_room_in(chosen, closed)
-
     if @is_closed(chosen, disk, :room) {
       closed.rooms.push_unique(disk.room)
     } else if @is_closed(chosen, disk, :rack) {

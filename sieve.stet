@@ -143,11 +143,7 @@ inline fn without(mask: u64, numbers: [u32], start: Size, closed: [u32]) -> u64 
   }
 
   var open = mask
-  for done, number in closed {
-    invariant every lane in 0..64 {
-      has_bit(open, lane) == (has_bit(mask, lane) and not closed[..done].has(numbers[start + lane]))
-    }
-
+  for number in closed {
     open &= masks.bitmask_x64(lane => numbers[start + lane] != number)
   }
 

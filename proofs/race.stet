@@ -20,7 +20,6 @@ proof fn Race.closed_are_out(self, seed: Seed, chosen: [Disk], closed: Branches)
   claim every disk in @disks {
     if closed.has(disk) or chosen.has(disk) { not @rule.admits(chosen, disk) }
   } by {
-    prove every other in chosen { @disks.has(other) }
     rules.closed_has_no_room(@rule, chosen, closed, disk)
   }
 }

@@ -81,8 +81,6 @@ pub proof fn closed_has_no_room(rule: Rule, chosen: [Disk], closed: Branches, di
   } by {
     if are_together(other, disk, level) { same_branch(chosen, other, disk, level) }
   }
-
-  prove if chosen.has(disk) { rule.is_full(chosen, disk, :disk) }
 }
 
 // A rule sees only where a disk stands, and not its weight.
