@@ -219,8 +219,8 @@ These are only tested:
 - First copies follow the weights, on maps of 4 and of 1,000 disks, and four pairs of disks have independent scores. Some rare pairs don't, as described above.
 - A disk that's carried elsewhere moves at most two copies of an object, and so does swapping two disks' weights. Asking for more copies moves none of the old ones.
 - Just which working copies are kept, in a short object's move or repair, or in a repair that waits. Waiting keeps no more of them than the count and the spread need, unless the object is short and has nothing to write. The small caller's lines match a plain version's, on generated changes and reports.
-- On a map of equal disks, a lookup scores only a few. On up to a thousand disks, repairs that need a room, rack or machine with weights as low as 1 against 4000 take at most four times as long as on an even map.
-- Maps and reports that stop in the middle of a line are refused, and joining files of reports hides none.
+- On a map of equal disks, a lookup scores only a few. On generated maps of up to a thousand disks, repairs of two to four copies take at most four times as long when they need a room, rack or machine whose weights are as low as 1 against 4000.
+- Maps and reports that stop in the middle of a line are refused, and joining whole files of reports hides no report, even if they lack their last newlines.
 - The definition itself hasn't changed: 100,000 scores and 8,000 placements match a separate program's, and two real ties are pinned.
 - Builds with and without AVX-512 both give those placements. No other kind of processor has been tried, but the scores use only integers.
 - The C interface, its use from several threads, and the small caller, on maps of up to a million disks and reports of a million objects. test/hosts.sh and test/repair.sh run those tests, and need Python 3.
