@@ -81,6 +81,8 @@ fn first_deadline_for(disks: [Disk], capacity: Size) -> Score {
 
 // Returns the object's disks, best first.
 pub fn Race.winners(self, seed: Seed) -> List<Disk> {
+  claim never panics
+  claim terminates
   claim are_winners(@disks, @rule, seed, result)
 
   var chosen = List<Disk>()
