@@ -1,8 +1,5 @@
 # Notes
 
-## Open questions
-- **Should each file of reports have an end mark?** Taken as no, since the ticket gives none. Rule 16 is then about the input as a whole, and rule 17 about files that lack at most their last newline. A file that's cut in the middle of a line and then joined to another can still pass. If one is cut after the `1` of `14: 2`, and the next begins `3: damaged 4 5 3`, the line reads as a good report of object 13. README.md says to check each file first.
-
 ## Rules that must always hold
 1. **Two copies never share a rack when the rule forbids it.** The same goes for a room or a machine, and two copies never share a disk. That's of a placement, and rule 9 covers old copies that are kept beside it.
 2. **Any shortfall is reported,** and there's only one if the working disks can't hold all the copies under the rule.
@@ -19,8 +16,8 @@
 13. **The order of the reports never changes a repair or the order of the repairs,** and nor does how they're repeated or split among lines.
 14. **A repair never writes to a full disk.**
 15. **Marking a disk as full never changes a placement, a move or a move's steps.**
-16. **A map or reports that stop in the middle of a line are refused.**
-17. **Joining files of reports never silently hides a report.**
+16. **A map or reports whose last line has no newline are refused.** There's no end mark, so a cut goes unnoticed if it's just after a newline, and may if another file is joined to it.
+17. **Joining files of reports hides no report, if each lacks at most its last newline.** The joined input is either read in full or refused.
 18. **A repair that waits never deletes an undamaged copy on a failed disk,** whether or not it also writes.
 
 A working copy is an undamaged one on a disk that the new map lists and doesn't mark as failed, whatever its weight. Its room, rack and machine are those that the new map gives. An object's spread is the most of its working copies that could be taken together without breaking the rule.
