@@ -24,9 +24,9 @@ END
 # Object 3 is placed on disks 1 2 3, each in a rack of its own.
 sed '/disk [45] /d' five.map > three.map
 
-# mark WORD DISKS [MAP] prints the map, or standard input, with the word added to those disks'
-# lines. The disks' numbers have one digit each, so `mark full 45` marks disks 4 and 5.
-mark() { sed "/disk [$2] /s/\$/ $1/" "${3--}"; }
+# mark WORDS DISKS MAP prints the map, with the words added to those disks' lines. The disks'
+# numbers have one digit each, so `mark full 45 five.map` marks disks 4 and 5.
+mark() { sed "/disk [$2] /s/\$/ $1/" "$3"; }
 
 # check_raw ARGUMENTS INPUT STATUS OUTPUT [ERROR], where the input may have printf's escapes.
 check_raw() {

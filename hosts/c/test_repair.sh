@@ -1,171 +1,164 @@
 #!/bin/sh
-# Tests the repairs of the caller, whose path is the argument.
-set -eu
+# Tests the repairs of the caller, whose path is the argument, and how it reads reports.
+. "$(dirname "$0")/checks.sh"
 
-where=$(realpath "$1")
-work=$(mktemp -d)
-trap 'rm -r "$work"' EXIT
-cd "$work"
+# The maps that are made here are five.map with a change, so 12-failed.map fails disks 1 and 2.
 
-cat > whole.map << END
-copies 3 max_per_rack 1
-room 1 rack 1 machine 1 disk 1 weight 4000
-room 1 rack 2 machine 2 disk 2 weight 4000
-room 1 rack 3 machine 3 disk 3 weight 4000
-room 1 rack 1 machine 4 disk 4 weight 4000
-room 1 rack 2 machine 5 disk 5 weight 4000
-END
+# ---- Maps that have room for every copy ----
 
-# Writes the map that's checked against, which is that one after a sed command.
-change() { sed "$1" whole.map > new.map; }
+check 'repair five.map' '3: 3 5 4' 0 ''
+check 'repair five.map' '3: 5 4 3 2 1' 0 '3: delete 1 2 (spread 3)'
+check 'repair five.map' '3: 1 4 2' 0 '3: read 1 2 4 write 5 3 delete 1 2 (spread 2)'
+check 'repair five.map' '3: 9 1' 0 '3: read 1 write 4 5 3 delete 1 9 (spread 1)'
 
-# check_input TEXT STATUS OUTPUT [ERROR], where the text may have printf's escapes.
-check_input() {
-  status=0
-  output=$(printf '%b' "$1" | "$where" repair new.map 2> error) || status=$?
-  if [ "$status" = "$2" ] && [ "$output" = "$3" ] && [ "$(cat error)" = "${4-}" ]; then return; fi
-  printf '%s\nwanted %s: %s\ngot %s: %s\n' "$1" "$2" "$3${4-}" "$status" "$output$(cat error)"
-  exit 1
-}
+# A damaged copy is replaced if it's in the placement, and else deleted, unless none is working.
+check 'repair five.map' '3: 4 5 3 damaged 4' 0 '3: read 3 5 write 4 (spread 2)'
+check 'repair five.map' '3: 4 5 3 damaged 1' 0 '3: delete 1 (spread 3)'
+check 'repair five.map' '3: 9 damaged 4 2' 1 '3: keep 2 4 9 (no working copy)'
 
-# Does the same, and ends the last line.
-check() { check_input "$1\n" "$2" "$3" "${4-}"; }
+# Copies on failed disks are deleted too.
+mark failed 12 five.map > 12-failed.map
+check 'repair 12-failed.map' '3: 1 2 3' 0 '3: read 3 write 4 5 delete 1 2 (spread 1)'
 
-change ''
-check '3: 3 5 4' 0 ''
-check '3: 5 4 3 2 1' 0 '3: delete 1 2 (spread 3)'
-check '3: 1 4 2' 0 '3: read 1 2 4 write 5 3 delete 1 2 (spread 2)'
-check '3: 9 1' 0 '3: read 1 write 4 5 3 delete 1 9 (spread 1)'
-
-check '3: 4 5 3 damaged 4' 0 '3: read 3 5 write 4 (spread 2)'
-check '3: 4 5 3 damaged 1' 0 '3: delete 1 (spread 3)'
-check '3: 9 damaged 4 2' 1 '3: keep 2 4 9 (no working copy)'
-
-change '/disk 3 /s/$/ failed/'
-check '3: 4 5' 1 '3: (spread 2) (1 short)'
-check '3: 1 2 3' 1 '3: read 1 2 write 4 5 delete 1 2 keep 3 (spread 2) (1 short)'
-check '3: 1 2 4' 1 '3: read 1 2 4 write 5 delete 2 keep 1 (spread 2) (1 short)'
-check '3: 1 3' 1 '3: read 1 write 4 5 delete 1 3 (spread 1) (1 short)'
-check '3:' 1 '3: (no working copy) (1 short)'
-check_input '' 0 ''
-
-change '/disk 3 /s/4000/0/'
-check '3: 1 2 3' 1 '3: read 1 2 3 write 4 5 delete 1 2 keep 3 (spread 3) (1 short)'
-check '3: 3 4 5' 1 '3: keep 3 (spread 3) (1 short)'
-
-change 's/max_per_rack/max_per_room/'
-check '3: 5 3 2' 1 '3: read 2 3 5 write 4 delete 5 keep 2 3 (spread 1) (2 short)'
-
-change ''
+# An object's reports are merged, and the most urgent repair is first.
 reports=$(printf '%s\n' '1: 1 2 3 4' '10: 2' '3: 4' '6: 2 3' '5:' '2: 3' '3: 2' '6: 4' '3: 2')
 for reorder in cat tac sort; do
-  check "$(echo "$reports" | $reorder)" 1 '5: (no working copy)
+  check 'repair five.map' "$(echo "$reports" | $reorder)" 1 '5: (no working copy)
 2: read 3 write 1 5 (spread 1)
 10: read 2 write 3 4 (spread 1)
 3: read 2 4 write 5 3 delete 2 (spread 2)
 1: delete 4 (spread 3)'
 done
 
-# No run knows of another map, so these two delete every copy between them. README.md warns of it.
-change '/disk [45] /d'
-check '3: 1 2 3 4 5 6' 0 '3: delete 4 5 6 (spread 3)'
-change '$a room 1 rack 3 machine 6 disk 6 weight 4000'
-check '3: 1 2 3 4 5 6' 0 '3: delete 1 2 3 (spread 3)'
+# ---- Short maps ----
+
+mark failed 3 five.map > 3-failed.map
+check 'repair 3-failed.map' '3: 4 5' 1 '3: (spread 2) (1 short)'
+check 'repair 3-failed.map' '3: 1 2 3' 1 \
+  '3: read 1 2 write 4 5 delete 1 2 keep 3 (spread 2) (1 short)'
+check 'repair 3-failed.map' '3: 1 2 4' 1 \
+  '3: read 1 2 4 write 5 delete 2 keep 1 (spread 2) (1 short)'
+check 'repair 3-failed.map' '3: 1 3' 1 '3: read 1 write 4 5 delete 1 3 (spread 1) (1 short)'
+check 'repair 3-failed.map' '3:' 1 '3: (no working copy) (1 short)'
+check_raw 'repair 3-failed.map' '' 0 ''
+
+# A copy on a disk of no weight is working.
+sed '/disk 3 /s/4000/0/' five.map > 3-emptied.map
+check 'repair 3-emptied.map' '3: 1 2 3' 1 \
+  '3: read 1 2 3 write 4 5 delete 1 2 keep 3 (spread 3) (1 short)'
+check 'repair 3-emptied.map' '3: 3 4 5' 1 '3: keep 3 (spread 3) (1 short)'
+
+# Old copies are judged in rising order.
+sed 's/max_per_rack/max_per_room/' five.map > by-room.map
+check 'repair by-room.map' '3: 5 3 2' 1 \
+  '3: read 2 3 5 write 4 delete 5 keep 2 3 (spread 1) (2 short)'
+
+# ---- Full disks ----
 
 # A copy that's already on a full disk works as before.
-full='/disk 4 /s/$/ full/'
-change "$full"
-check '3: 3 5 4' 0 ''
-check '1: 4 3 2' 0 '1: read 2 3 4 write 1 delete 4 (spread 3)'
+mark full 4 five.map > 4-full.map
+check 'repair 4-full.map' '3: 3 5 4' 0 ''
+check 'repair 4-full.map' '1: 4 3 2' 0 '1: read 2 3 4 write 1 delete 4 (spread 3)'
 
-check '3: 3 5' 1 '3: wait 4 (spread 2)'
-check '3: 3' 1 '3: read 3 write 5 wait 4 (spread 1)'
-check '3: 2 3' 1 '3: read 2 3 write 5 wait 4 delete 2 (spread 2)'
+# A write to one waits, and the rest goes ahead.
+mark full 34 five.map > 34-full.map
+check 'repair 4-full.map' '3: 3 5' 1 '3: wait 4 (spread 2)'
+check 'repair 4-full.map' '3: 3' 1 '3: read 3 write 5 wait 4 (spread 1)'
+check 'repair 4-full.map' '3: 2 3' 1 '3: read 2 3 write 5 wait 4 delete 2 (spread 2)'
+check 'repair 4-full.map' '3: 3 5 damaged 4' 1 '3: wait 4 (spread 2)'
+check 'repair 4-full.map' '3: 3 5 9 damaged 1' 1 '3: wait 4 delete 1 9 (spread 2)'
+check 'repair 4-full.map' '3: damaged 1' 1 '3: keep 1 (no working copy)'
+check 'repair 34-full.map' '3: 5' 1 '3: wait 4 3 (spread 1)'
 
-check '3: 3 5 damaged 4' 1 '3: wait 4 (spread 2)'
-check '3: 3 5 9 damaged 1' 1 '3: wait 4 delete 1 9 (spread 2)'
-check '3: damaged 1' 1 '3: keep 1 (no working copy)'
-
-check '1: 1 2 3 4\n6: 2 3\n10: 2\n2: 3' 1 '2: read 3 write 1 5 (spread 1)
+# Waiting doesn't change the order of the repairs.
+check 'repair 4-full.map' '1: 1 2 3 4\n6: 2 3\n10: 2\n2: 3' 1 '2: read 3 write 1 5 (spread 1)
 10: read 2 write 3 wait 4 (spread 1)
 6: wait 4 (spread 2)
 1: delete 4 (spread 3)'
 
 # A copy that the object needs meanwhile is kept.
-check '3: 1 3 5' 1 '3: wait 4 keep 1 (spread 3)'
-check '3: 1 2 3' 1 '3: read 1 2 3 write 5 wait 4 delete 2 keep 1 (spread 3)'
+check 'repair 4-full.map' '3: 1 3 5' 1 '3: wait 4 keep 1 (spread 3)'
+check 'repair 4-full.map' '3: 1 2 3' 1 '3: read 1 2 3 write 5 wait 4 delete 2 keep 1 (spread 3)'
 
 # So is an undamaged copy on a failed disk, since the disk may come back.
-failed='/disk [12] /s/$/ failed/'
-change "$failed; /disk [45] /s/$/ full/"
-check '3: 1 2 3' 1 '3: wait 4 5 keep 1 2 (spread 1)'
-change "$failed; $full"
-check '3: 1 2 3' 1 '3: read 3 write 5 wait 4 keep 1 2 (spread 1)'
-check '3: 1 3 9 damaged 2' 1 '3: read 3 write 5 wait 4 delete 2 9 keep 1 (spread 1)'
-change "$failed"
-check '3: 1 2 3' 0 '3: read 3 write 4 5 delete 1 2 (spread 1)'
-change "$full; /disk 3 /s/$/ failed/"
-check '3: 3 5' 1 '3: wait 4 keep 3 (spread 1) (1 short)'
+mark full 45 12-failed.map > 12-failed-45-full.map
+mark full 4 12-failed.map > 12-failed-4-full.map
+mark full 4 3-failed.map > 3-failed-4-full.map
+check 'repair 12-failed-45-full.map' '3: 1 2 3' 1 '3: wait 4 5 keep 1 2 (spread 1)'
+check 'repair 12-failed-4-full.map' '3: 1 2 3' 1 '3: read 3 write 5 wait 4 keep 1 2 (spread 1)'
+check 'repair 12-failed-4-full.map' '3: 1 3 9 damaged 2' 1 \
+  '3: read 3 write 5 wait 4 delete 2 9 keep 1 (spread 1)'
+check 'repair 3-failed-4-full.map' '3: 3 5' 1 '3: wait 4 keep 3 (spread 1) (1 short)'
 
-change "$full; /disk 3 /s/$/ full/"
-check '3: 5' 1 '3: wait 4 3 (spread 1)'
-for marks in 'failed full' 'full failed'; do
-  change "$full; /disk 3 /s/$/ $marks/"
-  check '3: 5' 1 '3: wait 4 (spread 1) (1 short)'
+# A disk that has both marks, in either order, is simply failed.
+mark full 3 3-failed-4-full.map > failed-first.map
+mark failed 3 34-full.map > full-first.map
+check 'repair failed-first.map' '3: 5' 1 '3: wait 4 (spread 1) (1 short)'
+check 'repair full-first.map' '3: 5' 1 '3: wait 4 (spread 1) (1 short)'
+
+# It may have each only once.
+for marks in full-full full-failed-full failed-full-full failed-full-failed; do
+  mark "$(echo $marks | tr - ' ')" 4 five.map > 4-$marks.map
+  check_refused "repair 4-$marks.map" '3: 3 5' "4-$marks.map:5: expected the end of the line"
 done
 
-for marks in 'full full' 'full failed full' 'failed full full' 'failed full failed'; do
-  change "/disk 4 /s/$/ $marks/"
-  check '3: 3 5' 2 '' 'where: new.map:5: expected the end of the line'
-done
+# ---- Limits that README.md warns of ----
 
-change ''
+# No run knows of another map, so these two delete every copy between them.
+sed '$a room 1 rack 3 machine 6 disk 6 weight 4000' five.map > six.map
+check 'repair three.map' '3: 1 2 3 4 5 6' 0 '3: delete 4 5 6 (spread 3)'
+check 'repair six.map' '3: 1 2 3 4 5 6' 0 '3: delete 1 2 3 (spread 3)'
+
+# ---- Reading reports ----
 
 # Blanks, comments and the limits on numbers are as in the other commands.
-check_input '' 0 ''
-check '# Node 1\n\n \t003:\t4  5 # 3\r\n3:#\n3: damaged 4294967295\r' 0 \
+check_raw 'repair five.map' '' 0 ''
+check 'repair five.map' '# Node 1\n\n \t003:\t4  5 # 3\r\n3:#\n3: damaged 4294967295\r' 0 \
   '3: read 4 5 write 3 delete 4294967295 (spread 2)'
-check '18446744073709551615:\n0: 0' 1 '0: keep 0 (no working copy)
+check 'repair five.map' '18446744073709551615:\n0: 0' 1 '0: keep 0 (no working copy)
 18446744073709551615: (no working copy)'
 
-# refused LINE EXPECTED. The good line before it gets no steps either.
-refused() { check "3: 1 2\n$1" 2 '' "where: standard input:2: expected $2"; }
+# check_bad_report LINE EXPECTED. The good line before it gets no steps either.
+check_bad_report() {
+  check_refused 'repair five.map' "3: 1 2\n$1" "standard input:2: expected $2"
+}
 
 for line in '3 1 2' '3' '3 : 1' '3:1' '3:: 1' ': 1' 'damaged 1'; do
-  refused "$line" "an object's number and a colon"
+  check_bad_report "$line" "an object's number and a colon"
 done
 for line in '3: 1 x' '3: 1 damaged' '3: damaged damaged 1' '3: 1 4: 2' '-3: 1' '3: -1'; do
-  refused "$line" 'a number'
+  check_bad_report "$line" 'a number'
 done
-refused '3: damaged 1 damaged 2' 'the end of the line'
-refused '3: 4294967296' 'a smaller number'
-refused '3: damaged 4294967296' 'a smaller number'
-refused '18446744073709551616: 1' 'a smaller number'
-refused '3: 1\0 2' 'text, and not a zero byte'
+check_bad_report '3: damaged 1 damaged 2' 'the end of the line'
+check_bad_report '3: 4294967296' 'a smaller number'
+check_bad_report '3: damaged 4294967296' 'a smaller number'
+check_bad_report '18446744073709551616: 1' 'a smaller number'
+check_bad_report '3: 1\0 2' 'text, and not a zero byte'
+
+# ---- Reports that are cut or joined ----
 
 # Without the rest of this line, the only good copy would be deleted.
 line='3: damaged 4 5 3'
-check "3: 4 5 3 1\n$line" 0 '3: read 1 write 4 5 3 delete 1 (spread 1)'
+check 'repair five.map' "3: 4 5 3 1\n$line" 0 '3: read 1 write 4 5 3 delete 1 (spread 1)'
 missing="where: standard input:2: the line's newline is missing"
 for size in $(seq ${#line}); do
-  check_input "3: 4 5 3 1\n$(echo "$line" | head -c "$size")" 2 '' "$missing"
+  check_raw 'repair five.map' "3: 4 5 3 1\n$(echo "$line" | head -c "$size")" 2 '' "$missing"
 done
 for line in ' ' '\r' '# end of node 1'; do
-  check_input "3: 4 5 3 1\n$line" 2 '' "$missing"
+  check_raw 'repair five.map' "3: 4 5 3 1\n$line" 2 '' "$missing"
 done
 
 # A file that ends in a comment with no newline mustn't swallow the next file's first report.
 for line in '# end of node 13: damaged 4 5 3' '4: 1 # done7:' '# 3: 1 2'; do
-  refused "$line" 'a comment, and not a report inside one'
+  check_bad_report "$line" 'a comment, and not a report inside one'
 done
-check '3: 4 5 3 1\n# scanned at 12:30, rack: 1' 0 '3: delete 1 (spread 3)'
-change '1i # rack 1: by the door'
-check '3: 4 5 3 1' 0 '3: delete 1 (spread 3)'
+
+# Other comments may have colons, and so may any in a map.
+sed '1i # rack 1: by the door' five.map > commented.map
+check 'repair five.map' '3: 4 5 3 1\n# scanned at 12:30, rack: 1' 0 '3: delete 1 (spread 3)'
+check 'repair commented.map' '3: 4 5 3 1' 0 '3: delete 1 (spread 3)'
+
+# ---- Output that fails ----
 
 # A list of repairs that couldn't be written mustn't pass for a finished one.
-status=0
-echo '3: 1' | "$where" repair new.map > /dev/full 2> error || status=$?
-if [ "$status: $(cat error)" != "2: where: couldn't write to standard output" ]; then
-  echo "with a full disk, got $status: $(cat error)"
-  exit 1
-fi
+echo '3: 1' | check_failed_output 'repair five.map'
