@@ -30,6 +30,10 @@ for reorder in cat tac sort; do
 1: delete 4 (spread 3)'
 done
 
+# Placements can be read back as reports, and need no repair.
+placements=$(seq 1000 | "$where" place five.map)
+check 'repair five.map' "$placements" 0 ''
+
 # ---- Short maps ----
 
 mark failed 3 five.map > 3-failed.map
@@ -108,6 +112,31 @@ done
 sed '$a room 1 rack 3 machine 6 disk 6 weight 4000' five.map > six.map
 check 'repair three.map' '3: 1 2 3 4 5 6' 0 '3: delete 4 5 6 (spread 3)'
 check 'repair six.map' '3: 1 2 3 4 5 6' 0 '3: delete 1 2 3 (spread 3)'
+
+# A move doesn't know that an object waits, so it deletes the only copy, which a repair keeps.
+mark full 45 five.map > 45-full.map
+sed 's/^copies 3/copies 2/' 45-full.map > 45-full-2-copies.map
+check 'repair 45-full.map' '3: 3' 1 '3: wait 4 5 (spread 1)'
+check 'moves 45-full.map 45-full-2-copies.map' 3 0 '3: delete 3'
+check 'repair 45-full-2-copies.map' '3: 3' 1 '3: wait 4 5 keep 3 (spread 1)'
+
+# A move doesn't know of a copy that an earlier one kept, so it says that none works.
+mark failed 45 3-emptied.map > 3-emptied-45-failed.map
+check 'moves five.map 3-emptied.map' 3 1 '3: keep 3 (1 short)'
+check 'moves 3-emptied.map 3-emptied-45-failed.map' 3 1 \
+  '3: write 1 2 keep 4 5 (no working copy) (1 short)'
+check 'repair 3-emptied-45-failed.map' '3: 3 4 5' 1 \
+  '3: read 3 write 1 2 keep 3 4 5 (spread 1) (1 short)'
+
+# Two full disks wait for each other.
+mark full 14 five.map > 14-full.map
+check 'repair 14-full.map' '3: 1 3 5\n1: 2 3 4' 1 '1: wait 1 keep 4 (spread 3)
+3: wait 4 keep 1 (spread 3)'
+
+# The copy on the lower number is kept, though that disk is being emptied.
+sed '/disk 1 /s/4000/0/; $a room 1 rack 1 machine 6 disk 6 weight 1' 14-full.map \
+  > 14-full-1-emptied-6-added.map
+check 'repair 14-full-1-emptied-6-added.map' '3: 1 3 5 6' 1 '3: wait 4 delete 6 keep 1 (spread 3)'
 
 # ---- Reading reports ----
 

@@ -17,6 +17,14 @@ check 'place example-by-room.map' 3 1 '3: 9 4 (7 short)'
 check 'place example-by-rack.map' 3 1 '3: 9 4 6 1 (5 short)'
 check 'place example-by-machine.map' 3 1 '3: 9 4 6 5 1 8 3 (2 short)'
 
+# A limit of 0 is no limit.
+sed 's/max_per_rack 1/max_per_rack 0/' five.map > five-limit-0.map
+sed 's/ max_per_rack 1//' five.map > five-no-limit.map
+for map in five-limit-0.map five-no-limit.map; do
+  check "place $map" '3\n6' 0 '3: 4 1 5
+6: 4 1 2'
+done
+
 # ---- Moves ----
 
 mark failed 4 example.map > example-4-failed.map
@@ -125,6 +133,19 @@ check_bad_map() {
 mark 'full full' 4 five.map > full-twice.map
 check_bad_map full-twice.map ':5: expected the end of the line'
 
+sed '1s/$/ max_per_room 3/' five.map > limits-out-of-order.map
+check_bad_map limits-out-of-order.map ':1: expected the end of the line'
+
+# A map needs its rule, but needn't have a disk.
+: > empty.map
+printf '# No rule yet\n\n \t\n# and no disks\n' > only-comments.map
+head -n 1 five.map > only-rule.map
+check_bad_map empty.map ': the map is empty'
+check_bad_map only-comments.map ': the map is empty'
+check 'place only-rule.map' 3 1 '3: (3 short)'
+check 'moves five.map only-rule.map' 3 1 '3: keep 4 5 3 (no working copy) (3 short)'
+check 'repair only-rule.map' '3: 4 5 3' 1 '3: keep 3 4 5 (no working copy) (3 short)'
+
 # A map that's cut in its last line is refused, or a weight of 4000 could pass as 40.
 for lost in 1 3; do
   head -c -$lost five.map > cut-by-$lost.map
@@ -154,6 +175,13 @@ check_raw 'moves five-4-gone.map five.map' 3 0 '3: read 1 5 3 write 4 delete 1'
 sed '1i # rack 1: by the door' five.map > five-commented.map
 check 'place five-commented.map' '3#7:' 0 '3: 4 5 3'
 check 'moves five-commented.map five-commented.map' '3#7:' 0 ''
+
+# ---- Wrong arguments ----
+
+usage='usage: where place MAP < OBJECTS, where moves OLD NEW < OBJECTS,'
+for arguments in '' place 'moves five.map' 'repair five.map five.map' 'mend five.map'; do
+  check_refused "$arguments" 3 "$usage or where repair MAP < REPORTS"
+done
 
 # ---- Output that fails ----
 
