@@ -7,9 +7,10 @@ import itertools
 import re
 import resource
 
-from fuzz_where import EXAMPLE, LEVELS, Drive, Map, ask, call, check_cut, damaged_versions
-from fuzz_where import disks_after, draw_maps, list_after, run, tally, text_of, tidy_lines, where
-from fuzz_where import with_marks, with_padding, working_among, write_map
+from harness import EXAMPLE, ask, call, check_cut, damaged_versions, disks_after, list_after, run
+from harness import text_of, tidy_lines, where, with_padding
+from maps import LEVELS, Drive, Map, draw_maps, failed_among, tally, with_marks, without_marks
+from maps import working_among, write_map
 
 # All that's reported of one object. The two sets of disks don't overlap.
 Copies = collections.namedtuple("Copies", "good damaged")
@@ -74,10 +75,6 @@ def plain_spread(good, map):
             if all(max(tally(ids, map, at).values()) <= map.limits[at] for at in map.limits):
                 return size
     return 0
-
-
-def failed_among(ids, map):
-    return {id for id in ids if id in map.drives and map.drives[id].is_failed}
 
 
 def plain_repair(copies, placed, map):
@@ -213,10 +210,6 @@ def test_one_repair_is_enough_and_does_no_harm(rng):
             if working_among(copies.good, map) and len(placements[object]) == map.copies:
                 last = followed(later[object], last_steps[object])
                 assert last == (set(placements[object]), set()), f"{map}\n{copies}"
-
-
-def without_marks(map):
-    return map._replace(drives={id: it._replace(is_full=False) for id, it in map.drives.items()})
 
 
 def test_no_more_copies_are_kept_than_are_needed(rng):

@@ -3,49 +3,19 @@
 import collections
 import itertools
 import os
-import random
 import re
 import subprocess
-import sys
-import tempfile
 from pathlib import Path
 
-WHERE = Path(sys.argv[1]).resolve()
-EXAMPLE = Path(__file__).resolve().with_name("example.map")
-
-
-def call(text, *arguments):
-    return subprocess.run([WHERE, *arguments], input=text, capture_output=True)
-
-
-def where(text, *arguments):
-    """Returns the caller's exit status, and the lines that it printed."""
-    done = call(text, *arguments)
-    return done.returncode, done.stdout.decode().splitlines()
-
-
-def text_of(lines):
-    return b"".join(line + b"\n" for line in lines)
-
+from harness import EXAMPLE, OBJECTS, WHERE, ask, call, check_cut, damaged_versions, disks_after
+from harness import list_after, run, text_of, tidy_lines, where, with_padding
+from maps import Drive, Map, draw_maps, tally, with_marks, working_among, write_map
 
 # ---- Damaged input is either refused or read in full ----
 
 RULE_LINE = rb"copies \d+( max_per_room \d+)?( max_per_rack \d+)?( max_per_machine \d+)?"
 MARKS = rb"( failed| full| failed full| full failed)?"
 DISK_LINE = rb"room \d+ rack \d+ machine \d+ disk \d+ weight \d+" + MARKS
-
-
-def damaged_versions(text, rng):
-    """Puts each byte into the text somewhere, and those that might end a word in many places."""
-    for byte in bytes(range(256)) + b"\0 \t\r\n#" * 20:
-        at, size = rng.randrange(len(text)), rng.choice([1, 1, 8])
-        yield text[:at] + bytes([byte]) * size + text[at + rng.choice([0, size]) :]
-
-
-def tidy_lines(text):
-    """Returns the lines without their comments and spare blanks."""
-    words = [re.findall(rb"[^ \t\r]+", line.partition(b"#")[0]) for line in text.split(b"\n")]
-    return [b" ".join(line) for line in words if line]
 
 
 def test_damaged_maps(rng):
@@ -82,7 +52,6 @@ def test_damaged_objects(rng):
 # ---- Changes to a map ----
 
 Disk = collections.namedtuple("Disk", "rack weight is_failed")
-OBJECTS = range(8)
 
 
 def draw_disk(rack, rng):
@@ -105,13 +74,6 @@ def draw_change(rng):
     return new_copies, new
 
 
-def ask(*command, objects=OBJECTS):
-    """Returns the exit status, and what's printed after each object's number, if anything."""
-    status, lines = where(b"".join(b"%d\n" % object for object in objects), *command)
-    answers = dict(line.split(":") for line in lines)
-    return status, [answers.get(str(object), "") for object in objects]
-
-
 def test_any_shortfall_is_reported(rng):
     for _ in range(300):
         copies, disks = draw_change(rng)
@@ -124,15 +86,6 @@ def test_any_shortfall_is_reported(rng):
                 assert got == wanted, f"{disks}\n{command[0]}: wanted {wanted}, got {got}"
             is_any_lost = any("(no working copy)" in answer for answer in answers)
             assert status == (1 if wanted or is_any_lost else 0), f"{answers}: got {status}"
-
-
-def list_after(label, answer):
-    found = re.search(label + r"((?: \d+)+)", answer)
-    return list(map(int, found[1].split())) if found else []
-
-
-def disks_after(label, answer):
-    return set(list_after(label, answer))
 
 
 def test_following_the_steps_does_no_harm(rng):
@@ -159,60 +112,6 @@ def test_following_the_steps_does_no_harm(rng):
 
 
 # ---- Changes of every kind, to the tree and to the rule's limits too ----
-
-LEVELS = ["room", "rack", "machine"]
-Drive = collections.namedtuple(
-    "Drive", "room rack machine weight is_failed is_full", defaults=[False]
-)
-# `limits` has just the levels that have one, and `drives` is by id.
-Map = collections.namedtuple("Map", "copies limits drives")
-
-
-def draw_drive(rng):
-    machine = rng.randrange(12)
-    return Drive(machine // 4, machine // 2, machine, rng.choice([0, 1, 1, 9]), rng.random() < 0.1)
-
-
-def draw_limits(rng):
-    return {level: rng.choice([1, 1, 2, 3]) for level in LEVELS if rng.random() < 0.5}
-
-
-def draw_maps(rng):
-    """Returns an old map and a new one, in which some rooms may have failed or be draining."""
-    drives = {id: draw_drive(rng) for id in range(rng.randrange(14))}
-    old = Map(rng.randint(1, 7), draw_limits(rng), drives)
-
-    fates = [rng.choice([{}, {}, {"weight": 0}, {"is_failed": True}]) for _ in range(3)]
-    drives = {id: drive._replace(**fates[drive.room]) for id, drive in drives.items()}
-    drives = {id: drive for id, drive in drives.items() if rng.random() < 0.9}
-    drives.update({rng.randrange(24): draw_drive(rng) for _ in range(rng.randrange(6))})
-    copies = rng.choice([old.copies, rng.randint(1, 7)])
-    return old, Map(copies, rng.choice([old.limits, draw_limits(rng)]), drives)
-
-
-def write_map(path, map):
-    with open(path, "w") as file:
-        limits = [f"max_per_{level} {limit}" for level, limit in map.limits.items()]
-        print("copies", map.copies, *limits, file=file)
-        for id, drive in map.drives.items():
-            line = "room {} rack {} machine {} disk {id} weight {}".format(*drive, id=id)
-            print(line, *["failed"] * drive.is_failed, *["full"] * drive.is_full, file=file)
-
-
-def with_marks(map, rng):
-    """Returns the map with a few or many of its disks marked as full."""
-    share = rng.choice([0.2, 0.6])
-    drives = {id: drive._replace(is_full=rng.random() < share) for id, drive in map.drives.items()}
-    return map._replace(drives=drives)
-
-
-def working_among(ids, map):
-    return [id for id in ids if id in map.drives and not map.drives[id].is_failed]
-
-
-def tally(ids, map, level):
-    """Counts the working copies in each room, rack or machine."""
-    return collections.Counter(getattr(map.drives[id], level) for id in working_among(ids, map))
 
 
 def check_steps_do_no_harm(old, new, objects):
@@ -305,22 +204,6 @@ def test_marks_change_no_placement_or_steps(rng):
 # ---- Input that's cut is refused, unless the cut is just after a newline ----
 
 
-def with_padding(lines, rng):
-    """Returns a file of these lines, with some blanks, comments and CRs among them."""
-    endings = [b"", b"", b" ", b"\r", b" # note", b"#", b"\n", b"\n\t ", b"\n# at 12:30"]
-    return text_of(line + rng.choice(endings) for line in lines)
-
-
-def check_cut(text, name, done):
-    """Checks a run that read this much of a good file."""
-    if text.endswith(b"\n"):
-        assert done.returncode != 2, f"{text}: {done}"
-    else:
-        line = text.count(b"\n") + 1
-        error = f"where: {name}:{line}: the line's newline is missing\n".encode()
-        assert (done.returncode, done.stdout, done.stderr) == (2, b"", error), f"{text}: {done}"
-
-
 def test_cut_maps(rng):
     commands = [
         (b"3\n", "place", "cut.map"),
@@ -373,13 +256,4 @@ TESTS = [
     test_it_stops_when_output_fails,
 ]
 
-
-def run(tests):
-    with tempfile.TemporaryDirectory() as folder:
-        os.chdir(folder)
-        for test in tests:
-            test(random.Random(1))
-
-
-if __name__ == "__main__":
-    run(TESTS)
+run(TESTS)
