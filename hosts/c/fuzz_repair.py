@@ -9,7 +9,7 @@ import resource
 
 from harness import EXAMPLE, ask, call, check_cut, damaged_versions, disks_after, list_after, run
 from harness import text_of, tidy_lines, where, with_padding
-from maps import LEVELS, Drive, Map, draw_maps, failed_among, tally, with_marks, without_marks
+from maps import LEVELS, Disk, Map, draw_any_change, failed_among, tally, with_marks, without_marks
 from maps import working_among, write_map
 
 # All that's reported of one object. The two sets of disks don't overlap.
@@ -44,7 +44,7 @@ def placements_of(objects):
 def draw_copies(map, placed, rng):
     """The copies are in or near the placement, or anywhere. Disks 24 and 25 are in no map."""
     kept_share, damaged_share = rng.choice([0, 0.5, 1]), rng.choice([0, 0, 0.2, 0.6])
-    others = [*map.drives, 24, 25]
+    others = [*map.disks, 24, 25]
     held = {id for id in placed if rng.random() < kept_share}
     held.update(rng.sample(others, min(len(others), rng.choice([0, 1, 2, 4, 7]))))
     damaged = {id for id in sorted(held) if rng.random() < damaged_share}
@@ -57,7 +57,7 @@ MARKINGS = [False] * 500 + [True] * 500
 
 def draw_survey(rng, is_marked):
     """Writes new.map. Returns it, and some objects' placements and copies."""
-    map = rng.choice(draw_maps(rng))
+    map = rng.choice(draw_any_change(rng))
     map = with_marks(map, rng) if is_marked else map
     write_map("new.map", map)
     placements = placements_of(rng.sample(range(120), rng.choice([1, 20, 20])))
@@ -85,8 +85,8 @@ def plain_repair(copies, placed, map):
     if not shortfall and held == working == sorted(placed):
         return ""
 
-    def crowds(ids, drive, level):
-        number = getattr(drive, level)
+    def crowds(ids, disk, level):
+        number = getattr(disk, level)
         count = tally(ids, map, level)[number]
         return count > map.limits[level] and count > tally(working, map, level)[number]
 
@@ -96,10 +96,10 @@ def plain_repair(copies, placed, map):
     if working and shortfall and len(spare) > len(written):
         for id in spare:
             ids = placed + [other for other in kept if other in working] + [id]
-            if id not in working or not any(crowds(ids, map.drives[id], at) for at in map.limits):
+            if id not in working or not any(crowds(ids, map.disks[id], at) for at in map.limits):
                 kept.append(id)
 
-    waiting = [id for id in written if map.drives[id].is_full]
+    waiting = [id for id in written if map.disks[id].is_full]
     written = [id for id in written if id not in waiting]
 
     def left():
@@ -108,7 +108,7 @@ def plain_repair(copies, placed, map):
     def keep_if(is_needed):
         for id in working:
             if id not in left() and is_needed(id):
-                if not any(crowds(left() + [id], map.drives[id], at) for at in map.limits):
+                if not any(crowds(left() + [id], map.disks[id], at) for at in map.limits):
                     kept.append(id)
 
     def adds_spread(id):
@@ -169,7 +169,7 @@ def followed(copies, steps):
 
 def check_repair_does_no_harm(map, copies, steps, rng):
     context = f"{map}\n{copies}\n{steps}"
-    assert not any(map.drives[id].is_full for id in disks_after("write", steps)), context
+    assert not any(map.disks[id].is_full for id in disks_after("write", steps)), context
     left = followed(copies, steps).good
     had, has = len(working_among(copies.good, map)), len(working_among(left, map))
     assert has >= min(had, map.copies), f"{context}: leaves {has} of {had} copies"
@@ -181,7 +181,7 @@ def check_repair_does_no_harm(map, copies, steps, rng):
 
     # An object that's left waiting is no worse off once its failed disks are back.
     if "wait" in steps:
-        had, has = len(copies.good & map.drives.keys()), len(left & map.drives.keys())
+        had, has = len(copies.good & map.disks.keys()), len(left & map.disks.keys())
         assert has >= min(had, map.copies), f"{context}: {has} of {had} copies would come back"
 
     # A write can't lower the spread, so this stops after each delete.
@@ -316,8 +316,8 @@ def test_joining_files_hides_no_report(rng):
 def write_racks(count, failed=None, full=()):
     """Writes new.map, in which rack K has the 20 disks that are numbered from 100 * K."""
     ids = [100 * rack + at for rack in range(1, count + 1) for at in range(20)]
-    drives = {id: Drive(1, id // 100, id, 4000, id == failed, id in full) for id in ids}
-    write_map("new.map", Map(3, {"rack": 1}, drives))
+    disks = {id: Disk(1, id // 100, id, 4000, id == failed, id in full) for id in ids}
+    write_map("new.map", Map(3, {"rack": 1}, disks))
 
 
 def test_a_disk_fails_half_way_through_an_expansion(_rng):
@@ -409,8 +409,8 @@ def timed_repairs(maps, count):
 
 def test_a_rack_is_brought_in_at_a_low_weight(_rng):
     def with_third_rack(ids, weight):
-        drives = {id: Drive(1, 1 + id // 334, id, 4000, False) for id in range(1, 667)}
-        return Map(3, {"rack": 1}, drives | {id: Drive(1, 3, id, weight, False) for id in ids})
+        disks = {id: Disk(1, 1 + id // 334, id, 4000) for id in range(1, 667)}
+        return Map(3, {"rack": 1}, disks | {id: Disk(1, 3, id, weight) for id in ids})
 
     rack = range(667, 1000)
     maps = [with_third_rack(rack, 4000), with_third_rack(rack, 1), with_third_rack([667], 1)]
@@ -435,12 +435,12 @@ def draw_lopsided_maps(level, rng):
     rule = (limit * heavy_count + light_count, {level: limit})
 
     def map_of(sizes_and_weights):
-        disks = [(at, it[1]) for at, it in enumerate(sizes_and_weights) for _ in range(it[0])]
-        drives = []
-        for id, (branch, weight) in enumerate(disks):
+        slots = [(at, it[1]) for at, it in enumerate(sizes_and_weights) for _ in range(it[0])]
+        disks = []
+        for id, (branch, weight) in enumerate(slots):
             places = {"room": (branch, id, id), "rack": (0, branch, id), "machine": (0, 0, branch)}
-            drives.append((id, Drive(*places[level], weight, False)))
-        return Map(*rule, dict(rng.choice([drives, rng.sample(drives, len(drives))])))
+            disks.append((id, Disk(*places[level], weight)))
+        return Map(*rule, dict(rng.choice([disks, rng.sample(disks, len(disks))])))
 
     size = 1000 // (heavy_count + light_count)
     heavy = [(size, 4000)] * heavy_count
@@ -453,7 +453,7 @@ def test_no_light_branch_makes_repairs_crawl(rng):
     for level in LEVELS * 6:
         even, lopsided = draw_lopsided_maps(level, rng)
         (usual, time), _ = timed_repairs([even, lopsided], 10_000)
-        kinds = collections.Counter(drive.weight for drive in lopsided.drives.values())
+        kinds = collections.Counter(disk.weight for disk in lopsided.disks.values())
         assert time <= 4 * usual, f"{lopsided.limits}, {kinds}: {time / usual:.1f} times as slow"
 
 

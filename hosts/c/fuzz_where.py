@@ -1,6 +1,5 @@
 """Tests the caller, whose path is the argument, on generated input. Every run draws the same."""
 
-import collections
 import itertools
 import os
 import re
@@ -9,7 +8,8 @@ from pathlib import Path
 
 from harness import EXAMPLE, OBJECTS, WHERE, ask, call, check_cut, damaged_versions, disks_after
 from harness import list_after, run, text_of, tidy_lines, where, with_padding
-from maps import Drive, Map, draw_maps, tally, with_marks, working_among, write_map
+from maps import Disk, Map, draw_any_change, draw_rack_change, tally, with_marks, working_among
+from maps import write_change, write_map
 
 # ---- Damaged input is either refused or read in full ----
 
@@ -49,74 +49,56 @@ def test_damaged_objects(rng):
         assert got == wanted, f"{text}: wanted {wanted}, got {got}"
 
 
-# ---- Changes to a map ----
-
-Disk = collections.namedtuple("Disk", "rack weight is_failed")
+# ---- Small changes to a map that keeps copies on separate racks ----
 
 
-def draw_disk(rack, rng):
-    return Disk(rack, weight=rng.choice([0, 1, 1, 2, 9]), is_failed=rng.random() < 0.15)
-
-
-def draw_change(rng):
-    """Writes old.map and new.map, which keep copies on separate racks. Returns the new copies and
-    disks. A disk's id is its position."""
-    old = [draw_disk(rng.randrange(4), rng) for _ in range(rng.randrange(9))]
-    new = [draw_disk(disk.rack, rng) if rng.random() < 0.3 else disk for disk in old]
-    old_copies = rng.randint(1, 4)
-    new_copies = rng.choice([old_copies, rng.randint(1, 4)])
-    for path, copies, disks in [("old.map", old_copies, old), ("new.map", new_copies, new)]:
-        with open(path, "w") as file:
-            print(f"copies {copies} max_per_rack 1", file=file)
-            for id, disk in enumerate(disks):
-                line = f"room 0 rack {disk.rack} machine {id} disk {id} weight {disk.weight}"
-                print(line, "failed" if disk.is_failed else "", file=file)
-    return new_copies, new
+def usable_racks(map):
+    return {disk.rack for disk in map.disks.values() if disk.weight > 0 and not disk.is_failed}
 
 
 def test_any_shortfall_is_reported(rng):
     for _ in range(300):
-        copies, disks = draw_change(rng)
-        racks = {disk.rack for disk in disks if disk.weight > 0 and not disk.is_failed}
-        wanted = [f"({copies - len(racks)} short)"] if len(racks) < copies else []
+        old, new = draw_rack_change(rng)
+        write_change(old, new)
+        shortfall = new.copies - len(usable_racks(new))
+        wanted = [f"({shortfall} short)"] if shortfall > 0 else []
         for command in [("place", "new.map"), ("moves", "old.map", "new.map")]:
             status, answers = ask(*command)
             for answer in answers:
                 got = re.findall(r"\(\d+ short\)", answer)
-                assert got == wanted, f"{disks}\n{command[0]}: wanted {wanted}, got {got}"
+                assert got == wanted, f"{new}\n{command[0]}: wanted {wanted}, got {got}"
             is_any_lost = any("(no working copy)" in answer for answer in answers)
             assert status == (1 if wanted or is_any_lost else 0), f"{answers}: got {status}"
 
 
 def test_following_the_steps_does_no_harm(rng):
     for _ in range(500):
-        copies, disks = draw_change(rng)
-        working = {id for id, disk in enumerate(disks) if not disk.is_failed}
-        usable_racks = {disks[id].rack for id in working if disks[id].weight > 0}
+        old, new = draw_rack_change(rng)
+        write_change(old, new)
+        working = set(working_among(new.disks, new))
         _, placements = ask("place", "old.map")
         _, moves = ask("moves", "old.map", "new.map")
         for placement, steps in zip(placements, moves):
             held, deleted = disks_after("^", placement), disks_after("delete", steps)
-            if not held & working or len(usable_racks) < min(len(held), copies):
-                new_racks = {disks[id].rack for id in disks_after("write", steps)}
-                replaced = {id for id in held & working if disks[id].rack in new_racks}
-                assert deleted == replaced, f"{disks}\n{steps}: should delete just {replaced}"
+            if not held & working or len(usable_racks(new)) < min(len(held), new.copies):
+                new_racks = {new.disks[id].rack for id in disks_after("write", steps)}
+                replaced = {id for id in held & working if new.disks[id].rack in new_racks}
+                assert deleted == replaced, f"{new}\n{steps}: should delete just {replaced}"
                 continue
 
             left = (held | disks_after("write", steps)) - deleted
-            racks = {disks[id].rack for id in left}
-            assert len(racks) == len(left), f"{disks}\n{steps}: leaves two copies in one rack"
-            assert left <= working, f"{disks}\n{steps}: leaves a copy on a failed disk"
-            wanted = min(len(usable_racks), copies)
-            assert len(left) == wanted, f"{disks}\n{steps}: doesn't leave {wanted} copies"
+            racks = {new.disks[id].rack for id in left}
+            assert len(racks) == len(left), f"{new}\n{steps}: leaves two copies in one rack"
+            assert left <= working, f"{new}\n{steps}: leaves a copy on a failed disk"
+            wanted = min(len(usable_racks(new)), new.copies)
+            assert len(left) == wanted, f"{new}\n{steps}: doesn't leave {wanted} copies"
 
 
 # ---- Changes of every kind, to the tree and to the rule's limits too ----
 
 
 def check_steps_do_no_harm(old, new, objects):
-    write_map("old.map", old)
-    write_map("new.map", new)
+    write_change(old, new)
     _, placements = ask("place", "old.map", objects=objects)
     _, moves = ask("moves", "old.map", "new.map", objects=objects)
     for placement, steps in zip(placements, moves):
@@ -139,14 +121,14 @@ def check_steps_do_no_harm(old, new, objects):
 
 def test_no_change_crowds_or_loses_copies(rng):
     for _ in range(2000):
-        check_steps_do_no_harm(*draw_maps(rng), OBJECTS)
+        check_steps_do_no_harm(*draw_any_change(rng), OBJECTS)
 
 
 def test_a_rack_fails_while_the_others_grow(_rng):
-    drives = {id: Drive(1, id // 20, id, 4000, False) for id in range(60)}
-    later = {id: drive._replace(is_failed=drive.rack == 2) for id, drive in drives.items()}
-    later.update({id: Drive(1, id % 2, id, 4000, False) for id in range(60, 80)})
-    check_steps_do_no_harm(Map(3, {"rack": 1}, drives), Map(3, {"rack": 1}, later), range(100_000))
+    disks = {id: Disk(1, id // 20, id, 4000) for id in range(60)}
+    later = {id: disk._replace(is_failed=disk.rack == 2) for id, disk in disks.items()}
+    later.update({id: Disk(1, id % 2, id, 4000) for id in range(60, 80)})
+    check_steps_do_no_harm(Map(3, {"rack": 1}, disks), Map(3, {"rack": 1}, later), range(100_000))
 
 
 def plain_steps(held, placed, map):
@@ -156,8 +138,8 @@ def plain_steps(held, placed, map):
     spare = [id for id in held if id not in placed]
     shortfall = map.copies - len(placed)
 
-    def crowds(ids, drive, level):
-        number = getattr(drive, level)
+    def crowds(ids, disk, level):
+        number = getattr(disk, level)
         count = tally(ids, map, level)[number]
         return count > map.limits[level] and count > tally(held, map, level)[number]
 
@@ -165,7 +147,7 @@ def plain_steps(held, placed, map):
     if not sources or (shortfall and len(written) < len(spare)):
         for id in spare:
             ids = placed + kept + [id]
-            if id not in sources or not any(crowds(ids, map.drives[id], at) for at in map.limits):
+            if id not in sources or not any(crowds(ids, map.disks[id], at) for at in map.limits):
                 kept.append(id)
 
     deleted = [id for id in spare if id not in kept]
@@ -178,9 +160,8 @@ def plain_steps(held, placed, map):
 def test_steps_match_a_plain_version(rng):
     mixed_lines = 0
     for _ in range(500):
-        old, new = draw_maps(rng)
-        write_map("old.map", old)
-        write_map("new.map", new)
+        old, new = draw_any_change(rng)
+        write_change(old, new)
         (_, was), (_, now) = ask("place", "old.map"), ask("place", "new.map")
         for held, placed, got in zip(was, now, ask("moves", "old.map", "new.map")[1]):
             wanted = plain_steps(list_after("^", held), list_after("^", placed), new)
@@ -191,12 +172,11 @@ def test_steps_match_a_plain_version(rng):
 
 def test_marks_change_no_placement_or_steps(rng):
     def answers(old, new):
-        write_map("old.map", old)
-        write_map("new.map", new)
+        write_change(old, new)
         return ask("place", "new.map"), ask("moves", "old.map", "new.map")
 
     for _ in range(100):
-        old, new = draw_maps(rng)
+        old, new = draw_any_change(rng)
         marked = with_marks(old, rng), with_marks(new, rng)
         assert answers(*marked) == answers(old, new), marked
 
@@ -212,7 +192,7 @@ def test_cut_maps(rng):
         (b"3: 1\n", "repair", "cut.map"),
     ]
     for _ in range(8):
-        write_map("new.map", with_marks(draw_maps(rng)[1], rng))
+        write_map("new.map", with_marks(draw_any_change(rng)[1], rng))
         text = with_padding(Path("new.map").read_bytes().splitlines(), rng)
         for size in range(1, len(text) + 1):
             Path("cut.map").write_bytes(text[:size])
