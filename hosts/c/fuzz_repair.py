@@ -7,8 +7,8 @@ import itertools
 import re
 import resource
 
-from harness import EXAMPLE, ask, call, check_cut, damaged_versions, disks_after, list_after, run
-from harness import text_of, tidy_lines, where, with_padding
+from harness import EXAMPLE, ask, call, check_cut, check_no_harm, damaged_versions, disks_after
+from harness import list_after, run, text_of, tidy_lines, where, with_padding
 from maps import LEVELS, Disk, Map, draw_any_change, failed_among, tally, with_marks, without_marks
 from maps import working_among, write_map
 
@@ -171,13 +171,9 @@ def check_repair_does_no_harm(map, copies, steps, rng):
     context = f"{map}\n{copies}\n{steps}"
     assert not any(map.disks[id].is_full for id in disks_after("write", steps)), context
     left = followed(copies, steps).good
-    had, has = len(working_among(copies.good, map)), len(working_among(left, map))
-    assert has >= min(had, map.copies), f"{context}: leaves {has} of {had} copies"
-    assert had > 0 or followed(copies, steps) == copies, f"{context}: touches what can't be read"
-    for level, limit in map.limits.items():
-        before = tally(copies.good, map, level)
-        for number, count in tally(left, map, level).items():
-            assert count <= max(limit, before[number]), f"{context}: crowds {level} {number}"
+    check_no_harm(map, copies.good, left, context)
+    if not working_among(copies.good, map):
+        assert followed(copies, steps) == copies, f"{context}: touches what can't be read"
 
     # An object that's left waiting is no worse off once its failed disks are back.
     if "wait" in steps:

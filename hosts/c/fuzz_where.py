@@ -6,8 +6,8 @@ import re
 import subprocess
 from pathlib import Path
 
-from harness import EXAMPLE, OBJECTS, WHERE, ask, call, check_cut, damaged_versions, disks_after
-from harness import list_after, run, text_of, tidy_lines, where, with_padding
+from harness import EXAMPLE, OBJECTS, WHERE, ask, call, check_cut, check_no_harm, damaged_versions
+from harness import disks_after, list_after, run, text_of, tidy_lines, where, with_padding
 from maps import Disk, Map, draw_any_change, draw_rack_change, tally, with_marks, working_among
 from maps import write_change, write_map
 
@@ -104,19 +104,9 @@ def check_steps_do_no_harm(old, new, objects):
     for placement, steps in zip(placements, moves):
         held = disks_after("^", placement)
         left = (held | disks_after("write", steps)) - disks_after("delete", steps)
-        had = len(working_among(held, new))
-        if had == 0:
-            assert held <= left, f"{old}\n{new}\n{steps}: deletes what can't be read"
-            continue
-
-        has = len(working_among(left, new))
-        assert has >= min(had, new.copies), f"{old}\n{new}\n{steps}: leaves {has} of {had} copies"
-        for level, limit in new.limits.items():
-            before = tally(held, new, level)
-            for number, count in tally(left, new, level).items():
-                assert count <= max(limit, before[number]), (
-                    f"{old}\n{new}\n{steps}: leaves {count} copies in {level} {number}"
-                )
+        context = f"{old}\n{new}\n{steps}"
+        assert working_among(held, new) or held <= left, f"{context}: deletes what can't be read"
+        check_no_harm(new, held, left, context)
 
 
 def test_no_change_crowds_or_loses_copies(rng):

@@ -1,4 +1,5 @@
-"""Runs the caller for fuzz_where.py and fuzz_repair.py. Its path is their argument."""
+"""The calls and checks that fuzz_where.py and fuzz_repair.py share. Their argument is the path of
+the caller."""
 
 import os
 import random
@@ -7,6 +8,8 @@ import subprocess
 import sys
 import tempfile
 from pathlib import Path
+
+from maps import tally, working_among
 
 WHERE = Path(sys.argv[1]).resolve()
 EXAMPLE = Path(__file__).resolve().with_name("example.map")
@@ -52,6 +55,20 @@ def list_after(label, answer):
 
 def disks_after(label, answer):
     return set(list_after(label, answer))
+
+
+# ---- What no steps may do ----
+
+
+def check_no_harm(map, held, left, context):
+    """Going from the copies in `held` to those in `left` costs no working one that the rule asks
+    for, and crowds none."""
+    had, has = len(working_among(held, map)), len(working_among(left, map))
+    assert has >= min(had, map.copies), f"{context}: leaves {has} of {had} copies"
+    for level, limit in map.limits.items():
+        before = tally(held, map, level)
+        for number, count in tally(left, map, level).items():
+            assert count <= max(limit, before[number]), f"{context}: crowds {level} {number}"
 
 
 # ---- Input that's damaged or cut ----
