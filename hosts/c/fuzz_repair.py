@@ -9,8 +9,9 @@ import resource
 
 from harness import EXAMPLE, ask, call, check_cut, check_no_harm, damaged_versions, disks_after
 from harness import list_after, run, text_of, tidy_lines, where, with_padding
-from maps import LEVELS, Disk, Map, draw_any_change, failed_among, tally, with_marks, without_marks
+from maps import LEVELS, Disk, Map, draw_any_change, failed_among, with_marks, without_marks
 from maps import working_among, write_map
+from plain import plain_repair, plain_spread
 
 # All that's reported of one object. The two sets of disks don't overlap.
 Copies = collections.namedtuple("Copies", "good damaged")
@@ -24,6 +25,19 @@ def whole_lines(objects):
     return [report_line(object, *copies) for object, copies in objects.items()]
 
 
+def scattered_lines(objects, rng):
+    """Splits, repeats and shuffles the reports. A damaged copy may be called good too."""
+    lines = []
+    for object, (good, damaged) in objects.items():
+        parts = [([], []) for _ in range(rng.randint(1, 4))]
+        for id in [*good, *(id for id in damaged if rng.random() < 0.5)] * rng.randint(1, 2):
+            rng.choice(parts)[0].append(id)
+        for id in [*damaged] * rng.randint(1, 2):
+            rng.choice(parts)[1].append(id)
+        lines += [report_line(object, *(rng.sample(ids, len(ids)) for ids in it)) for it in parts]
+    return rng.sample(lines, len(lines))
+
+
 def repair(lines):
     """Returns the exit status and the printed lines, for these reports against new.map."""
     return where(text_of(map(str.encode, lines)), "repair", "new.map")
@@ -34,6 +48,11 @@ def steps_by_object(lines):
     steps = collections.defaultdict(str)
     steps.update((int(line.partition(":")[0]), line.partition(":")[2]) for line in lines)
     return steps
+
+
+def followed(copies, steps):
+    written, deleted = disks_after("write", steps), disks_after("delete", steps)
+    return Copies((copies.good | written) - deleted, copies.damaged - written - deleted)
 
 
 def placements_of(objects):
@@ -64,82 +83,7 @@ def draw_survey(rng, is_marked):
     return map, placements, {key: draw_copies(map, ids, rng) for key, ids in placements.items()}
 
 
-# ---- A plain version, from the ticket's words ----
-
-
-def plain_spread(good, map):
-    """Tries every choice of working copies, largest first."""
-    working = working_among(good, map)
-    for size in range(min(len(working), map.copies), 0, -1):
-        for ids in itertools.combinations(working, size):
-            if all(max(tally(ids, map, at).values()) <= map.limits[at] for at in map.limits):
-                return size
-    return 0
-
-
-def plain_repair(copies, placed, map):
-    """Returns what should be printed after an object's number, or "" if it's left out."""
-    held = sorted(copies.good | copies.damaged)
-    working = sorted(working_among(copies.good, map))
-    shortfall = map.copies - len(placed)
-    if not shortfall and held == working == sorted(placed):
-        return ""
-
-    def crowds(ids, disk, level):
-        number = getattr(disk, level)
-        count = tally(ids, map, level)[number]
-        return count > map.limits[level] and count > tally(working, map, level)[number]
-
-    written = [id for id in placed if id not in working] if working else []
-    spare = [id for id in held if id not in placed]
-    kept = [] if working else held
-    if working and shortfall and len(spare) > len(written):
-        for id in spare:
-            ids = placed + [other for other in kept if other in working] + [id]
-            if id not in working or not any(crowds(ids, map.disks[id], at) for at in map.limits):
-                kept.append(id)
-
-    waiting = [id for id in written if map.disks[id].is_full]
-    written = [id for id in written if id not in waiting]
-
-    def left():
-        return written + [id for id in working if id in placed or id in kept]
-
-    def keep_if(is_needed):
-        for id in working:
-            if id not in left() and is_needed(id):
-                if not any(crowds(left() + [id], map.disks[id], at) for at in map.limits):
-                    kept.append(id)
-
-    def adds_spread(id):
-        spread = plain_spread(left(), map)
-        return spread < plain_spread(working, map) and spread < plain_spread(left() + [id], map)
-
-    if waiting:
-        count = len(working) if shortfall and not written else min(len(working), map.copies)
-        keep_if(adds_spread)
-        keep_if(lambda _: len(left()) < count)
-        kept += failed_among(copies.good, map)
-
-    deleted = [id for id in spare if id not in kept]
-    parts = {"read": working if written else [], "write": written, "wait": waiting}
-    parts |= {"delete": deleted, "keep": sorted(set(kept))}
-    line = "".join(f" {word}" for label, ids in parts.items() if ids for word in [label, *ids])
-    line += f" (spread {plain_spread(working, map)})" if working else " (no working copy)"
-    return line + (f" ({shortfall} short)" if shortfall else "")
-
-
-def scattered_lines(objects, rng):
-    """Splits, repeats and shuffles the reports. A damaged copy may be called good too."""
-    lines = []
-    for object, (good, damaged) in objects.items():
-        parts = [([], []) for _ in range(rng.randint(1, 4))]
-        for id in [*good, *(id for id in damaged if rng.random() < 0.5)] * rng.randint(1, 2):
-            rng.choice(parts)[0].append(id)
-        for id in [*damaged] * rng.randint(1, 2):
-            rng.choice(parts)[1].append(id)
-        lines += [report_line(object, *(rng.sample(ids, len(ids)) for ids in it)) for it in parts]
-    return rng.sample(lines, len(lines))
+# ---- Comparing with plain.py ----
 
 
 def test_repairs_match_a_plain_version(rng):
@@ -160,11 +104,6 @@ def test_repairs_match_a_plain_version(rng):
 
 
 # ---- Following the steps ----
-
-
-def followed(copies, steps):
-    written, deleted = disks_after("write", steps), disks_after("delete", steps)
-    return Copies((copies.good | written) - deleted, copies.damaged - written - deleted)
 
 
 def check_repair_does_no_harm(map, copies, steps, rng):

@@ -8,8 +8,9 @@ from pathlib import Path
 
 from harness import EXAMPLE, OBJECTS, WHERE, ask, call, check_cut, check_no_harm, damaged_versions
 from harness import disks_after, list_after, run, text_of, tidy_lines, where, with_padding
-from maps import Disk, Map, draw_any_change, draw_rack_change, tally, with_marks, working_among
+from maps import Disk, Map, draw_any_change, draw_rack_change, with_marks, working_among
 from maps import write_change, write_map
+from plain import plain_steps
 
 # ---- Damaged input is either refused or read in full ----
 
@@ -119,32 +120,6 @@ def test_a_rack_fails_while_the_others_grow(_rng):
     later = {id: disk._replace(is_failed=disk.rack == 2) for id, disk in disks.items()}
     later.update({id: Disk(1, id % 2, id, 4000) for id in range(60, 80)})
     check_steps_do_no_harm(Map(3, {"rack": 1}, disks), Map(3, {"rack": 1}, later), range(100_000))
-
-
-def plain_steps(held, placed, map):
-    """Returns what should be printed after an object's number, given its two placements."""
-    sources = working_among(held, map)
-    written = [id for id in placed if id not in held]
-    spare = [id for id in held if id not in placed]
-    shortfall = map.copies - len(placed)
-
-    def crowds(ids, disk, level):
-        number = getattr(disk, level)
-        count = tally(ids, map, level)[number]
-        return count > map.limits[level] and count > tally(held, map, level)[number]
-
-    kept = []
-    if not sources or (shortfall and len(written) < len(spare)):
-        for id in spare:
-            ids = placed + kept + [id]
-            if id not in sources or not any(crowds(ids, map.disks[id], at) for at in map.limits):
-                kept.append(id)
-
-    deleted = [id for id in spare if id not in kept]
-    parts = {"read": sources if written else [], "write": written, "delete": deleted, "keep": kept}
-    line = "".join(f" {word}" for label, ids in parts.items() if ids for word in [label, *ids])
-    line += " (no working copy)" if (written or spare) and not sources else ""
-    return line + (f" ({shortfall} short)" if shortfall else "")
 
 
 def test_steps_match_a_plain_version(rng):
