@@ -8,6 +8,7 @@ import ./race { Race }
 import ./reports { Report }
 import ./rules { Rule }
 import ./scoring
+import ./id_lists
 
 // One version of the map, compiled with one rule. It never changes, so any number of threads may
 // use it at once.
@@ -319,7 +320,7 @@ export fn repair_of(layout: Layout, report: Report) -> Repair? {
     }
   }
 
-  to_keep = reports.without(from, to_delete)
+  to_keep = id_lists.without(from, to_delete)
   to_read: List<u32> = if to_write.is_empty() { [] } else { sources }
   Repair { object, to_read, to_write, to_wait, to_delete, to_keep, spread, shortfall }
 }
@@ -389,7 +390,7 @@ pub fn Layout.merged_repair(self, object: u64, group: [Report]) -> Repair? {
 // Returns the move from an object's reported copies to its placement, even if it's empty. Its
 // `from` and `sources` are in rising order, so that's the order in which the copies are judged.
 pub fn Layout.move_from(self, report: Report) -> Move {
-  claim reports.is_rising(result.from), reports.is_rising(result.sources)
+  claim id_lists.is_rising(result.from), id_lists.is_rising(result.sources)
   claim every id in result.sources { result.from.has(id) != @place(report.object).disks.has(id) }
 
   wanted = @place(report.object)
@@ -401,7 +402,7 @@ pub fn Layout.move_from(self, report: Report) -> Move {
 
 // Returns the disks that hold a working copy, in rising order.
 pub fn Layout.sources_of(self, report: Report) -> List<u32> {
-  claim reports.is_rising(result)
+  claim id_lists.is_rising(result)
   claim every id: u32 {
     result.has(id)
       == (report.good.has(id) and not report.damaged.has(id) and @working_disks.has(id))
@@ -445,8 +446,8 @@ pub fn Layout.waiting_deletions(self, report: Report, move: Move, written: [u32]
 
   early = @early_deletions(move, written)
   stranded = report.undamaged().filter(id => @has_failed(id))
-  deleted = reports.without(early, stranded)
-  proof reports.order_is_kept(move.from, early, stranded, deleted)
+  deleted = id_lists.without(early, stranded)
+  proof id_lists.order_is_kept(move.from, early, stranded, deleted)
   deleted
 }
 
@@ -458,7 +459,7 @@ pub fn Layout.early_deletions(self, move: Move, written: [u32]) -> List<u32> {
 
   planned = @deletions(move)
   had = @disks_of(move.sources)
-  staying = @disks_of(reports.without(move.sources, planned) + written)
+  staying = @disks_of(id_lists.without(move.sources, planned) + written)
 
   // A short object that gains no copy gives up none, or each repair could take one more from it.
   needed = if move.shortfall != 0 and written.is_empty() {
@@ -470,8 +471,8 @@ pub fn Layout.early_deletions(self, move: Move, written: [u32]) -> List<u32> {
   left = @race.rule.with_stand_ins(had, staying, needed)
   kept = left.map(disk => disk.id)
   prove every id in kept { move.sources.has(id) or written.has(id) }
-  deleted = reports.without(planned, kept)
-  proof reports.order_is_kept(move.from, planned, kept, deleted)
+  deleted = id_lists.without(planned, kept)
+  proof id_lists.order_is_kept(move.from, planned, kept, deleted)
   deleted
 }
 

@@ -5,6 +5,7 @@ part proofs/proved, proofs/repairs, proofs/waiting
 import ./copies { Layout, Move, Repair, Steps, move_of, repair_of, repairs, steps_of }
 import ./equipment { Disk }
 import ./formula
+import ./id_lists
 import ./race
 import ./reports { Report }
 import ./rules { Level, Rule }

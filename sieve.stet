@@ -105,9 +105,9 @@ pub simd fn Sieve.shortlist(
 
     var mask = masks.bitmask_x64(lane => @passes(start + lane, seed, doublings))
     if mask != 0 {
-      mask = without(mask, @rooms, start, closed.rooms)
-      mask = without(mask, @racks, start, closed.racks)
-      mask = without(mask, @machines, start, closed.machines)
+      mask = clear_closed(mask, @rooms, start, closed.rooms)
+      mask = clear_closed(mask, @racks, start, closed.racks)
+      mask = clear_closed(mask, @machines, start, closed.machines)
     }
 
     while mask != 0 {
@@ -136,7 +136,7 @@ pub simd fn Sieve.shortlist(
 }
 
 // The mask has a bit for each of 64 numbers from `start` on. Clears those of the closed ones.
-inline fn without(mask: u64, numbers: [u32], start: Size, closed: [u32]) -> u64 {
+inline fn clear_closed(mask: u64, numbers: [u32], start: Size, closed: [u32]) -> u64 {
   require start + 64 <= numbers.size
   claim every lane in 0..64 {
     has_bit(result, lane) == (has_bit(mask, lane) and not closed.has(numbers[start + lane]))

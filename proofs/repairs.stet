@@ -5,7 +5,7 @@ part of proved
 
 // The ids are those of the report's working copies, in rising order.
 spec fn are_sources(map: [Disk], report: Report, ids: [u32]) -> Bool {
-  reports.is_rising(ids) and every id: u32 {
+  id_lists.is_rising(ids) and every id: u32 {
     ids.has(id)
       == (undamaged(report).has(id) and map.any(disk => disk.id == id and not disk.is_failed))
   }
@@ -347,7 +347,7 @@ proof fn same_repair(layout: Layout, one: Report, other: Report) {
 }
 
 proof fn same_rising(a: [u32], b: [u32]) {
-  require reports.is_rising(a), reports.is_rising(b), every id: u32 { a.has(id) == b.has(id) }
+  require id_lists.is_rising(a), id_lists.is_rising(b), every id: u32 { a.has(id) == b.has(id) }
   claim a == b
 }
 

@@ -193,7 +193,7 @@ proof fn early_deletions_are_safe(
   found_disks(map, rule, layout, move.sources)
   if layout.deletions(move) returns planned
       and layout.disks_of(move.sources) returns had
-      and layout.disks_of(reports.without(move.sources, planned) + written) returns staying {
+      and layout.disks_of(id_lists.without(move.sources, planned) + written) returns staying {
     prove after_steps(move.sources, written, planned).all_distinct(id => id)
     staying_may_follow(map, rule, layout, now, winners, move, written, planned, had, staying)
     needed = if move.shortfall != 0 and written.is_empty() {
@@ -286,7 +286,9 @@ proof fn shortfall_is_not_negative(layout: Layout, object: u64) {
 spec fn broken(move: Move) -> [u32] { move.from.filter(id => not move.sources.has(id)) }
 
 proof fn move_sizes(now: [u32], move: Move) {
-  require now.all_distinct(id => id), reports.is_rising(move.from), reports.is_rising(move.sources)
+  require now.all_distinct(id => id),
+    id_lists.is_rising(move.from),
+    id_lists.is_rising(move.sources)
   require every id in move.sources { move.from.has(id) != now.has(id) }
   require move.to == now.filter(id => not move.sources.has(id))
   claim move.from.size - move.to.size == broken(move).size + move.sources.size - now.size
