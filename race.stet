@@ -97,8 +97,9 @@ pub fn Race.winners(self, seed: Seed) -> List<Disk> {
   // The rule needs a disk that has about a billionth of the map's weight.
   closed = @rule.closed_by(chosen)
   proof @closed_are_out(seed, chosen, closed)
-  open = @disks.filter(disk => not closed.has(disk))
-  @choose(edit chosen, open.map(disk => finisher_of(seed, disk)), seed)
+  open = @sieve.all_open(closed)
+  prove every at, disk in @disks { closed.has(disk) or open.has(at) }
+  @choose(edit chosen, open.map(at => finisher_of(seed, @disks[at])), seed)
   chosen
 }
 
@@ -131,7 +132,7 @@ fn Race.finishers(self, seed: Seed, doublings: Doublings, chosen: [Disk]) -> Lis
       }
     }
 
-    if closed.has(@disks[at]) or chosen.has(@disks[at]) { continue }
+    if chosen.has(@disks[at]) { continue }
 
     // A disk that's late has to wait, since one that's not on the shortlist could be ahead of it.
     finisher = finisher_of(seed, @disks[at])

@@ -1,5 +1,8 @@
 // Finds the few disks that might finish an object's race by a deadline, without scoring any. This
 // is the only work that a lookup does for every disk, so it's done in vectors.
+//
+// This is also the one place where the disks in closed branches are left out. A room, rack or
+// machine is closed once it has all the copies that the rule allows, and a disk in none is open.
 
 import masks
 import ./equipment { Branches, Disk }
@@ -73,13 +76,9 @@ pub spec fn Sieve.lets_through(
     and every at in 0..@keys.size { not @is_due(at, seed, doublings, closed) or found.has(at) }
 }
 
-// This disk passes, and isn't in a closed branch.
+// This disk passes, and is open.
 spec fn Sieve.is_due(self, at: Size, seed: Seed, doublings: Doublings, closed: Branches) -> Bool {
-  at < @keys.size
-    and @passes(at, seed, doublings)
-    and not closed.rooms.has(@rooms[at])
-    and not closed.racks.has(@racks[at])
-    and not closed.machines.has(@machines[at])
+  at < @keys.size and @passes(at, seed, doublings) and @is_open(at, closed)
 }
 
 inline fn Sieve.passes(self, at: Size, seed: Seed, doublings: Doublings) -> Bool {
@@ -88,8 +87,16 @@ inline fn Sieve.passes(self, at: Size, seed: Seed, doublings: Doublings) -> Bool
   scoring.draw_of(seed, @keys[at]) >> doublings <= @cutoffs[at]
 }
 
-// Returns the positions of all the disks that make the deadline and aren't in a closed branch, and
-// perhaps of some others. At a late deadline, nearly every disk that passes may be in a closed one.
+inline fn Sieve.is_open(self, at: Size, closed: Branches) -> Bool {
+  require at < @keys.size
+
+  not closed.rooms.has(@rooms[at])
+    and not closed.racks.has(@racks[at])
+    and not closed.machines.has(@machines[at])
+}
+
+// Returns the positions of all the open disks that make the deadline, and perhaps of some open ones
+// that don't.
 pub simd fn Sieve.shortlist(
   self,
   seed: Seed,
@@ -98,12 +105,33 @@ pub simd fn Sieve.shortlist(
 ) -> List<Size> {
   claim @lets_through(seed, doublings, closed, result)
 
+  @sift(closed, at => @passes(at, seed, doublings))
+}
+
+// Returns the positions of all the open disks.
+pub simd fn Sieve.all_open(self, closed: Branches) -> List<Size> {
+  claim every at in result { at < @keys.size }
+  claim every at in 0..@keys.size { not @is_open(at, closed) or result.has(at) }
+
+  @sift(closed, _ => true)
+}
+
+// Returns the positions of the open disks that are wanted. At a late deadline, nearly every disk
+// that's wanted may be in a closed branch.
+inline fn Sieve.sift(self, closed: Branches, is_wanted: pure fn(Size) -> Bool) -> List<Size> {
+  claim every at in result { at < @keys.size }
+  claim every at in 0..@keys.size {
+    not (is_wanted(at) and @is_open(at, closed)) or result.has(at)
+  }
+
   var found = List<Size>(), start: Size = 0
   while start + 64 <= @keys.size {
     invariant start <= @keys.size and every at in found { at < @keys.size }
-    invariant every at in 0..start { not @is_due(at, seed, doublings, closed) or found.has(at) }
+    invariant every at in 0..start {
+      not (is_wanted(at) and @is_open(at, closed)) or found.has(at)
+    }
 
-    var mask = masks.bitmask_x64(lane => @passes(start + lane, seed, doublings))
+    var mask = masks.bitmask_x64(lane => is_wanted(start + lane))
     if mask != 0 {
       mask = clear_closed(mask, @rooms, start, closed.rooms)
       mask = clear_closed(mask, @racks, start, closed.racks)
@@ -112,7 +140,7 @@ pub simd fn Sieve.shortlist(
 
     while mask != 0 {
       invariant every at in 0..start + 64 {
-        not @is_due(at, seed, doublings, closed)
+        not (is_wanted(at) and @is_open(at, closed))
           or found.has(at)
           or (at >= start and has_bit(mask, at - start))
       }
@@ -124,12 +152,13 @@ pub simd fn Sieve.shortlist(
     start += 64
   }
 
+  // The last few disks don't fill a mask, so they get the same tests one at a time.
   for at in start..@keys.size {
     invariant every other in 0..at {
-      not @is_due(other, seed, doublings, closed) or found.has(other)
+      not (is_wanted(other) and @is_open(other, closed)) or found.has(other)
     }
 
-    if @passes(at, seed, doublings) { found.push(at) }
+    if is_wanted(at) and @is_open(at, closed) { found.push(at) }
   }
 
   found

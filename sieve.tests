@@ -28,11 +28,13 @@ test "a shortlist is about as long as was asked for" {
 }
 
 test "a shortlist leaves out just the disks in closed branches" (object: u64) {
-  disks = even_map(4, 4, 4, 2)
+  disks = even_map(4, 4, 4, 2).first_items(each(20, 63, 64, 65, 127, 128))
   closed = Branches { rooms: [1], racks: [0, 9], machines: [5, 40, 63] }
 
   // Every disk passes at this deadline.
-  shortlist = Sieve.new(disks, 1 << 100).shortlist(scoring.seed_of(object), 0, closed)
+  sieve = Sieve.new(disks, 1 << 100)
+  shortlist = sieve.shortlist(scoring.seed_of(object), 0, closed)
   expect shortlist.map(at => disks[at]) == disks.filter(disk => not closed.has(disk))
-  expect shortlist.size == 128 - 32 - 2 * 8 - 3 * 2
+  expect disks.size < 128 or shortlist.size == 128 - 32 - 2 * 8 - 3 * 2
+  expect sieve.all_open(closed) == shortlist
 }
