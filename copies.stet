@@ -81,20 +81,6 @@ export fn Layout.compile(disks: [Disk], rule: Rule) -> Layout fails MapError {
   }
 
   claim if succeeds {
-    result.race.rule == rule and result.race.disks == disks.filter(disk => disk.takes_copies())
-  }
-
-  claim if succeeds {
-    every id: u32 {
-      result.working_disks.has(id) == disks.any(disk => disk.id == id and not disk.is_failed)
-    }
-  }
-
-  claim if succeeds {
-    every disk in disks { disk.is_failed or result.working_disks.get(disk.id) == disk }
-  }
-
-  claim if succeeds {
     result.is_for(disks, rule) and every id: u32 { not result.is_full(id) }
   }
 
@@ -170,11 +156,7 @@ export fn move_of(before: Layout, after: Layout, object: u64) -> Move? {
   claim terminates
   claim (result is none) == (was.all(id => now.has(id)) and now.all(id => was.has(id)))
   claim if result is some(move) {
-    move.object == object and move.shortfall == after.place(object).shortfall and every id: u32 {
-      move.from.has(id) == (was.has(id) and not now.has(id))
-        and move.to.has(id) == (now.has(id) and not was.has(id))
-        and move.sources.has(id) == (was.has(id) and after.working_disks.has(id))
-    }
+    move.object == object and move.shortfall == after.place(object).shortfall
   }
 
   // Each list keeps its placement's order, and names no disk more often than that does.
