@@ -216,9 +216,15 @@ export fn steps_of(before: Layout, after: Layout, object: u64) -> Steps? {
   }
 
   move = try move_of(before, after, object)
-  to_delete = after.deletions(move)
+  to_delete = after.move_deletions(move)
   to_keep = move.from.filter(id => not to_delete.has(id))
   Steps { move, to_delete, to_keep }
+}
+
+// A copy is stranded if it's undamaged, but on a disk that's marked as failed. It isn't working,
+// but it will be if the disk comes back.
+pub spec fn Layout.is_stranded(self, report: Report, id: u32) -> Bool {
+  report.good.has(id) and not report.damaged.has(id) and @has_failed(id)
 }
 
 // Returns the steps that take an object from its reported copies to its placement, or none if it
@@ -288,12 +294,7 @@ export fn repair_of(layout: Layout, report: Report) -> Repair? {
   to_wait = to.filter(id => layout.is_full(id))
   prove to_write == lacking.filter(id => not layout.is_full(id))
   prove to_wait == lacking.filter(id => layout.is_full(id))
-  to_delete = if to_wait.is_empty() {
-    layout.deletions(move)
-  } else {
-    layout.waiting_deletions(report, move, to_write)
-  }
-
+  to_delete = layout.repair_deletions(report, move, to_write, to_wait)
   prove every id in to_write { not from.has(id) }
   prove if shortfall == 0 or from.size <= to.size {
     every id in from {
@@ -393,14 +394,9 @@ pub fn Layout.sources_of(self, report: Report) -> List<u32> {
   report.undamaged().filter(id => @working_disks.has(id))
 }
 
-// The report has an undamaged copy on this disk, and the disk is marked as failed.
-pub spec fn Layout.is_stranded(self, report: Report, id: u32) -> Bool {
-  report.good.has(id) and not report.damaged.has(id) and @has_failed(id)
-}
-
 // Returns the old copies to delete in a move to this layout. A damaged copy isn't among the move's
 // sources, though its disk may be working.
-pub fn Layout.deletions(self, move: Move) -> List<u32> {
+pub fn Layout.move_deletions(self, move: Move) -> List<u32> {
   claim result == move.from.filter(id => result.has(id))
   claim if not move.sources.is_empty() and (move.shortfall == 0 or move.to.size >= move.from.size) {
     result == move.from
@@ -419,43 +415,52 @@ pub fn Layout.deletions(self, move: Move) -> List<u32> {
   })
 }
 
-// Returns the copies that a repair deletes although it waits. A stranded one is never among them.
-pub fn Layout.waiting_deletions(self, report: Report, move: Move, written: [u32]) -> List<u32> {
+// Returns the old copies to delete in a repair, which makes this move from the reported copies.
+// They're the move's, but if a write waits, any that are needed meanwhile or stranded are kept.
+pub fn Layout.repair_deletions(
+  self,
+  report: Report,
+  move: Move,
+  to_write: [u32],
+  to_wait: [u32],
+) -> List<u32> {
   claim result == move.from.filter(id => result.has(id))
-  claim every id: u32 {
-    result.has(id) == (@early_deletions(move, written).has(id) and not @is_stranded(report, id))
+  claim if to_wait.is_empty() { result == @move_deletions(move) }
+  claim if not to_wait.is_empty() {
+    every id: u32 {
+      result.has(id)
+        == (@move_deletions(move).has(id)
+          and not @needed_while_waiting(move, @move_deletions(move), to_write).has(id)
+          and not @is_stranded(report, id))
+    }
   }
 
-  early = @early_deletions(move, written)
+  planned = @move_deletions(move)
+  if to_wait.is_empty() { return planned }
+
   stranded = report.undamaged().filter(id => @has_failed(id))
-  deleted = id_lists.without(early, stranded)
-  proof id_lists.order_is_kept(move.from, early, stranded, deleted)
+  kept = @needed_while_waiting(move, planned, to_write) + stranded
+  deleted = id_lists.without(planned, kept)
+  proof id_lists.order_is_kept(move.from, planned, kept, deleted)
   deleted
 }
 
-// Returns those of a move's deletions that can go ahead when only some of its writes are made.
-pub fn Layout.early_deletions(self, move: Move, written: [u32]) -> List<u32> {
-  claim result == move.from.filter(id => result.has(id))
-  claim every id in result { @deletions(move).has(id) }
-  claim every id in @deletions(move) { result.has(id) or move.sources.has(id) or written.has(id) }
+// Returns the disks that have to hold a working copy when only some of a move's writes are made.
+// Those are the written ones, the ones that it never planned to delete, and the fewest stand-ins.
+pub fn Layout.needed_while_waiting(self, move: Move, planned: [u32], written: [u32]) -> List<u32> {
+  claim every id in result { move.sources.has(id) or written.has(id) }
 
-  planned = @deletions(move)
   had = @disks_of(move.sources)
   staying = @disks_of(id_lists.without(move.sources, planned) + written)
 
   // A short object that gains no copy gives up none, or each repair could take one more from it.
-  needed = if move.shortfall != 0 and written.is_empty() {
+  count = if move.shortfall != 0 and written.is_empty() {
     had.size
   } else {
     min(had.size, Int(@race.rule.copies))
   }
 
-  left = @race.rule.with_stand_ins(had, staying, needed)
-  kept = left.map(disk => disk.id)
-  prove every id in kept { move.sources.has(id) or written.has(id) }
-  deleted = id_lists.without(planned, kept)
-  proof id_lists.order_is_kept(move.from, planned, kept, deleted)
-  deleted
+  @race.rule.with_stand_ins(had, staying, count).map(disk => disk.id)
 }
 
 // Returns those of the disks that are working.

@@ -486,7 +486,7 @@ pub proof fn waiting_keeps_copies_on_failed_disks(
     // A stranded copy is outside the placement, so it's kept unless it's deleted.
     placed_ids_work(map, rule, layout, report.object)
     reported_members(layout, report)
-    deletes_early(layout, report, repair)
+    deletes_while_waiting(layout, report, repair)
     prove every disk in map {
       if disk.is_failed and undamaged(report).has(disk.id) {
         layout.is_stranded(report, disk.id) and move.from.has(disk.id)
@@ -540,8 +540,8 @@ pub proof fn marks_only_hold_a_repair_back(
     if repair.to_wait.is_empty() {
       deletes_as_a_move(marked, report, repair)
     } else {
-      deletes_early(marked, report, repair)
-      prove marked.deletions(move) == whole.to_delete
+      deletes_while_waiting(marked, report, repair)
+      prove marked.move_deletions(move) == whole.to_delete
       prove every id in whole.to_delete { not repair.to_write.has(id) }
       prove every id in whole.to_delete {
         repair.to_delete.has(id) or move.sources.has(id) or marked.is_stranded(report, id)

@@ -352,11 +352,11 @@ proof fn move_is_harmless(
   require rule.allows(winners), are_copies(map, now, winners), winners.size == now.size
   require move.shortfall == rule.copies - now.size
 
-  claim if layout.deletions(move) returns deleted and deleted == steps.to_delete {
+  claim if layout.move_deletions(move) returns deleted and deleted == steps.to_delete {
     is_harmless(map, rule, was, ids) and (move.shortfall == 0 or loses_none(map, was, ids))
   }
 
-  if layout.deletions(move) returns deleted and deleted == steps.to_delete {
+  if layout.move_deletions(move) returns deleted and deleted == steps.to_delete {
     if move.sources.is_empty() or move.shortfall == 0 or move.to.size >= move.from.size {
       replaced_is_no_smaller(was, now)
       prove work_alike(map, now, ids)
@@ -392,7 +392,7 @@ proof fn deletes_all_but_survivors(
   require not move.sources.is_empty(), move.shortfall != 0, move.to.size < move.from.size
   require left == layout.race.rule.survivors(layout.disks_of(move.sources), layout.disks_of(wanted))
 
-  claim if layout.deletions(move) returns deleted {
+  claim if layout.move_deletions(move) returns deleted {
     every disk in map {
       disk.is_failed
         or deleted.has(disk.id)

@@ -43,8 +43,8 @@ proof fn reported_move(map: [Disk], rule: Rule, layout: Layout, report: Report) 
 proof fn deletes_as_a_move(layout: Layout, report: Report, repair: Repair) {
   require repair_of(layout, report) returns _, repair_of(layout, report) == repair
   require not layout.sources_of(report).is_empty(), repair.to_wait.is_empty()
-  claim layout.deletions(layout.move_from(report)) returns _
-  claim layout.deletions(layout.move_from(report)) == repair.to_delete
+  claim layout.move_deletions(layout.move_from(report)) returns _
+  claim layout.move_deletions(layout.move_from(report)) == repair.to_delete
   claim layout.move_from(report).to == repair.to_write
 
   if layout.move_from(report) returns move {
@@ -306,7 +306,7 @@ proof fn short_placement_needs_no_steps(map: [Disk], rule: Rule, layout: Layout,
 proof fn no_write_no_deletion(map: [Disk], rule: Rule, layout: Layout, move: Move) {
   require layout.is_for(map, rule)
   require move.to.is_empty(), move.shortfall != 0, move.sources.all_distinct(id => id)
-  claim if layout.deletions(move) returns deleted { deleted.is_empty() }
+  claim if layout.move_deletions(move) returns deleted { deleted.is_empty() }
 
   staying = move.sources.filter(id => not move.from.has(id)) + move.to
   prove staying.all_distinct(id => id)
@@ -317,7 +317,7 @@ proof fn no_write_no_deletion(map: [Disk], rule: Rule, layout: Layout, move: Mov
       and layout.race.rule.survivors(had, placed) returns left {
     prove every disk in placed { had.has(disk) }
     prove every disk in had { left.has(disk) }
-    if layout.deletions(move) returns deleted and deleted.first() is some(id) {
+    if layout.move_deletions(move) returns deleted and deleted.first() is some(id) {
       prove move.to.size < move.from.size and not move.sources.is_empty()
       prove move.sources.has(id)
       prove any disk in map { disk.id == id and not disk.is_failed and not left.has(disk) }

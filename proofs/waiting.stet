@@ -20,18 +20,24 @@ proof fn splits_the_move(layout: Layout, report: Report, repair: Repair) {
   claim if layout.move_from(report) returns move { is_split(layout, move, repair) }
 }
 
-proof fn deletes_early(layout: Layout, report: Report, repair: Repair) {
+proof fn deletes_while_waiting(layout: Layout, report: Report, repair: Repair) {
+  spec move = layout.move_from(report)
+  spec planned = layout.move_deletions(move)
+
   require repair_of(layout, report) returns _, repair_of(layout, report) == repair
   require not repair.to_wait.is_empty()
+
   claim not layout.sources_of(report).is_empty()
-  claim layout.early_deletions(layout.move_from(report), repair.to_write) returns _
+  claim layout.move_deletions(move) returns _
+  claim layout.needed_while_waiting(move, planned, repair.to_write) returns _
   claim every id: u32 {
     repair.to_delete.has(id)
-      == (layout.early_deletions(layout.move_from(report), repair.to_write).has(id)
+      == (planned.has(id)
+        and not layout.needed_while_waiting(move, planned, repair.to_write).has(id)
         and not layout.is_stranded(report, id))
   }
 
-  claim layout.move_from(report).to.filter(id => not layout.is_full(id)) == repair.to_write
+  claim move.to.filter(id => not layout.is_full(id)) == repair.to_write
 }
 
 // Some of the copies that are left by harmless steps may follow those that there were.
@@ -132,7 +138,7 @@ proof fn staying_may_follow(
     now.all_distinct(id => id)
   require rule.allows(winners), are_copies(map, now, winners), winners.size == now.size
   require move.shortfall == rule.copies - now.size, not move.sources.is_empty()
-  require layout.deletions(move) returns _, layout.deletions(move) == planned
+  require layout.move_deletions(move) returns _, layout.move_deletions(move) == planned
   require every id in written { move.to.has(id) }
   require are_copies(map, move.sources, had)
   require are_copies(map, after_steps(move.sources, written, planned), staying)
@@ -165,7 +171,7 @@ spec fn is_safe_wait(
     and (shortfall == 0 or not written.is_empty() or loses_none(map, was, ids))
 }
 
-proof fn early_deletions_are_safe(
+proof fn needed_copies_are_safe(
   map: [Disk],
   rule: Rule,
   layout: Layout,
@@ -173,9 +179,11 @@ proof fn early_deletions_are_safe(
   winners: [Disk],
   move: Move,
   written: [u32],
-  deleted: [u32],
+  planned: [u32],
+  needed: [u32],
   spread: Int,
 ) {
+  spec deleted = planned.filter(id => not needed.has(id))
   spec ids = after_steps(move.sources, written, deleted)
 
   require layout.is_for(map, rule),
@@ -184,25 +192,25 @@ proof fn early_deletions_are_safe(
   require rule.allows(winners), are_copies(map, now, winners), winners.size == now.size
   require move.shortfall == rule.copies - now.size, not move.sources.is_empty()
   require written.all_distinct(id => id), every id in written { move.to.has(id) }
-  require layout.early_deletions(move, written) returns _,
-    layout.early_deletions(move, written) == deleted
+  require layout.move_deletions(move) returns _, layout.move_deletions(move) == planned
+  require layout.needed_while_waiting(move, planned, written) returns _
+  require layout.needed_while_waiting(move, planned, written) == needed
   require rule.most_of(layout.disks_of(move.sources)).size == spread
 
   claim is_safe_wait(map, rule, move.sources, ids, written, spread, move.shortfall)
 
   found_disks(map, rule, layout, move.sources)
-  if layout.deletions(move) returns planned
-      and layout.disks_of(move.sources) returns had
+  if layout.disks_of(move.sources) returns had
       and layout.disks_of(id_lists.without(move.sources, planned) + written) returns staying {
     prove after_steps(move.sources, written, planned).all_distinct(id => id)
     staying_may_follow(map, rule, layout, now, winners, move, written, planned, had, staying)
-    needed = if move.shortfall != 0 and written.is_empty() {
+    count = if move.shortfall != 0 and written.is_empty() {
       had.size
     } else {
       min(had.size, Int(rule.copies))
     }
 
-    if layout.race.rule.with_stand_ins(had, staying, needed) returns kept {
+    if layout.race.rule.with_stand_ins(had, staying, count) returns kept {
       stand_ins_are_what_is_left(map, move.sources, written, planned, deleted, had, staying, kept)
       follower_is_harmless(map, rule, move.sources, ids, had, kept)
       same_counts(map, move.sources, had)
@@ -234,15 +242,17 @@ proof fn waiting_repair_is_safe(
   found_sources(map, rule, layout, report)
   placed_ids(map, rule, layout, report.object)
   reported_move(map, rule, layout, report)
-  deletes_early(layout, report, repair)
+  deletes_while_waiting(layout, report, repair)
   splits_the_move(layout, report, repair)
   if layout.move_from(report) returns move
       and layout.place(report.object) returns wanted
       and layout.race.winners(scoring.seed_of(report.object)) returns winners
-      and layout.early_deletions(move, repair.to_write) returns early {
+      and layout.move_deletions(move) returns planned
+      and layout.needed_while_waiting(move, planned, repair.to_write) returns needed {
     winners_are_copies(map, wanted.disks, winners)
-    early_deletions_are_safe(
-      map, rule, layout, wanted.disks, winners, move, repair.to_write, early, repair.spread,
+    needed_copies_are_safe(
+      map, rule, layout, wanted.disks, winners, move, repair.to_write, planned, needed,
+      repair.spread,
     )
     same_working_copies(map, move.sources, undamaged(report))
     prove every id in repair.to_write { not repair.to_delete.has(id) }
@@ -251,7 +261,7 @@ proof fn waiting_repair_is_safe(
     prove every disk in map { disk.is_failed or not layout.has_failed(disk.id) }
     same_working_copies(
       map,
-      after_steps(move.sources, repair.to_write, early),
+      after_steps(move.sources, repair.to_write, planned.filter(id => not needed.has(id))),
       repaired(report, repair),
     )
   }
@@ -349,7 +359,7 @@ proof fn later_move(
   }
 
   placed_ids_work(map, rule, layout, report.object)
-  deletes_early(layout, report, repair)
+  deletes_while_waiting(layout, report, repair)
   splits_the_move(layout, report, repair)
   found_sources(map, rule, layout, report)
   found_sources(map, rule, layout, later)
@@ -414,7 +424,7 @@ proof fn broken_go_together(layout: Layout, report: Report, repair: Repair) {
     }
   }
 
-  deletes_early(layout, report, repair)
+  deletes_while_waiting(layout, report, repair)
   splits_the_move(layout, report, repair)
 }
 
@@ -439,7 +449,7 @@ proof fn waiting_needs_no_more_steps(
       and layout.place(report.object) returns wanted
       and not later_steps.sources.is_empty() {
     later_move(map, rule, layout, report, repair, later)
-    deletes_early(layout, report, repair)
+    deletes_while_waiting(layout, report, repair)
     splits_the_move(layout, report, repair)
     splits_the_move(layout, later, next)
     prove every id: u32 { not next.to_write.has(id) }
