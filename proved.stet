@@ -546,6 +546,12 @@ pub proof fn marks_only_hold_a_repair_back(
       prove every id in whole.to_delete {
         repair.to_delete.has(id) or move.sources.has(id) or marked.is_stranded(report, id)
       }
+
+      // Either kind of copy is undamaged and on one of the map's disks.
+      found_sources(map, rule, marked, report)
+      prove every id in whole.to_delete {
+        repair.to_delete.has(id) or (undamaged(report).has(id) and map.any(disk => disk.id == id))
+      }
     }
   }
 }
