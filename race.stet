@@ -56,8 +56,8 @@ spec fn time_of(seed: Seed, disk: Disk) -> Int {
 }
 
 spec fn holds_at_most(disks: [Disk], rule: Rule, count: Int) -> Bool {
-  any full: List<Disk> {
-    full.size == count and every disk in disks { not rule.admits(full, disk) }
+  any most: List<Disk> {
+    most.size == count and every disk in disks { not rule.admits(most, disk) }
   }
 }
 
@@ -89,7 +89,7 @@ pub fn Race.winners(self, seed: Seed) -> List<Disk> {
   for doublings in 0..32 by 2 {
     @choose(edit chosen, @finishers(seed, doublings, chosen), seed)
     if chosen.size == @capacity {
-      proof full_at_capacity(@disks, @rule, seed, chosen)
+      proof closed_at_capacity(@disks, @rule, seed, chosen)
       return chosen
     }
   }

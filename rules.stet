@@ -60,11 +60,11 @@ pub fn Rule.closed_by(self, chosen: [Disk]) -> Branches {
 
   var closed = Branches {}
   for disk in chosen {
-    if @is_closed(chosen, disk, :room) {
+    if @is_at_stated_limit(chosen, disk, :room) {
       closed.rooms.push_unique(disk.room)
-    } else if @is_closed(chosen, disk, :rack) {
+    } else if @is_at_stated_limit(chosen, disk, :rack) {
       closed.racks.push_unique(disk.rack)
-    } else if @is_closed(chosen, disk, :machine) {
+    } else if @is_at_stated_limit(chosen, disk, :machine) {
       closed.machines.push_unique(disk.machine)
     }
   }
@@ -72,8 +72,8 @@ pub fn Rule.closed_by(self, chosen: [Disk]) -> Branches {
   closed
 }
 
-fn Rule.is_closed(self, chosen: [Disk], disk: Disk, level: Level) -> Bool {
-  claim if result { @is_full(chosen, disk, level) }
+fn Rule.is_at_stated_limit(self, chosen: [Disk], disk: Disk, level: Level) -> Bool {
+  claim if result { @is_closed(chosen, disk, level) }
 
   limit = @stated_limit(level)
   limit != no_limit and chosen.count(other => are_together(other, disk, level)) >= limit
@@ -198,21 +198,28 @@ fn Rule.would_crowd(self, had: [Disk], left: [Disk], disk: Disk) -> Bool {
   })
 }
 
-// None of this disk's branches is full.
+// This disk's branch is closed, since it has all the copies that it may.
+spec fn Rule.is_closed(self, chosen: [Disk], disk: Disk, level: Level) -> Bool {
+  inside(chosen, disk, level).size >= @limit(level)
+}
+
+// None of this disk's branches is closed.
 pub spec fn Rule.admits(self, chosen: [Disk], disk: Disk) -> Bool {
   every level: Level { inside(chosen, disk, level).size < @limit(level) }
 }
 
-// Each of these branches has one of the chosen disks, and is full.
+// Each of these branches has one of the chosen disks, and is closed.
 pub spec fn Rule.has_no_room_in(self, chosen: [Disk], closed: Branches) -> Bool {
   (every room in closed.rooms {
-    any disk in chosen { disk.room == room and @is_full(chosen, disk, :room) }
+    any disk in chosen { disk.room == room and @is_closed(chosen, disk, :room) }
   })
     and (every rack in closed.racks {
-      any disk in chosen { disk.rack == rack and @is_full(chosen, disk, :rack) }
+      any disk in chosen { disk.rack == rack and @is_closed(chosen, disk, :rack) }
     })
     and every machine in closed.machines {
-      any disk in chosen { disk.machine == machine and @is_full(chosen, disk, :machine) }
+      any disk in chosen {
+        disk.machine == machine and @is_closed(chosen, disk, :machine)
+      }
     }
 }
 

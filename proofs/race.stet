@@ -58,19 +58,19 @@ proof fn one_more_leader(disks: [Disk], rule: Rule, seed: Seed, chosen: [Disk], 
   rules.adding_stays_allowed(rule, chosen, next)
 }
 
-proof fn full_at_capacity(disks: [Disk], rule: Rule, seed: Seed, chosen: [Disk]) {
+proof fn closed_at_capacity(disks: [Disk], rule: Rule, seed: Seed, chosen: [Disk]) {
   require are_leaders(disks, rule, seed, chosen), holds_at_most(disks, rule, chosen.size)
   claim every disk in disks { not rule.admits(chosen, disk) }
 
-  prove every full: List<Disk> {
-    if full.size == chosen.size and every disk in disks { not rule.admits(full, disk) } {
+  prove every most: List<Disk> {
+    if most.size == chosen.size and every disk in disks { not rule.admits(most, disk) } {
       every disk in disks { not rule.admits(chosen, disk) }
     }
   } by {
     prove every disk in disks { not rule.admits(chosen, disk) } by {
       if rule.admits(chosen, disk) {
         rules.adding_stays_allowed(rule, chosen, disk)
-        rules.no_rival_is_larger(rule, full, chosen + [disk])
+        rules.no_rival_is_larger(rule, most, chosen + [disk])
       }
     }
   }
@@ -130,7 +130,7 @@ proof fn still_unbeaten(rerun: Rerun, at: Int, disk: Disk) {
   }
 
   if rerun.disks.first_where(original => is_no_lighter(original, disk)) is some(original) {
-    rules.same_room(rerun.rule, rerun.winners[..at], original, disk)
+    rules.admits_ignores_weight(rerun.rule, rerun.winners[..at], original, disk)
     scoring.weight_never_slows(rerun.seed, disk.id, disk.weight, original.weight)
     prove time_of(rerun.seed, original) <= time_of(rerun.seed, disk)
   }

@@ -21,10 +21,6 @@ pub proof fn adding_makes_no_room(rule: Rule, chosen: [Disk], added: Disk) {
   }
 }
 
-spec fn Rule.is_full(self, chosen: [Disk], disk: Disk, level: Level) -> Bool {
-  inside(chosen, disk, level).size >= @limit(level)
-}
-
 spec fn outside(disks: [Disk], disk: Disk, level: Level) -> [Disk] {
   disks.filter(other => not are_together(other, disk, level))
 }
@@ -51,17 +47,17 @@ proof fn parts_are_allowed(rule: Rule, chosen: [Disk], disk: Disk, level: Level)
   }
 }
 
-// The widest branch of this disk's that's full.
-spec fn widest_full(rule: Rule, chosen: [Disk], disk: Disk) -> Level {
-  claim rule.is_full(chosen, disk, result) == not rule.admits(chosen, disk)
+// The widest branch of this disk's that's closed.
+spec fn widest_closed(rule: Rule, chosen: [Disk], disk: Disk) -> Level {
+  claim rule.is_closed(chosen, disk, result) == not rule.admits(chosen, disk)
   claim every level: Level {
-    if rule.is_full(chosen, disk, level) { Int(result) <= Int(level) }
+    if rule.is_closed(chosen, disk, level) { Int(result) <= Int(level) }
   }
 
-  if rule.is_full(chosen, disk, :map) { return :map }
-  if rule.is_full(chosen, disk, :room) { return :room }
-  if rule.is_full(chosen, disk, :rack) { return :rack }
-  if rule.is_full(chosen, disk, :machine) { :machine } else { :disk }
+  if rule.is_closed(chosen, disk, :map) { return :map }
+  if rule.is_closed(chosen, disk, :room) { return :room }
+  if rule.is_closed(chosen, disk, :rack) { return :rack }
+  if rule.is_closed(chosen, disk, :machine) { :machine } else { :disk }
 }
 
 pub proof fn same_branch(disks: [Disk], a: Disk, b: Disk, level: Level) {
@@ -75,8 +71,8 @@ pub proof fn closed_has_no_room(rule: Rule, chosen: [Disk], closed: Branches, di
   claim if closed.has(disk) or chosen.has(disk) { not rule.admits(chosen, disk) }
 
   prove every other in chosen, level: Level {
-    if are_together(other, disk, level) and rule.is_full(chosen, other, level) {
-      rule.is_full(chosen, disk, level)
+    if are_together(other, disk, level) and rule.is_closed(chosen, other, level) {
+      rule.is_closed(chosen, disk, level)
     }
   } by {
     if are_together(other, disk, level) { same_branch(chosen, other, disk, level) }
@@ -84,7 +80,7 @@ pub proof fn closed_has_no_room(rule: Rule, chosen: [Disk], closed: Branches, di
 }
 
 // A rule sees only where a disk stands, and not its weight.
-pub proof fn same_room(rule: Rule, chosen: [Disk], a: Disk, b: Disk) {
+pub proof fn admits_ignores_weight(rule: Rule, chosen: [Disk], a: Disk, b: Disk) {
   require are_together(a, b, :disk)
   claim rule.admits(chosen, a) == rule.admits(chosen, b)
 }
@@ -96,20 +92,20 @@ pub proof fn no_rival_is_larger(rule: Rule, chosen: [Disk], rival: [Disk]) {
   decreases rival.size
 
   if rival.size > 0 {
-    // The rival can't have more in a branch that's full, so that branch is left out of both.
+    // The rival can't have more in a branch that's closed, so that branch is left out of both.
     first = rival[0]
-    level = widest_full(rule, chosen, first)
-    prove rule.is_full(chosen, first, level)
+    level = widest_closed(rule, chosen, first)
+    prove rule.is_closed(chosen, first, level)
     prove inside(rival, first, level).size <= rule.limit(level)
     prove inside(rival, first, level).size <= inside(chosen, first, level).size
     prove every disk in outside(rival, first, level) {
       not rule.admits(outside(chosen, first, level), disk)
     } by {
-      full = widest_full(rule, chosen, disk)
-      if are_together(first, disk, full) { same_branch(chosen, first, disk, full) }
-      prove not are_together(first, disk, full)
-      counts_in_branches(chosen, first, level, disk, full)
-      prove rule.is_full(outside(chosen, first, level), disk, full)
+      widest = widest_closed(rule, chosen, disk)
+      if are_together(first, disk, widest) { same_branch(chosen, first, disk, widest) }
+      prove not are_together(first, disk, widest)
+      counts_in_branches(chosen, first, level, disk, widest)
+      prove rule.is_closed(outside(chosen, first, level), disk, widest)
     }
 
     parts_are_allowed(rule, rival, first, level)
@@ -123,13 +119,13 @@ pub proof fn rival_has_room_too(rule: Rule, chosen: [Disk], rival: [Disk], disk:
   require rule.admits(chosen, disk)
   claim rule.admits(rival, disk)
 
-  level = widest_full(rule, rival, disk)
+  level = widest_closed(rule, rival, disk)
   prove every other in inside(rival, disk, level) {
     not rule.admits(inside(chosen, disk, level), other)
   } by {
-    full = widest_full(rule, chosen, other)
-    if are_together(disk, other, full) { same_branch(chosen, disk, other, full) }
-    counts_in_branches(chosen, disk, level, other, full)
+    widest = widest_closed(rule, chosen, other)
+    if are_together(disk, other, widest) { same_branch(chosen, disk, other, widest) }
+    counts_in_branches(chosen, disk, level, other, widest)
   }
 
   parts_are_allowed(rule, rival, disk, level)
@@ -267,9 +263,9 @@ pub proof fn uncrowded_is_no_less_spread(
   claim after.size >= before.size
 
   if after.size < rule.copies {
-    // In a branch that's full, `after` passes over no more of `left` than `before` did of `had`.
+    // In a branch that's closed, `after` passes over no more of `left` than `before` did of `had`.
     prove every disk in left { is_made_up(left + before, had + after, disk) } by {
-      level = widest_full(rule, after, disk)
+      level = widest_closed(rule, after, disk)
       prove inside(before, disk, level).size <= rule.limit(level)
       prove has_as_many(before, had, disk, level)
     }
