@@ -187,7 +187,7 @@ pub fn Rule.with_stand_ins(self, had: [Disk], staying: [Disk], count: Int) -> Li
 // Returns whether one more copy on this disk would put its room, rack or machine over both its
 // limit and what it had. So a rule that's tightened by mistake costs no object a copy.
 fn Rule.would_crowd(self, had: [Disk], left: [Disk], disk: Disk) -> Bool {
-  claim result == any level: Level { @is_crowded(had, left, disk, level) }
+  claim result == @crowds(had, left, disk)
 
   [Level.room, Level.rack, Level.machine].any(level => {
     limit = @stated_limit(level)
@@ -228,23 +228,24 @@ pub spec fn Rule.allows(self, chosen: [Disk]) -> Bool {
   every disk: Disk, level: Level { inside(chosen, disk, level).size <= @limit(level) }
 }
 
-spec fn Rule.has_limit(self, level: Level) -> Bool {
-  level is :room | :rack | :machine and @stated_limit(level) != no_limit
+// This is the one definition of crowding. The disk's room, rack or machine is left with more copies
+// than both its limit and what it had.
+pub spec fn Rule.is_crowded(self, had: [Disk], left: [Disk], disk: Disk, level: Level) -> Bool {
+  level is :room | :rack | :machine
+    and @stated_limit(level) != no_limit
+    and inside(left, disk, level).size > @stated_limit(level)
+    and inside(left, disk, level).size > inside(had, disk, level).size
 }
 
-spec fn Rule.is_crowded(self, had: [Disk], left: [Disk], disk: Disk, level: Level) -> Bool {
-  @has_limit(level)
-    and inside(left, disk, level).size >= @stated_limit(level)
-    and inside(left, disk, level).size >= inside(had, disk, level).size
+// One more copy on this disk would leave one of its branches crowded.
+spec fn Rule.crowds(self, had: [Disk], left: [Disk], disk: Disk) -> Bool {
+  any level: Level { @is_crowded(had, left + [disk], disk, level) }
 }
 
-// No branch that has a limit is left with more than the limit, what it had and what's placed in it.
+// A branch is only left crowded by the copies that are placed in it.
 pub spec fn Rule.adds_no_crowding(self, had: [Disk], placed: [Disk], left: [Disk]) -> Bool {
   every disk: Disk, level: Level {
-    not @has_limit(level)
-      or inside(left, disk, level).size <= @stated_limit(level)
-      or inside(left, disk, level).size <= inside(had, disk, level).size
-      or inside(left, disk, level).size <= inside(placed, disk, level).size
+    not @is_crowded(had, left, disk, level) or has_as_many(left, placed, disk, level)
   }
 }
 
@@ -263,11 +264,14 @@ pub spec fn Rule.has_spread(self, disks: [Disk], spread: Int) -> Bool {
   }
 }
 
+// At this level, the disk's branch is left with as many copies as it had.
+spec fn has_as_many(had: [Disk], left: [Disk], disk: Disk, level: Level) -> Bool {
+  inside(left, disk, level).size >= inside(had, disk, level).size
+}
+
 // One of this disk's branches is left with as many copies as it had.
 spec fn is_made_up(had: [Disk], left: [Disk], disk: Disk) -> Bool {
-  any level: Level {
-    inside(left, disk, level).size >= inside(had, disk, level).size
-  }
+  any level: Level { has_as_many(had, left, disk, level) }
 }
 
 // Those of the disks that are in this one's branch.

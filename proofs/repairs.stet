@@ -222,9 +222,12 @@ proof fn harmless_is_no_less_spread(
     pigeonhole(rules.inside(before, disk, level), other => other, rules.inside(had, disk, level))
   }
 
-  prove every disk in left { rule.is_no_fuller(had, left, disk) } by {
+  prove every disk in left, level: Level { not rule.is_crowded(had, left, disk, level) } by {
     branch_counts(map, left, disk)
     branch_counts(map, had, disk)
+  }
+
+  prove every disk in left { rules.inside(left, disk, :disk).size <= 1 } by {
     listed_once(map, ids, disk)
   }
 

@@ -145,13 +145,13 @@ proof fn keeping_adds_no_crowding(
   kept: Disk,
 ) {
   require rule.adds_no_crowding(had, placed, left)
-  require every level: Level { not rule.is_crowded(had, left, kept, level) }
+  require not rule.crowds(had, left, kept)
   claim rule.adds_no_crowding(had, placed, left + [kept])
 
   prove every disk: Disk, level: Level {
-    if are_together(kept, disk, level) { not rule.is_crowded(had, left, disk, level) }
+    if are_together(kept, disk, level) { not rule.is_crowded(had, left + [kept], disk, level) }
   } by {
-    same_branch(left, kept, disk, level)
+    same_branch(left + [kept], kept, disk, level)
     same_branch(had, kept, disk, level)
   }
 }
@@ -183,10 +183,6 @@ proof fn part_is_not_made_up(had: [Disk], left: [Disk]) {
       pigeonhole(inside(left, disk, level) + [disk], other => other, inside(had, disk, level))
     }
   }
-}
-
-spec fn has_as_many(had: [Disk], left: [Disk], disk: Disk, level: Level) -> Bool {
-  inside(left, disk, level).size >= inside(had, disk, level).size
 }
 
 // The widest branch of this disk's that's left with as many copies as it had.
@@ -235,15 +231,6 @@ proof fn both_sides(disks: [Disk], disk: Disk, level: Level) {
   claim inside(disks, disk, level).size + outside(disks, disk, level).size == disks.size
 }
 
-// This disk is left once, and none of its branches is over both its limit and what it had.
-pub spec fn Rule.is_no_fuller(self, had: [Disk], left: [Disk], disk: Disk) -> Bool {
-  inside(left, disk, :disk).size <= 1 and every level: Level {
-    not @has_limit(level)
-      or inside(left, disk, level).size <= @stated_limit(level)
-      or inside(left, disk, level).size <= inside(had, disk, level).size
-  }
-}
-
 // `before` is a choice among `had`, and `after` has no room for any of `left`. If `left` is as long
 // as `had` and no more crowded, then `after` is as long as `before`.
 pub proof fn uncrowded_is_no_less_spread(
@@ -257,8 +244,10 @@ pub proof fn uncrowded_is_no_less_spread(
   require every disk: Disk, level: Level { has_as_many(before, had, disk, level) }
   require every disk in before { left.has(disk) or inside(left, disk, :disk).size == 0 }
   require every disk in left {
-    rule.is_no_fuller(had, left, disk) and not rule.admits(after, disk)
+    inside(left, disk, :disk).size <= 1 and not rule.admits(after, disk)
   }
+
+  require every disk in left, level: Level { not rule.is_crowded(had, left, disk, level) }
 
   claim after.size >= before.size
 
@@ -281,10 +270,6 @@ pub proof fn uncrowded_is_no_less_spread(
 pub proof fn allowed_is_few(rule: Rule, chosen: [Disk]) {
   require rule.allows(chosen)
   claim chosen.size <= rule.copies
-}
-
-spec fn Rule.crowds(self, had: [Disk], left: [Disk], disk: Disk) -> Bool {
-  any level: Level { @is_crowded(had, left, disk, level) }
 }
 
 // A copy on this disk would add nothing to the spread, or would crowd the others.
@@ -344,7 +329,7 @@ proof fn follower_is_as_spread(
     pigeonhole(inside(before, disk, level), other => other, inside(had, disk, level))
   }
 
-  prove every disk in left { rule.is_no_fuller(had, left, disk) } by {
+  prove every disk in left { inside(left, disk, :disk).size <= 1 } by {
     pigeonhole(inside(left, disk, :disk), other => other.id, [disk.id])
   }
 
