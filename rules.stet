@@ -112,17 +112,7 @@ pub fn Rule.survivors(self, had: [Disk], placed: [Disk]) -> List<Disk> {
   }
 
   var left = copy placed
-  for at, disk in had {
-    // A copy is only passed over in a branch that has as many as it had, so none is lost in all.
-    invariant every seen in had[..at] { left.has(seen) or is_made_up(had, left, seen) }
-
-    if not left.has(disk) and not @would_crowd(had, left, disk) {
-      proof keeping_adds_no_crowding(self, had, placed, left, disk)
-      left.push(disk)
-    }
-  }
-
-  proof none_is_lost(had, left)
+  @keep_uncrowded(had, edit left)
   proof part_is_not_made_up(had, left)
   left
 }
@@ -168,20 +158,40 @@ pub fn Rule.with_stand_ins(self, had: [Disk], staying: [Disk], count: Int) -> Li
   }
 
   prove apart.size <= @copies by { allowed_is_few(self, apart) }
+  @keep_uncrowded(had, edit left, count)
+  left
+}
+
+// Adds each disk that had a copy and crowds nothing, in turn, until there are enough.
+fn Rule.keep_uncrowded(self, had: [Disk], edit left: List<Disk>, enough: Int = Int.max_value()) {
+  claim every disk in old left { left.has(disk) }
+  claim every disk in left { (old left).has(disk) or had.has(disk) }
+  claim if (old left).all_distinct(disk => disk) { left.all_distinct(disk => disk) }
+  claim @adds_no_crowding(had, old left, left)
+  claim if @may_follow(had, old left) { @may_follow(had, left) }
+  claim left.size <= max(enough, (old left).size)
+
+  // A copy is only passed over in a branch that has as many as it had, so none is lost in all.
+  claim left.size >= enough or every disk in had { left.has(disk) or is_made_up(had, left, disk) }
+  claim if had.all_distinct(disk => disk.id) { left.size >= min(enough, had.size) }
+
+  spec start = left
   for at, disk in had {
-    invariant left.size >= count
+    invariant @adds_no_crowding(had, start, left)
+    invariant if @may_follow(had, start) { @may_follow(had, left) }
+    invariant left.size >= enough
       or every seen in had[..at] { left.has(seen) or is_made_up(had, left, seen) }
 
-    if left.size < count and not left.has(disk) and not @would_crowd(had, left, disk) {
+    if left.size < enough and not left.has(disk) and not @would_crowd(had, left, disk) {
+      proof keeping_adds_no_crowding(self, had, start, left, disk)
+      proof one_more_may_follow(self, had, left, disk)
       left.push(disk)
     }
   }
 
-  prove if @may_follow(had, staying) and left.size < count { left.size >= had.size } by {
+  prove if left.size < enough and had.all_distinct(disk => disk.id) { left.size >= had.size } by {
     none_is_lost(had, left)
   }
-
-  left
 }
 
 // Returns whether one more copy on this disk would put its room, rack or machine over both its
