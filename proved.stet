@@ -151,7 +151,7 @@ pub proof fn one_disk_moves_one_copy(
   }
 
   growth_moves_copies_only_to_its_disks(map, grown, rule, before, after, object)
-  placed_ids(grown, rule, after, object)
+  placed_disks(grown, rule, after, object)
   if before.place(object) returns held and after.place(object) returns wanted {
     one_arrival(held.disks, wanted.disks, id)
   }
@@ -207,8 +207,8 @@ pub proof fn steps_do_no_harm(
     is_harmless(map, rule, held.disks, finished(held.disks, steps))
   }
 
-  placed_ids(old_map, old_rule, before, object)
-  placed_ids(map, rule, after, object)
+  placed_disks(old_map, old_rule, before, object)
+  placed_disks(map, rule, after, object)
   if before.place(object) returns held
       and after.place(object) returns wanted
       and after.race.winners(scoring.seed_of(object)) returns winners
@@ -436,7 +436,7 @@ pub proof fn one_repair_is_enough(
     } else {
       placement_is_left(layout, report, repair)
       found_sources(map, rule, layout, later)
-      placed_ids_work(map, rule, layout, report.object)
+      placed_disks(map, rule, layout, report.object)
       prove every id in wanted.disks { later_sources.has(id) }
       if repair.shortfall == 0 {
         only_placement_is_left(layout, report, repair, later)
@@ -484,7 +484,7 @@ pub proof fn waiting_keeps_copies_on_failed_disks(
       and layout.move_from(report) returns move
       and not repair.to_wait.is_empty() {
     // A stranded copy is outside the placement, so it's kept unless it's deleted.
-    placed_ids_work(map, rule, layout, report.object)
+    placed_disks(map, rule, layout, report.object)
     reported_members(layout, report)
     deletes_while_waiting(layout, report, repair)
     prove every disk in map {

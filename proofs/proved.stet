@@ -171,9 +171,14 @@ proof fn placements_start_alike(
   }
 }
 
-// A disk whose id is in a placement takes copies.
+// A placement names only disks of the map that take copies, and each just once.
 proof fn placed_disks(map: [Disk], rule: Rule, layout: Layout, object: u64) {
   require layout.is_for(map, rule)
+  claim if layout.place(object) returns placement {
+    placement.disks.all_distinct(id => id)
+      and every id in placement.disks { map.any(disk => disk.id == id and not disk.is_failed) }
+  }
+
   claim if layout.place(object) returns placement {
     every disk in map {
       if placement.disks.has(disk.id) { layout.race.disks.has(disk) }
@@ -182,19 +187,6 @@ proof fn placed_disks(map: [Disk], rule: Rule, layout: Layout, object: u64) {
 
   if layout.race.winners(scoring.seed_of(object)) returns held {
     prove every disk in held { map.has(disk) and layout.race.disks.has(disk) }
-  }
-}
-
-// A placement names only disks of the map, and each just once.
-proof fn placed_ids(map: [Disk], rule: Rule, layout: Layout, object: u64) {
-  require layout.is_for(map, rule)
-  claim if layout.place(object) returns placement {
-    placement.disks.all_distinct(id => id) and every id in placement.disks {
-      any disk in map { disk.id == id }
-    }
-  }
-
-  if layout.race.winners(scoring.seed_of(object)) returns held {
     allowed_is_obeying(map, rule, held)
     counted_once(held)
   }

@@ -71,7 +71,7 @@ proof fn repair_is_harmless(
   claim if repair.shortfall != 0 and repair.to_wait.is_empty() { loses_none(map, was, ids) }
 
   found_sources(map, rule, layout, report)
-  placed_ids(map, rule, layout, report.object)
+  placed_disks(map, rule, layout, report.object)
   if layout.sources_of(report) returns sources
       and layout.move_from(report) returns move
       and layout.place(report.object) returns wanted
@@ -236,17 +236,6 @@ proof fn harmless_is_no_less_spread(
   }
 
   rules.uncrowded_is_no_less_spread(rule, had, left, before, after)
-}
-
-proof fn placed_ids_work(map: [Disk], rule: Rule, layout: Layout, object: u64) {
-  require layout.is_for(map, rule)
-  claim if layout.place(object) returns wanted {
-    every id in wanted.disks { map.any(disk => disk.id == id and not disk.is_failed) }
-  }
-
-  if layout.race.winners(scoring.seed_of(object)) returns winners {
-    prove every disk in winners { map.has(disk) and not disk.is_failed }
-  }
 }
 
 proof fn only_placement_is_left(layout: Layout, report: Report, repair: Repair, later: Report) {

@@ -132,11 +132,6 @@ pub proof fn rival_has_room_too(rule: Rule, chosen: [Disk], rival: [Disk], disk:
   no_rival_is_larger(rule, inside(chosen, disk, level), inside(rival, disk, level))
 }
 
-pub proof fn start_is_allowed(rule: Rule, chosen: [Disk], count: Int) {
-  require rule.allows(chosen), 0 <= count <= chosen.size
-  claim rule.allows(chosen[..count])
-}
-
 proof fn keeping_adds_no_crowding(
   rule: Rule,
   had: [Disk],

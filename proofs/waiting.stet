@@ -240,7 +240,7 @@ proof fn waiting_repair_is_safe(
   )
 
   found_sources(map, rule, layout, report)
-  placed_ids(map, rule, layout, report.object)
+  placed_disks(map, rule, layout, report.object)
   reported_move(map, rule, layout, report)
   deletes_while_waiting(layout, report, repair)
   splits_the_move(layout, report, repair)
@@ -358,7 +358,7 @@ proof fn later_move(
     is_next_move(move, repair, next)
   }
 
-  placed_ids_work(map, rule, layout, report.object)
+  placed_disks(map, rule, layout, report.object)
   deletes_while_waiting(layout, report, repair)
   splits_the_move(layout, report, repair)
   found_sources(map, rule, layout, report)
@@ -469,7 +469,7 @@ proof fn waiting_needs_no_more_steps(
     if next.to_delete.first() is some(id) {
       prove broken(later_steps).has(id)
       prove repair.shortfall != 0 and move.from.size > move.to.size
-      placed_ids(map, rule, layout, report.object)
+      placed_disks(map, rule, layout, report.object)
       counted_sources(map, rule, layout, report)
       counted_sources(map, rule, layout, later)
       prove later_steps.sources.size >= min(move.sources.size, Int(rule.copies))
