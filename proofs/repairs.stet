@@ -20,11 +20,6 @@ proof fn found_sources(map: [Disk], rule: Rule, layout: Layout, report: Report) 
   }
 }
 
-proof fn same_working_copies(map: [Disk], a: [u32], b: [u32]) {
-  require work_alike(map, a, b)
-  claim working_copies(map, a) == working_copies(map, b)
-}
-
 proof fn reported_move(map: [Disk], rule: Rule, layout: Layout, report: Report) {
   require layout.is_for(map, rule)
   claim if layout.move_from(report) returns move and layout.place(report.object) returns wanted {
@@ -138,18 +133,6 @@ proof fn placement_is_left(layout: Layout, report: Report, repair: Repair) {
     prove every id in sources { undamaged(report).has(id) }
     prove every id in repair.to_delete { not wanted.disks.has(id) }
   }
-}
-
-proof fn listed_once(map: [Disk], ids: [u32], disk: Disk) {
-  spec working = working_copies(map, ids)
-  spec same = rules.inside(working, disk, :disk)
-
-  require equipment.is_tree(map), map.has(disk)
-
-  claim same.size <= 1, working.has(disk) or same.size == 0
-
-  prove working.all_distinct(other => other)
-  pigeonhole(same, other => other, [disk])
 }
 
 proof fn repair_is_no_less_spread(
@@ -295,28 +278,6 @@ proof fn short_placement_needs_no_steps(map: [Disk], rule: Rule, layout: Layout,
   }
 }
 
-proof fn no_write_no_deletion(map: [Disk], rule: Rule, layout: Layout, move: Move) {
-  require layout.is_for(map, rule)
-  require move.to.is_empty(), move.shortfall != 0, move.sources.all_distinct(id => id)
-  claim if layout.move_deletions(move) returns deleted { deleted.is_empty() }
-
-  staying = move.sources.filter(id => not move.from.has(id)) + move.to
-  prove staying.all_distinct(id => id)
-  found_disks(map, rule, layout, move.sources)
-  found_disks(map, rule, layout, staying)
-  if layout.disks_of(move.sources) returns had
-      and layout.disks_of(staying) returns placed
-      and layout.race.rule.survivors(had, placed) returns left {
-    prove every disk in placed { had.has(disk) }
-    prove every disk in had { left.has(disk) }
-    if layout.move_deletions(move) returns deleted and deleted.first() is some(id) {
-      prove move.to.size < move.from.size and not move.sources.is_empty()
-      prove move.sources.has(id)
-      prove any disk in map { disk.id == id and not disk.is_failed and not left.has(disk) }
-    }
-  }
-}
-
 proof fn same_repair(layout: Layout, one: Report, other: Report) {
   require one.object == other.object
   require every id: u32 {
@@ -336,11 +297,6 @@ proof fn same_repair(layout: Layout, one: Report, other: Report) {
   if layout.sources_of(one) returns first and layout.sources_of(other) returns second {
     same_rising(first, second)
   }
-}
-
-proof fn same_rising(a: [u32], b: [u32]) {
-  require id_lists.is_rising(a), id_lists.is_rising(b), every id: u32 { a.has(id) == b.has(id) }
-  claim a == b
 }
 
 proof fn merged_is_alone(layout: Layout, group: [Report], whole: Report) {

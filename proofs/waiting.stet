@@ -284,14 +284,6 @@ proof fn counted_sources(map: [Disk], rule: Rule, layout: Layout, report: Report
   }
 }
 
-proof fn shortfall_is_not_negative(layout: Layout, object: u64) {
-  claim layout.place(object).shortfall >= 0
-
-  if layout.race.winners(scoring.seed_of(object)) returns winners {
-    rules.allowed_is_few(layout.race.rule, winners)
-  }
-}
-
 // The copies outside the placement that aren't working.
 spec fn broken(move: Move) -> [u32] { move.from.filter(id => not move.sources.has(id)) }
 
