@@ -1,7 +1,7 @@
 // The rules of NOTES.md, stated of the exported functions for every map, rule and object.
 
 part proofs/counting, proofs/placements, proofs/working_copies, proofs/moves
-part proofs/repairs, proofs/waiting
+part proofs/reported_moves, proofs/repairs, proofs/waiting, proofs/spread, proofs/merging
 
 import ./copies { Layout, Move, Repair, Steps, move_of, repair_of, repairs, steps_of }
 import ./equipment { Disk }

@@ -3,36 +3,21 @@
 
 part of proved
 
-// The ids are those of the report's working copies, in rising order.
-spec fn are_sources(map: [Disk], report: Report, ids: [u32]) -> Bool {
-  id_lists.is_rising(ids) and every id: u32 {
-    ids.has(id)
-      == (undamaged(report).has(id) and map.any(disk => disk.id == id and not disk.is_failed))
-  }
+// A repair's writes and waits are the move's writes, and it deletes only what the move gives up.
+spec fn is_split(layout: Layout, move: Move, repair: Repair) -> Bool {
+  (every id: u32 {
+    repair.to_write.has(id) == (move.to.has(id) and not layout.is_full(id))
+  })
+    and (every id: u32 {
+      repair.to_wait.has(id) == (move.to.has(id) and layout.is_full(id))
+    })
+    and every id in repair.to_delete { move.from.has(id) and not move.to.has(id) }
 }
 
-proof fn found_sources(map: [Disk], rule: Rule, layout: Layout, report: Report) {
-  require layout.is_for(map, rule)
-  claim if layout.sources_of(report) returns sources {
-    are_sources(map, report, sources)
-      and sources.all_distinct(id => id)
-      and work_alike(map, sources, undamaged(report))
-  }
-}
-
-proof fn reported_move(map: [Disk], rule: Rule, layout: Layout, report: Report) {
-  require layout.is_for(map, rule)
-  claim if layout.move_from(report) returns move and layout.place(report.object) returns wanted {
-    is_move(map, move.sources, wanted.disks, move)
-  }
-
-  if layout.move_from(report) returns move and layout.place(report.object) returns wanted {
-    spare = move.sources.filter(id => not wanted.disks.has(id))
-    prove move.sources.all_distinct(id => id)
-    prove spare.all_distinct(id => id)
-    prove every id in spare { move.from.has(id) }
-    pigeonhole(spare, id => id, move.from)
-  }
+proof fn splits_the_move(layout: Layout, report: Report, repair: Repair) {
+  require repair_of(layout, report) returns _, repair_of(layout, report) == repair
+  require not layout.sources_of(report).is_empty()
+  claim if layout.move_from(report) returns move { is_split(layout, move, repair) }
 }
 
 proof fn deletes_as_a_move(layout: Layout, report: Report, repair: Repair) {
@@ -87,37 +72,6 @@ proof fn repair_is_harmless(
   }
 }
 
-// The rule allows the chosen copies, and has no room beside them for any other that's working.
-spec fn are_most(map: [Disk], rule: Rule, ids: [u32], chosen: [Disk]) -> Bool {
-  rule.allows(chosen)
-    and (every disk in chosen { working_copies(map, ids).has(disk) })
-    and every disk in working_copies(map, ids) { not rule.admits(chosen, disk) }
-}
-
-proof fn one_copy_is_spread(map: [Disk], rule: Rule, ids: [u32], chosen: [Disk]) {
-  spec working = working_copies(map, ids)
-
-  require rule.copies > 0, are_most(map, rule, ids, chosen)
-
-  claim (chosen.size == 0) == (working.size == 0)
-}
-
-proof fn found_spread(map: [Disk], rule: Rule, layout: Layout, report: Report, chosen: [Disk]) {
-  require layout.is_for(map, rule)
-  require rule.most_of(layout.disks_of(layout.sources_of(report))) returns _
-  require chosen == rule.most_of(layout.disks_of(layout.sources_of(report)))
-  claim are_most(map, rule, undamaged(report), chosen)
-  claim if repair_of(layout, report) returns some(repair) { repair.spread == chosen.size }
-
-  found_sources(map, rule, layout, report)
-  if layout.sources_of(report) returns sources { found_disks(map, rule, layout, sources) }
-}
-
-proof fn fewer_have_no_room(map: [Disk], rule: Rule, fewer: [u32], ids: [u32], chosen: [Disk]) {
-  require are_most(map, rule, ids, chosen), every id in fewer { ids.has(id) }
-  claim every disk in working_copies(map, fewer) { not rule.admits(chosen, disk) }
-}
-
 proof fn placement_is_left(layout: Layout, report: Report, repair: Repair) {
   require repair_of(layout, report) returns _, repair_of(layout, report) == repair
   require not layout.sources_of(report).is_empty()
@@ -133,92 +87,6 @@ proof fn placement_is_left(layout: Layout, report: Report, repair: Repair) {
     prove every id in sources { undamaged(report).has(id) }
     prove every id in repair.to_delete { not wanted.disks.has(id) }
   }
-}
-
-proof fn repair_is_no_less_spread(
-  map: [Disk],
-  rule: Rule,
-  layout: Layout,
-  report: Report,
-  repair: Repair,
-  before: [Disk],
-  after: [Disk],
-) {
-  spec left = working_copies(map, repaired(report, repair))
-
-  require layout.is_for(map, rule)
-  require repair_of(layout, report) returns _, repair_of(layout, report) == repair
-  require are_most(map, rule, undamaged(report), before)
-  require every disk in left { not rule.admits(after, disk) }
-
-  claim after.size >= before.size
-
-  if not repair.to_wait.is_empty() {
-    waiting_repair_is_safe(map, rule, layout, report, repair)
-    if rule.most_of(layout.disks_of(layout.sources_of(report))) returns most {
-      found_spread(map, rule, layout, report, most)
-      rules.no_rival_is_larger(rule, most, before)
-      rules.spread_is_no_larger(rule, left, repair.spread, after)
-    }
-  } else if repair.shortfall != 0 {
-    repair_is_harmless(map, rule, layout, report, repair)
-    harmless_is_no_less_spread(
-      map,
-      rule,
-      undamaged(report),
-      repaired(report, repair),
-      before,
-      after,
-    )
-  } else if before.size > 0
-      and layout.race.winners(scoring.seed_of(report.object)) returns winners {
-    // The whole placement is left.
-    found_sources(map, rule, layout, report)
-    prove undamaged(report).has(before[0].id) and map.has(before[0]) and not before[0].is_failed
-    placement_is_left(layout, report, repair)
-    prove every disk in winners { map.has(disk) and not disk.is_failed }
-    rules.no_rival_is_larger(rule, after, winners)
-    prove rules.inside(before, before[0], :map).size <= rule.copies
-  }
-}
-
-proof fn harmless_is_no_less_spread(
-  map: [Disk],
-  rule: Rule,
-  was: [u32],
-  ids: [u32],
-  before: [Disk],
-  after: [Disk],
-) {
-  spec had = working_copies(map, was)
-  spec left = working_copies(map, ids)
-
-  require equipment.is_tree(map), is_harmless(map, rule, was, ids), loses_none(map, was, ids)
-  require are_most(map, rule, was, before), every disk in left { not rule.admits(after, disk) }
-
-  claim after.size >= before.size
-
-  allowed_is_apart(map, rule, before)
-  prove every disk: Disk, level: Level {
-    rules.inside(before, disk, level).size <= rules.inside(had, disk, level).size
-  } by {
-    pigeonhole(rules.inside(before, disk, level), other => other, rules.inside(had, disk, level))
-  }
-
-  prove every disk in left, level: Level { not rule.is_crowded(had, left, disk, level) } by {
-    branch_counts(map, left, disk)
-    branch_counts(map, had, disk)
-  }
-
-  prove every disk in left { rules.inside(left, disk, :disk).size <= 1 } by {
-    listed_once(map, ids, disk)
-  }
-
-  prove every disk in before { left.has(disk) or rules.inside(left, disk, :disk).size == 0 } by {
-    listed_once(map, ids, disk)
-  }
-
-  rules.uncrowded_is_no_less_spread(rule, had, left, before, after)
 }
 
 proof fn only_placement_is_left(layout: Layout, report: Report, repair: Repair, later: Report) {
@@ -276,76 +144,4 @@ proof fn short_placement_needs_no_steps(map: [Disk], rule: Rule, layout: Layout,
     deletes_as_a_move(layout, report, repair)
     no_write_no_deletion(map, rule, layout, move)
   }
-}
-
-proof fn same_repair(layout: Layout, one: Report, other: Report) {
-  require one.object == other.object
-  require every id: u32 {
-    (one.good.has(id) or one.damaged.has(id)) == (other.good.has(id) or other.damaged.has(id))
-      and one.damaged.has(id) == other.damaged.has(id)
-  }
-
-  claim if repair_of(layout, one) returns first and repair_of(layout, other) returns second {
-    first == second
-  }
-
-  if one.held() returns first and other.held() returns second { same_rising(first, second) }
-  if one.undamaged() returns first and other.undamaged() returns second {
-    same_rising(first, second)
-  }
-
-  if layout.sources_of(one) returns first and layout.sources_of(other) returns second {
-    same_rising(first, second)
-  }
-}
-
-proof fn merged_is_alone(layout: Layout, group: [Report], whole: Report) {
-  require reports.is_merger(group, whole)
-  claim if layout.merged_repair(whole.object, group) returns merged
-      and repair_of(layout, whole) returns alone {
-    merged == alone
-  }
-
-  prove every other: Report {
-    if other.object == whole.object and reports.is_merger(group, other) {
-      if repair_of(layout, other) returns merged and repair_of(layout, whole) returns alone {
-        merged == alone
-      }
-    }
-  } by {
-    same_repair(layout, other, whole)
-  }
-}
-
-proof fn same_merged_repair(layout: Layout, object: u64, one: [Report], other: [Report]) {
-  require name_the_same(one, other)
-  claim if layout.merged_repair(object, one) returns first
-      and layout.merged_repair(object, other) returns second {
-    first == second
-  }
-
-  prove every whole: Report {
-    if whole.object == object and reports.is_merger(one, whole) {
-      if layout.merged_repair(object, other) returns merged
-          and repair_of(layout, whole) returns alone {
-        merged == alone
-      }
-    }
-  } by {
-    merged_is_alone(layout, other, whole)
-  }
-}
-
-proof fn is_listed_too(layout: Layout, one: [Report], other: [Report], repair: Repair) {
-  require say_the_same(one, other)
-  claim if repairs(layout, one) returns first and repairs(layout, other) returns second {
-    if first.has(repair) { second.has(repair) }
-  }
-
-  same_merged_repair(
-    layout,
-    repair.object,
-    reports.about(one, repair.object),
-    reports.about(other, repair.object),
-  )
 }

@@ -1,24 +1,7 @@
-// Lemmas about full disks. A repair that waits starts from some of the copies that the whole move
-// would leave, which crowd nothing, and keeps others until it has the count and the spread.
+// Lemmas about repairs that wait. One starts from some of the copies that the whole move would
+// leave, which crowd nothing, and keeps others until it has the count and the spread.
 
 part of proved
-
-// A repair's writes and waits are the move's writes, and it deletes only what the move gives up.
-spec fn is_split(layout: Layout, move: Move, repair: Repair) -> Bool {
-  (every id: u32 {
-    repair.to_write.has(id) == (move.to.has(id) and not layout.is_full(id))
-  })
-    and (every id: u32 {
-      repair.to_wait.has(id) == (move.to.has(id) and layout.is_full(id))
-    })
-    and every id in repair.to_delete { move.from.has(id) and not move.to.has(id) }
-}
-
-proof fn splits_the_move(layout: Layout, report: Report, repair: Repair) {
-  require repair_of(layout, report) returns _, repair_of(layout, report) == repair
-  require not layout.sources_of(report).is_empty()
-  claim if layout.move_from(report) returns move { is_split(layout, move, repair) }
-}
 
 proof fn deletes_while_waiting(layout: Layout, report: Report, repair: Repair) {
   spec move = layout.move_from(report)
@@ -267,41 +250,6 @@ proof fn waiting_repair_is_safe(
   }
 }
 
-proof fn counted_sources(map: [Disk], rule: Rule, layout: Layout, report: Report) {
-  require layout.is_for(map, rule)
-  claim if layout.sources_of(report) returns sources {
-    sources.size == working_copies(map, undamaged(report)).size
-  }
-
-  found_sources(map, rule, layout, report)
-  if layout.sources_of(report) returns sources {
-    working = working_copies(map, undamaged(report))
-    prove every id in sources {
-      any disk in working { disk.id == id }
-    }
-
-    same_size(sources, working.map(disk => disk.id))
-  }
-}
-
-// The copies outside the placement that aren't working.
-spec fn broken(move: Move) -> [u32] { move.from.filter(id => not move.sources.has(id)) }
-
-proof fn move_sizes(now: [u32], move: Move) {
-  require now.all_distinct(id => id),
-    id_lists.is_rising(move.from),
-    id_lists.is_rising(move.sources)
-  require every id in move.sources { move.from.has(id) != now.has(id) }
-  require move.to == now.filter(id => not move.sources.has(id))
-  claim move.from.size - move.to.size == broken(move).size + move.sources.size - now.size
-
-  same_size(
-    move.from.filter(id => move.sources.has(id)),
-    move.sources.filter(id => not now.has(id)),
-  )
-  same_size(now.filter(id => move.sources.has(id)), move.sources.filter(id => now.has(id)))
-}
-
 // A repair that has nothing to write deletes no working copy, unless it has some to spare.
 proof fn no_write_keeps_sources(
   map: [Disk],
@@ -361,22 +309,6 @@ proof fn later_move(
       and layout.move_from(later) returns next
       and layout.place(report.object) returns wanted {
     later_members(map, wanted.disks, report, repair, later, move, next)
-  }
-}
-
-spec fn is_reported(now: [u32], report: Report, move: Move) -> Bool {
-  (every id: u32 {
-    move.to.has(id) == (now.has(id) and not move.sources.has(id))
-  })
-    and every id: u32 {
-      move.from.has(id)
-        == ((undamaged(report).has(id) or report.damaged.has(id)) and not now.has(id))
-    }
-}
-
-proof fn reported_members(layout: Layout, report: Report) {
-  claim if layout.move_from(report) returns move and layout.place(report.object) returns wanted {
-    is_reported(wanted.disks, report, move)
   }
 }
 
