@@ -1,6 +1,6 @@
 // Rules, which say how many copies an object has and how far apart they must be.
 
-part proofs/rules
+part proofs/rules, proofs/crowding
 
 import ./equipment { Branches, Disk }
 
