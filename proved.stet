@@ -618,6 +618,7 @@ pub proof fn reporting_order_changes_nothing(layout: Layout, one: [Report], othe
   if repairs(layout, one) returns first and repairs(layout, other) returns second {
     // Each list has the other's repairs, and those can be put in only one order.
     prove every repair in first { second.has(repair) } by {
+      // The two lists merge this object's reports alike.
       is_listed_too(layout, one, other, repair)
     }
 

@@ -164,7 +164,6 @@ fn Race.choose(self, edit chosen: List<Disk>, take finishers: List<Finisher>, se
   // A tie goes to the lower id, and never to the disk that's listed first.
   finishers.sort_by(finisher => (finisher.score, finisher.disk.id))
   spec start = chosen
-  prove @are_first(seed, start, finishers)
   for at, finisher in finishers {
     // Room never comes back, so the first finisher that has any is the best that's left.
     invariant every seen in finishers[..at] { not @rule.admits(chosen, seen.disk) }

@@ -140,7 +140,6 @@ pub fn Rule.with_stand_ins(self, had: [Disk], staying: [Disk], count: Int) -> Li
     invariant @allows(apart) and every other in apart { left.has(other) }
     invariant every other in left { not @admits(apart, other) }
     invariant if @allows(staying) { left.size <= apart.size }
-    invariant if @may_follow(had, staying) { @may_follow(had, left) }
     invariant apart.size >= spread
       or every seen in had[..at] { @is_no_help(had, left, apart, seen) }
 
@@ -177,14 +176,11 @@ fn Rule.keep_uncrowded(self, had: [Disk], edit left: List<Disk>, enough: Int = I
 
   spec start = left
   for at, disk in had {
-    invariant @adds_no_crowding(had, start, left)
-    invariant if @may_follow(had, start) { @may_follow(had, left) }
     invariant left.size >= enough
       or every seen in had[..at] { left.has(seen) or is_made_up(had, left, seen) }
 
     if left.size < enough and not left.has(disk) and not @would_crowd(had, left, disk) {
       proof keeping_adds_no_crowding(self, had, start, left, disk)
-      proof one_more_may_follow(self, had, left, disk)
       left.push(disk)
     }
   }

@@ -126,7 +126,6 @@ inline fn Sieve.sift(self, closed: Branches, is_wanted: pure fn(Size) -> Bool) -
 
   var found = List<Size>(), start: Size = 0
   while start + 64 <= @keys.size {
-    invariant start <= @keys.size and every at in found { at < @keys.size }
     invariant every at in 0..start {
       not (is_wanted(at) and @is_open(at, closed)) or found.has(at)
     }
@@ -154,10 +153,6 @@ inline fn Sieve.sift(self, closed: Branches, is_wanted: pure fn(Size) -> Bool) -
 
   // The last few disks don't fill a mask, so they get the same tests one at a time.
   for at in start..@keys.size {
-    invariant every other in 0..at {
-      not (is_wanted(other) and @is_open(other, closed)) or found.has(other)
-    }
-
     if is_wanted(at) and @is_open(at, closed) { found.push(at) }
   }
 

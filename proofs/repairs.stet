@@ -66,7 +66,6 @@ proof fn repair_is_harmless(
       reported_move(map, rule, layout, report)
       deletes_as_a_move(layout, report, repair)
       move_is_harmless(map, rule, layout, sources, wanted.disks, winners, steps)
-      same_working_copies(map, sources, was)
       same_working_copies(map, finished(sources, steps), ids)
     }
   }

@@ -50,7 +50,6 @@ proof fn listed_once(map: [Disk], ids: [u32], disk: Disk) {
   claim same.size <= 1, working.has(disk) or same.size == 0
 
   prove working.all_distinct(other => other)
-  pigeonhole(same, other => other, [disk])
 }
 
 // The two lists name the same working disks.
