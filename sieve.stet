@@ -78,21 +78,20 @@ pub spec fn Sieve.lets_through(
 
 // This disk passes, and is open.
 spec fn Sieve.is_due(self, at: Size, seed: Seed, doublings: Doublings, closed: Branches) -> Bool {
-  at < @keys.size and @passes(at, seed, doublings) and @is_open(at, closed)
+  @is_open(at, closed) and @passes(at, seed, doublings)
+}
+
+spec fn Sieve.is_open(self, at: Size, closed: Branches) -> Bool {
+  at < @keys.size
+    and not closed.rooms.has(@rooms[at])
+    and not closed.racks.has(@racks[at])
+    and not closed.machines.has(@machines[at])
 }
 
 inline fn Sieve.passes(self, at: Size, seed: Seed, doublings: Doublings) -> Bool {
   require at < @keys.size
 
   scoring.draw_of(seed, @keys[at]) >> doublings <= @cutoffs[at]
-}
-
-inline fn Sieve.is_open(self, at: Size, closed: Branches) -> Bool {
-  require at < @keys.size
-
-  not closed.rooms.has(@rooms[at])
-    and not closed.racks.has(@racks[at])
-    and not closed.machines.has(@machines[at])
 }
 
 // Returns the positions of all the open disks that make the deadline, and perhaps of some open ones
@@ -153,10 +152,18 @@ inline fn Sieve.sift(self, closed: Branches, is_wanted: pure fn(Size) -> Bool) -
 
   // The last few disks don't fill a mask, so they get the same tests one at a time.
   for at in start..@keys.size {
-    if is_wanted(at) and @is_open(at, closed) { found.push(at) }
+    if is_wanted(at) and not @is_in(at, closed) { found.push(at) }
   }
 
   found
+}
+
+inline fn Sieve.is_in(self, at: Size, branches: Branches) -> Bool {
+  require at < @keys.size
+
+  branches.rooms.has(@rooms[at])
+    or branches.racks.has(@racks[at])
+    or branches.machines.has(@machines[at])
 }
 
 // The mask has a bit for each of 64 numbers from `start` on. Clears those of the closed ones.
