@@ -102,10 +102,11 @@ def check_steps_do_no_harm(old, new, objects):
     write_change(old, new)
     _, placements = ask("place", "old.map", objects=objects)
     _, moves = ask("moves", "old.map", "new.map", objects=objects)
+    change = f"{old}\n{new}"
     for placement, steps in zip(placements, moves):
         held = disks_after("^", placement)
         left = (held | disks_after("write", steps)) - disks_after("delete", steps)
-        context = f"{old}\n{new}\n{steps}"
+        context = f"{change}\n{steps}"
         assert working_among(held, new) or held <= left, f"{context}: deletes what can't be read"
         check_no_harm(new, held, left, context)
 
